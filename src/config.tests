@@ -1,0 +1,41 @@
+const example = """
+  \{
+    "fan": \{"set": "fan", "quiet_limit": 40, "quiet_hours": \{"from": "22:00", "until": "07:00"}},
+    "boards": [
+      \{"name": "top", "read": "read top", "target": 65, "critical": 80},
+      \{"name": "low", "read": "read low", "target": 60, "critical": 75}
+    ],
+    "jobs": [
+      \{"name": "dns", "board": "top", "essential": true},
+      \{"name": "backup", "board": "low", "cost": 2,
+        "commands": \{"is_running": "a", "pause": "b", "resume": "c"}}
+    ],
+    "poll_seconds": 0.5
+  }
+  """
+
+test "a config is read, with defaults for what it leaves out" {
+  config = json.decode_strict<Config>(example)
+  expect config.poll == 500ms and config.settle == 3m and config.fan.min_speed == 0
+  expect config.jobs.map(job => (job.essential, Int(job.cost))) == [(true, 1), (false, 2)]
+}
+
+test "a config that makes no sense is refused, with the reason" {
+  (before, after, reason) = each(
+    (`"name": "low"`, `"name": "top"`, "two boards"),
+    (`"name": "dns"`, `"name": "backup"`, "two jobs"),
+    (`"board": "top"`, `"board": "side"`, "isn't one of the boards"),
+    (`"essential": true`, `"essential": false`, "needs commands"),
+    (`"essential": true`, `"esential": true`, "esential"),
+    (`"target": 65`, `"target": 80`, "below critical"),
+    (`"quiet_limit": 40`, `"quiet_limit": 101`, "0 to 100"),
+    (`"quiet_limit": 40`, `"quiet_limit": 40, "min_speed": 41`, "above quiet_limit"),
+    (`"07:00"`, `"22:00"`, "are the same"),
+    (`"cost": 2`, `"cost": 0`, "cost"),
+    (`"set": "fan"`, `"set": " "`, "blank"),
+    ("0.5", "0", "more than 0"),
+  )
+  var message = ""
+  _ = json.decode_strict<Config>(example.replace(before, after)) catch e { message = "{e}" }
+  expect message.contains(reason)
+}

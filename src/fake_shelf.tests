@@ -1,0 +1,40 @@
+// A simulated shelf for the tests of main. It plays `sh`, and understands the config's lines.
+import tasks
+
+// How a command answers. One that's `lost` does its work and then fails, as when ssh is cut off.
+pub type Fault = refused | hangs | lost | slow
+
+pub shared port Shelf = FakeShelf { set_base, break_line, mend_line, fault, perform }
+
+pub type FakeShelf {
+  // Each board's temperature in degrees.
+  base: Map<Text, Int> = Map.of_pairs([("top", 50), ("low", 50)]),
+  faults: Map<Text, Fault> = Map(),
+}
+
+pub fn FakeShelf.new() -> FakeShelf { FakeShelf {} }
+fn FakeShelf.set_base(edit self, board: Str, degrees: Int) { @base[board] = degrees }
+fn FakeShelf.break_line(edit self, line: Str, fault: Fault) { @faults[line] = fault }
+fn FakeShelf.mend_line(edit self, line: Str) { @faults.swap_remove(line) }
+fn FakeShelf.fault(self, line: Str) -> Fault? { copy @faults.get(line) }
+
+// Returns the line's exit code and output.
+fn FakeShelf.perform(edit self, line: Str) -> (u8, Text) {
+  match line.words().list() {
+    ["read", board] => (0, "{@base[board]}000")
+    else => panic("the shelf has no such command")
+  }
+}
+
+pub fn play_shell() -> u8 {
+  [_, argument] = Env.args() else panic("sh is given -c and a line")
+  line: Text = "{argument}"
+  fault = Shelf.fault(line)
+  if fault is some(:refused) { return 255 }
+  if fault is some(:hangs) and tasks.sleep(24h) is not :woke { return 255 }
+  if fault is some(:slow) and tasks.sleep(8s) is not :woke { return 255 }
+
+  (code, output) = Shelf.perform(line)
+  if not output.is_empty() { Console.print(output) }
+  if fault is some(:lost) { 255 } else { code }
+}
