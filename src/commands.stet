@@ -1,6 +1,6 @@
 // Runs the owner's shell lines, which are the governor's only way to reach the shelf.
 import exec
-import ./config { Board }
+import ./config { Board, Fan, Percent }
 import ./temperature { Temperature }
 
 pub data Failed { reason: LogLine }
@@ -13,10 +13,10 @@ Failed is Shown {
 const max_output_bytes = 4096
 
 // Returns what the line wrote to `output`, and fails unless it exits with 0 in time.
-fn run(line: Str, timeout: Duration, output: exec.Stdio) -> List<u8> {
+fn run(line: Str, timeout: Duration, output: exec.Stdio, env: [exec.Variable] = []) -> List<u8> {
   // A line may leave a process behind on purpose, as ssh does to share its connection. But if the
   // line is cut short, all that it started is killed, so that none of it takes effect later.
-  options = exec.Start { output, error: :inherit, group: :tree_until_exit }
+  options = exec.Start { output, env, error: :inherit, group: :tree_until_exit }
   command = exec.any_program("sh", ["-c", line])
   result = exec.run(command, options, timeout, max_output_bytes) catch e {
     fail Failed { reason: "{e}" }
@@ -28,4 +28,9 @@ fn run(line: Str, timeout: Duration, output: exec.Stdio) -> List<u8> {
 pub fn read_temperature(board: Board, timeout: Duration) -> Temperature {
   output = run(board.read, timeout, :pipe).utf8_lossy()
   temperature.parse(output) else fail Failed { reason: "{output.trim()} isn't a temperature" }
+}
+
+// The fan's line finds the speed in $SPEED.
+pub fn set_fan(fan: Fan, speed: Percent, timeout: Duration) {
+  _ = run(fan.set, timeout, :discard, [exec.Variable { name: "SPEED", value: "{speed}" }])
 }

@@ -4,12 +4,21 @@ import tasks
 // How a command answers. One that's `lost` does its work and then fails, as when ssh is cut off.
 pub type Fault = refused | hangs | lost | slow
 
-pub shared port Shelf = FakeShelf { set_base, break_line, mend_line, fault, perform }
+pub shared port Shelf = FakeShelf {
+  set_base,
+  break_line,
+  mend_line,
+  fault,
+  perform,
+  fan,
+  fan_history,
+}
 
 pub type FakeShelf {
-  // Each board's temperature in degrees.
+  // Each board's temperature in degrees, with the fan off.
   base: Map<Text, Int> = Map.of_pairs([("top", 50), ("low", 50)]),
   faults: Map<Text, Fault> = Map(),
+  fan_speeds: List<Int> = [0],
 }
 
 pub fn FakeShelf.new() -> FakeShelf { FakeShelf {} }
@@ -17,11 +26,21 @@ fn FakeShelf.set_base(edit self, board: Str, degrees: Int) { @base[board] = degr
 fn FakeShelf.break_line(edit self, line: Str, fault: Fault) { @faults[line] = fault }
 fn FakeShelf.mend_line(edit self, line: Str) { @faults.swap_remove(line) }
 fn FakeShelf.fault(self, line: Str) -> Fault? { copy @faults.get(line) }
+fn FakeShelf.fan(self) -> Int { @fan_speeds[@fan_speeds.size - 1] }
+fn FakeShelf.fan_history(self) -> List<Int> { @fan_speeds }
+
+// The fan takes off a degree for every 10%.
+fn FakeShelf.millidegrees(self, board: Str) -> Int { @base[board] * 1000 - @fan() * 100 }
 
 // Returns the line's exit code and output.
-fn FakeShelf.perform(edit self, line: Str) -> (u8, Text) {
+fn FakeShelf.perform(edit self, line: Str, speed: Text?) -> (u8, Text) {
   match line.words().list() {
-    ["read", board] => (0, "{@base[board]}000")
+    ["read", board] => (0, "{@millidegrees(board)}")
+    ["fan"] => {
+      percent = speed?.to_int() else panic("the fan's line is given SPEED")
+      if percent != @fan() { @fan_speeds.push(percent) }
+      (0, "")
+    }
     else => panic("the shelf has no such command")
   }
 }
@@ -34,7 +53,7 @@ pub fn play_shell() -> u8 {
   if fault is some(:hangs) and tasks.sleep(24h) is not :woke { return 255 }
   if fault is some(:slow) and tasks.sleep(8s) is not :woke { return 255 }
 
-  (code, output) = Shelf.perform(line)
+  (code, output) = Shelf.perform(line, Env.get("SPEED").map(speed => "{speed}"))
   if not output.is_empty() { Console.print(output) }
   if fault is some(:lost) { 255 } else { code }
 }

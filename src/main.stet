@@ -4,19 +4,34 @@
 import cli
 import io
 import settings
+import sockets
+import system
 import tasks
 import unicode
+import zone
 import ./commands
 import ./config { Config }
+import ./governor
 import ./temperature
 
 // Keeps a shelf of small computers cool, with one fan and by pausing background jobs.
 data Options { command: Action }
 
 type Action =
+  | run(config: cli.File)    // govern the shelf until Ctrl-C or SIGTERM
   | check(config: cli.File)  // read each board once, and change nothing
 
 Options is cli.Cli { command as "COMMAND" }
+
+fn run(shelf: Config) -> u8 {
+  local = zone.local(system.time_zone())
+
+  // A signal is the usual way to stop, so the exit code only says whether the tidying up worked.
+  grace = governor.time_to_stop(shelf)
+  (is_tidy, _) =
+    sockets.until_signal([:int, :term, :hup], grace, () => governor.govern(shelf, local))
+  if is_tidy { 0 } else { 1 }
+}
 
 fn check(shelf: Config) -> u8 {
   readings = tasks.map(shelf.boards, board => {
@@ -42,6 +57,7 @@ fn check(shelf: Config) -> u8 {
 
 fn perform(action: Action) -> u8 {
   match action {
+    :run(file) => run(settings.json_file<Config>(file.path()))
     :check(file) => check(settings.json_file<Config>(file.path()))
   }
 }

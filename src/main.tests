@@ -1,5 +1,9 @@
 // These tests run the real main on a simulated machine, beside a simulated shelf.
-import server/scenarios { CommandResult, run_command, write_file }
+import time
+import server/scenarios {
+  CommandResult, HostProcess, becomes_true, consistently, move_clock, run_command, start_command,
+  wait, write_file,
+}
 import ./fake_shelf { FakeShelf, Shelf }
 
 const shelf_json: [u8] = embed "../test/shelf.json"
@@ -14,6 +18,21 @@ fn with_shelf(scene: fn()) {
     other_programs: _ => fake_shelf.play_shell(),
     scene,
   )
+}
+
+fn set_clock(time_of_day: Str) {
+  wanted = time.TimeOfDay.parse(time_of_day) else panic("that's a time")
+  move_clock(time.date(Clock.now()).at(wanted) - Clock.now())
+}
+
+fn start_at(time_of_day: Str) -> HostProcess {
+  set_clock(time_of_day)
+  start_command("run shelf.json")
+}
+
+fn stop(process: HostProcess) -> Int? {
+  process.signal(:term)
+  process.wait_for_exit(5m)
 }
 
 test "check shows each board's temperature" with scenarios {
@@ -41,5 +60,80 @@ test "a config that's missing or wrong is reported" with scenarios {
     write_file("shelf.json", `{"boards": []}`)
     result = run_command("check shelf.json")
     expect result.exit_code == 2 and result.stderr.contains("fan")
+  })
+}
+
+test "the fan is back under its limit before quiet hours begin" with scenarios {
+  with_shelf(() => {
+    Shelf.set_base("top", 76)
+    process = start_at("21:59")
+    wait(20s)
+    expect Shelf.fan() == 100
+    wait(39s)
+    expect consistently(1m, () => Shelf.fan() == 40)
+    expect stop(process) == 0
+  })
+}
+
+test "quiet hours are in local time" with scenarios {
+  with_shelf(() => {
+    Shelf.set_base("top", 76)
+    set_clock("12:00")
+    process = start_command("TZ=NZST-12 run shelf.json")
+    wait(20s)
+    expect stop(process) == 0 and Shelf.fan_history() == [0, 40]
+  })
+}
+
+test "a critical board gets the whole fan at night, for as long as it's critical" with scenarios {
+  with_shelf(() => {
+    process = start_at("23:00")
+    wait(15s)
+    Shelf.set_base("low", 95)
+    expect becomes_true(7s, () => Shelf.fan() == 100)
+    Shelf.set_base("low", 75)
+    expect becomes_true(12s, () => Shelf.fan() == 40)
+    expect stop(process) == 0 and process.stderr().contains(`"low" is critical`)
+  })
+}
+
+test "one missed poll doesn't set off the fan, but a silent board does" with scenarios {
+  fault = each(fake_shelf.Fault.refused, :hangs)
+  with_shelf(() => {
+    process = start_at("23:00")
+    wait(5s)
+    Shelf.break_line("read low", fault)
+    wait(10s)
+    Shelf.mend_line("read low")
+    wait(1m)
+    expect Shelf.fan_history() == [0]
+
+    Shelf.break_line("read low", fault)
+    expect becomes_true(51s, () => Shelf.fan() == 100)
+    Shelf.mend_line("read low")
+    expect becomes_true(22s, () => Shelf.fan() == 0)
+    expect stop(process) == 0
+  })
+}
+
+test "a fan that fails is tried again, and reported once" with scenarios {
+  with_shelf(() => {
+    Shelf.set_base("top", 72)
+    Shelf.break_line("fan", :refused)
+    process = start_at("23:00")
+    wait(35s)
+    Shelf.mend_line("fan")
+    expect becomes_true(11s, () => Shelf.fan() == 40)
+    expect stop(process) == 0 and process.stderr().count("can't set the fan") == 1
+  })
+}
+
+test "on exit the fan is left at its quiet limit, unless a board is critical" with scenarios {
+  (base, parked) = each((50, 40), (76, 40), (95, 100))
+  with_shelf(() => {
+    Shelf.set_base("top", base)
+    process = start_at("12:00")
+    wait(5s)
+    expect stop(process) == 0 and Shelf.fan() == parked
   })
 }

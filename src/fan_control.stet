@@ -1,0 +1,65 @@
+// The task that drives the fan.
+import tasks
+import zone { Zone }
+import ./commands
+import ./config { Config, Percent }
+import ./fan { Conditions, Reading }
+import ./sensors
+
+fn has_alarm(readings: [Reading]) -> Bool { readings.any(reading => reading.is_alarming()) }
+
+// Whether a speed that's chosen now may still be in force during quiet hours. It has to be set,
+// last for one poll, and then be replaced.
+fn is_quiet(shelf: Config, local: Zone) -> Bool {
+  now = Clock.now()
+  replaced = now + shelf.poll + shelf.timeout * 2
+  fan.is_quiet(shelf.fan.quiet_hours, local.to_local(now).time, local.to_local(replaced).time)
+}
+
+// Returns whether the fan took the speed. Only a change in that is logged.
+fn set(shelf: Config, speed: Percent, was_working: Bool) -> Bool {
+  commands.set_fan(shelf.fan, speed, shelf.timeout) catch e {
+    if was_working and not tasks.is_canceled() { Log.line("can't set the fan: {e}") }
+    return false
+  }
+
+  if not was_working { Log.line("the fan answers again") }
+  true
+}
+
+fn log_alarm(readings: [Reading]) {
+  for reading in readings.filter(reading => reading.is_alarming()) {
+    state: LogLine = if reading.now is none { "at an unknown temperature" } else { "critical" }
+    Log.line("{reading.board.name} is {state}, so the fan goes to full speed")
+  }
+
+  if not has_alarm(readings) { Log.line("no board is critical or unknown any more") }
+}
+
+// Sets the fan at each poll, and as soon as an alarm starts or ends, until the task is canceled. An
+// unchanged speed is sent again, since the board that drives the fan may have restarted.
+pub fn keep_driving(shelf: Config, local: Zone) {
+  var previous_speed: Percent? = none, is_working = true, is_alarmed = false
+  while not tasks.is_canceled() {
+    readings = sensors.readings(shelf)
+    if has_alarm(readings) != is_alarmed { log_alarm(readings) }
+    is_alarmed = has_alarm(readings)
+
+    conditions = Conditions { readings, is_quiet: is_quiet(shelf, local), previous_speed }
+    speed = fan.speed(shelf.fan, conditions)
+    is_working = set(shelf, speed, is_working)
+    previous_speed = speed
+
+    _ = sensors.polled.wait_until(
+      shelf.poll,
+      () => has_alarm(sensors.readings(shelf)) != is_alarmed,
+    )
+  }
+}
+
+// Leaves the fan at a speed that suits every hour, since nothing will change it from here on.
+// Returns whether it took that speed.
+pub fn park(shelf: Config, readings: [Reading]) -> Bool {
+  conditions = Conditions { readings, is_quiet: true, holds_at_limit: true }
+  set(shelf, fan.speed(shelf.fan, conditions), true)
+}
