@@ -5,6 +5,9 @@ pub const degree = 1000
 // The range that the usual sensors can measure. Anything outside it is a faulty reading.
 pub type Temperature = Int where -55_000 <= it <= 150_000
 
+// How much warmer a job makes a board. It can't be more than the whole range of a sensor.
+pub type Warmth = Int where 0 <= it <= 205_000
+
 // Reads a sensor's output, which is in degrees ("48.3"), in thousandths ("48312"), or as a
 // Raspberry Pi's vcgencmd prints it ("temp=48.3'C").
 pub fn parse(output: Str) -> Temperature? {
