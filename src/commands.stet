@@ -1,6 +1,6 @@
 // Runs the owner's shell lines, which are the governor's only way to reach the shelf.
 import exec
-import ./config { Board, Fan, Percent }
+import ./config { Board, Config, Fan, Job, Percent }
 import ./temperature { Temperature }
 
 pub data Failed { reason: LogLine }
@@ -33,4 +33,16 @@ pub fn read_temperature(board: Board, timeout: Duration) -> Temperature {
 // The fan's line finds the speed in $SPEED.
 pub fn set_fan(fan: Fan, speed: Percent, timeout: Duration) {
   _ = run(fan.set, timeout, :discard, [exec.Variable { name: "SPEED", value: "{speed}" }])
+}
+
+pub fn pause(job: Job, timeout: Duration) {
+  lines = job.commands else panic("a job that isn't essential has commands")
+  _ = run(lines.pause, timeout, :discard)
+}
+
+// This goes by name, since the job may have been paused by an earlier run, with another config.
+pub fn resume(shelf: Config, name: Str) {
+  lines = shelf.jobs.first_where(job => job.name == name)?.commands
+    else fail Failed { reason: "the config has no commands for it any more" }
+  _ = run(lines.resume, shelf.timeout, :discard)
 }

@@ -12,6 +12,9 @@ pub shared port Shelf = FakeShelf {
   perform,
   fan,
   fan_history,
+  set_running,
+  stopped,
+  job_history,
 }
 
 pub type FakeShelf {
@@ -19,6 +22,8 @@ pub type FakeShelf {
   base: Map<Text, Int> = Map.of_pairs([("top", 50), ("low", 50)]),
   faults: Map<Text, Fault> = Map(),
   fan_speeds: List<Int> = [0],
+  stopped_jobs: Set<Text> = Set(),
+  job_lines: List<Text> = [],
 }
 
 pub fn FakeShelf.new() -> FakeShelf { FakeShelf {} }
@@ -28,6 +33,14 @@ fn FakeShelf.mend_line(edit self, line: Str) { @faults.swap_remove(line) }
 fn FakeShelf.fault(self, line: Str) -> Fault? { copy @faults.get(line) }
 fn FakeShelf.fan(self) -> Int { @fan_speeds[@fan_speeds.size - 1] }
 fn FakeShelf.fan_history(self) -> List<Int> { @fan_speeds }
+fn FakeShelf.stopped(self) -> Text { @stopped_jobs.keys().sorted().join(" ") }
+
+// Every pause and resume that reached a job.
+fn FakeShelf.job_history(self) -> List<Text> { @job_lines }
+
+fn FakeShelf.set_running(edit self, job: Str, is_running: Bool) {
+  if is_running { @stopped_jobs.swap_remove(job) } else { @stopped_jobs.add(job) }
+}
 
 // The fan takes off a degree for every 10%.
 fn FakeShelf.millidegrees(self, board: Str) -> Int { @base[board] * 1000 - @fan() * 100 }
@@ -39,6 +52,12 @@ fn FakeShelf.perform(edit self, line: Str, speed: Text?) -> (u8, Text) {
     ["fan"] => {
       percent = speed?.to_int() else panic("the fan's line is given SPEED")
       if percent != @fan() { @fan_speeds.push(percent) }
+      (0, "")
+    }
+    ["pause", job] | ["resume", job] => {
+      expect line != "pause dns"  // It's essential.
+      @set_running(job, line.starts_with("resume"))
+      @job_lines.push(line)
       (0, "")
     }
     else => panic("the shelf has no such command")

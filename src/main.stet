@@ -12,18 +12,43 @@ import zone
 import ./commands
 import ./config { Config }
 import ./governor
+import ./pauses { Pauses }
+import ./store { Store }
 import ./temperature
 
 // Keeps a shelf of small computers cool, with one fan and by pausing background jobs.
-data Options { command: Action }
+data Options {
+  state: cli.File?,  // where to keep its state (default ~/.local/state/shelf-governor)
+  command: Action,
+}
 
 type Action =
-  | run(config: cli.File)    // govern the shelf until Ctrl-C or SIGTERM
-  | check(config: cli.File)  // read each board once, and change nothing
+  | run(config: cli.File)     // govern the shelf until Ctrl-C or SIGTERM
+  | check(config: cli.File)   // read each board once, and change nothing
+  | resume(config: cli.File)  // resume the jobs that a killed governor left paused
 
-Options is cli.Cli { command as "COMMAND" }
+Options is cli.Cli { state as "--state FOLDER", command as "COMMAND" }
 
-fn run(shelf: Config) -> u8 {
+data AlreadyRunning {}
+
+AlreadyRunning is Shown {
+  fn text(self) -> LogLine { "another governor is running" }
+}
+
+fn open_store(options: Options) -> Store {
+  folder = options.state?.path()
+    else settings.path("XDG_STATE_HOME/shelf-governor")
+    else settings.path("HOME/.local/state/shelf-governor")
+    else fail settings.invalid("HOME", "it isn't set, so pass --state")
+  Store.new(folder)
+}
+
+fn lock(state: Store) -> io.Lock {
+  state.lock() catch io.Error { reason: :busy, .. } { fail AlreadyRunning {} }
+}
+
+fn run(shelf: Config, state: Store) -> u8 {
+  _lock = lock(state)
   local = zone.local(system.time_zone())
 
   // A signal is the usual way to stop, so the exit code only says whether the tidying up worked.
@@ -31,6 +56,12 @@ fn run(shelf: Config) -> u8 {
   (is_tidy, _) =
     sockets.until_signal([:int, :term, :hup], grace, () => governor.govern(shelf, local))
   if is_tidy { 0 } else { 1 }
+}
+
+fn resume(shelf: Config, state: Store) -> u8 {
+  _lock = lock(state)
+  var left_paused = Pauses.load(state)
+  if left_paused.resume_all(shelf) { 0 } else { 1 }
 }
 
 fn check(shelf: Config) -> u8 {
@@ -55,14 +86,15 @@ fn check(shelf: Config) -> u8 {
   if readings.has(none) { 1 } else { 0 }
 }
 
-fn perform(action: Action) -> u8 {
-  match action {
-    :run(file) => run(settings.json_file<Config>(file.path()))
+fn perform(options: Options) -> u8 {
+  match options.command {
+    :run(file) => run(settings.json_file<Config>(file.path()), open_store(options))
+    :resume(file) => resume(settings.json_file<Config>(file.path()), open_store(options))
     :check(file) => check(settings.json_file<Config>(file.path()))
   }
 }
 
 fn main() -> u8 {
   options = cli.read<Options>("governor") catch e { return cli.report(e) }
-  perform(options.command) catch e { io.report(2, "governor: {e}") }
+  perform(options) catch e { io.report(2, "governor: {e}") }
 }

@@ -1,12 +1,13 @@
 // These tests run the real main on a simulated machine, beside a simulated shelf.
 import time
 import server/scenarios {
-  CommandResult, HostProcess, becomes_true, consistently, move_clock, run_command, start_command,
-  wait, write_file,
+  CommandResult, HostProcess, becomes_true, consistently, move_clock, read_file, run_command,
+  start_command, wait, write_file,
 }
 import ./fake_shelf { FakeShelf, Shelf }
 
 const shelf_json: [u8] = embed "../test/shelf.json"
+const paused_file = "state/shelf-governor/paused.json"
 
 with Shelf = FakeShelf.new()
 
@@ -14,6 +15,7 @@ fn with_shelf(scene: fn()) {
   scenarios.run(
     main,
     autostart: false,
+    settings: ["XDG_STATE_HOME=state"],
     files: [("shelf.json", shelf_json)],
     other_programs: _ => fake_shelf.play_shell(),
     scene,
@@ -135,5 +137,53 @@ test "on exit the fan is left at its quiet limit, unless a board is critical" wi
     process = start_at("12:00")
     wait(5s)
     expect stop(process) == 0 and Shelf.fan() == parked
+  })
+}
+
+test "resume resumes the jobs that are on record, and no others" with scenarios {
+  with_shelf(() => {
+    for job in ["fold", "video", "sync"] { Shelf.set_running(job, false) }
+    write_file(paused_file, `{"paused":["fold","sync"]}`)
+    expect run_command("resume shelf.json").exit_code == 0 and Shelf.stopped() == "video"
+
+    Shelf.set_running("fold", false)
+    expect run_command("resume shelf.json") == CommandResult {} and Shelf.stopped() == "fold video"
+  })
+}
+
+test "a job that won't resume stays on record, and the others are resumed" with scenarios {
+  fault = each(fake_shelf.Fault.refused, :hangs)
+  with_shelf(() => {
+    for job in ["fold", "sync"] { Shelf.set_running(job, false) }
+    write_file(paused_file, `{"paused":["fold","sync","renamed"]}`)
+    Shelf.break_line("resume fold", fault)
+    result = run_command("resume shelf.json")
+    expect result.exit_code == 1 and Shelf.stopped() == "fold"
+    expect result.stderr.contains(`"fold" may still be paused`)
+    expect result.stderr.contains(`"renamed" may still be paused`)
+
+    Shelf.mend_line("resume fold")
+    expect run_command("resume shelf.json").exit_code == 1 and Shelf.stopped() == ""
+  })
+}
+
+test "a damaged record is reported, and left as it is" with scenarios {
+  with_shelf(() => {
+    write_file(paused_file, `{"paused":["fo`)
+    result = run_command("resume shelf.json")
+    expect result.exit_code == 2 and result.stderr.contains("paused.json")
+    expect read_file(paused_file) == `{"paused":["fo`
+  })
+}
+
+test "only one governor uses a state folder at a time" with scenarios {
+  second = each("run", "resume")
+  with_shelf(() => {
+    process = start_at("12:00")
+    wait(1s)
+    expect run_command("{second} shelf.json")
+      == CommandResult { exit_code: 2, stderr: "governor: another governor is running\n" }
+    expect run_command("--state other resume shelf.json").exit_code == 0
+    expect stop(process) == 0
   })
 }

@@ -1,0 +1,117 @@
+// The jobs that the governor owes a resume. Only this module pauses or resumes a job.
+import json { Json }
+import tasks
+import ./commands
+import ./config { Config, Job }
+import ./store { Store }
+
+const file_name = "paused.json"
+
+// How often a resume is tried before the governor exits without it.
+pub const final_tries = 3
+pub const time_between_tries = 2s
+
+data Saved { paused: List<Text> }
+
+Saved is Json { is_saved = true }
+
+pub type Hold =
+  | kept(since: MonotonicTime)  // It's paused, and waits for its turn.
+  | ending                      // It's paused, and is to be resumed as soon as that works.
+  | unsure                      // It may be paused, and is to be resumed in case it is.
+
+pub type Pauses {
+  store: Store,
+  pub readonly holds: Map<Text, Hold>,
+  // The file may list jobs that have no hold any more.
+  is_file_stale: Bool = false,
+}
+
+// Whatever an earlier run left paused is due to be resumed.
+pub fn Pauses.load(state: Store) -> Pauses {
+  saved = state.load<Saved>(file_name) else Saved { paused: [] }
+  Pauses { store: state, holds: Map.of(saved.paused, name => (copy name, Hold.unsure)) }
+}
+
+fn record(state: Store, names: List<Text>) { state.save(file_name, Saved { paused: names }) }
+
+fn try_pause(job: Job, timeout: Duration) -> Bool {
+  commands.pause(job, timeout) catch e {
+    Log.line("can't pause {job.name}: {e}")
+    return false
+  }
+
+  Log.line("paused {job.name}")
+  true
+}
+
+// Pauses the jobs, all at once, and returns the names of those that wouldn't pause. If it can't
+// write their names down first, it fails and pauses none.
+pub fn Pauses.pause(edit self, jobs: [Job], timeout: Duration) -> List<Text> {
+  // A save that fails may still have taken effect.
+  @is_file_stale = true
+  record(@store, @holds.keys() + jobs.map(job => copy job.name))
+  @is_file_stale = false
+
+  // A pause that was cut short might take effect after the resume that's meant to undo it.
+  worked = tasks.uncanceled(forever, () => tasks.map(jobs, job => try_pause(job, timeout)))
+  var refused = List<Text>()
+  for at, job in jobs {
+    @holds[job.name] = if worked[at] { :kept(Clock.monotonic()) } else { :unsure }
+    if not worked[at] { refused.push(job.name) }
+  }
+
+  refused
+}
+
+// Makes a job due to be resumed, if the governor paused it.
+pub fn Pauses.end(edit self, name: Str) {
+  if edit @holds.get(name) is some(hold) and hold is :kept(_) { hold = :ending }
+}
+
+fn try_resume(shelf: Config, name: Str) -> Bool {
+  commands.resume(shelf, name) catch e {
+    if not tasks.is_canceled() { Log.line("can't resume {name}: {e}") }
+    return false
+  }
+
+  Log.line("resumed {name}")
+  true
+}
+
+// Resumes the jobs that are due, all at once. One that won't resume stays due.
+pub fn Pauses.resume_due(edit self, shelf: Config) {
+  due = @holds.keys().filter(name => @holds[name] is not :kept(_))
+  worked = tasks.map(due, name => try_resume(shelf, name))
+  for at, name in due {
+    if worked[at] {
+      @holds.swap_remove(name)
+      @is_file_stale = true
+    }
+  }
+
+  if not @is_file_stale { return }
+  record(@store, @holds.keys()) catch e {
+    if not tasks.is_canceled() { Log.line("can't update the list of paused jobs: {e}") }
+    return
+  }
+
+  @is_file_stale = false
+}
+
+// Resumes every job that the governor paused. Returns whether they're all running, and the file
+// says so.
+pub fn Pauses.resume_all(edit self, shelf: Config) -> Bool {
+  for name in @holds.keys() { @end(name) }
+  for attempt in 0..final_tries {
+    if attempt > 0 { _ = tasks.sleep(time_between_tries) }
+    @resume_due(shelf)
+    if @holds.is_empty() and not @is_file_stale { return true }
+  }
+
+  for name, _ in @holds {
+    Log.line("{name} may still be paused. To try again: governor resume")
+  }
+
+  false
+}

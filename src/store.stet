@@ -1,0 +1,29 @@
+// The folder where the governor keeps what it has to remember, as JSON files.
+import io
+import json { Json }
+
+pub data Damaged { name: Text, reason: json.Error }
+
+Damaged is Shown {
+  fn text(self) -> LogLine { "the state file {@name} is damaged: {@reason}" }
+}
+
+pub type Store { folder: Path }
+
+pub fn Store.new(folder: Path) -> Store { Store { folder } }
+
+// Keeps any other governor out of the folder, until the result is dropped.
+pub fn Store.lock(self) -> io.Lock {
+  io.make_private_folders(@folder)
+  io.lock("{@folder}/lock", 0s)
+}
+
+// Returns none if nothing has been saved under this name.
+pub fn Store.load<T: Json + Owned>(self, name: Str) -> T? {
+  contents = io.read("{@folder}/{name}") catch io.Error { reason: :missing, .. } { return none }
+  json.decode_saved<T>(contents) catch reason { fail Damaged { name, reason } }
+}
+
+pub fn Store.save<T: Json>(self, name: Str, value: T) {
+  io.save("{@folder}/{name}", json.encode(value) + "\n")
+}
