@@ -24,10 +24,15 @@ pub fn cheapest(offers: [Offer], needs: [Int]) -> List<Int> {
   search.best.map(at => order[at]).sorted()
 }
 
+// Whether the offers together can meet every need in full.
+pub fn is_possible(offers: [Offer], needs: [Int]) -> Bool {
+  positions(needs.size).all(board => needs[board] <= total(offers, board))
+}
+
 fn positions(count: Size) -> List<Int> { List.filled_by(count, at => Int(at)) }
 
 // How much all of the offers together would cool a board.
-pub fn total(offers: [Offer], board: Int) -> Int { offers.sum(offer => Int(offer.cooling[board])) }
+fn total(offers: [Offer], board: Int) -> Int { offers.sum(offer => Int(offer.cooling[board])) }
 
 // How much of the cooling that's needed an offer would give.
 fn usefulness(offer: Offer, needs: [Int]) -> Int {

@@ -12,8 +12,8 @@ const least_drop = 5
 // What's known of a board. Its temperature is none if it's unknown.
 pub data Reading { board: Board, now: Temperature? }
 
-pub fn Reading.is_alarming(self) -> Bool { @board.is_critical(@now else return true) }
-
+pub fn Reading.is_critical(self) -> Bool { @now is some(now) and @board.is_critical(now) }
+pub fn Reading.is_alarming(self) -> Bool { @now is none or @is_critical() }
 pub fn Reading.is_hot(self) -> Bool { @now is some(now) and @board.is_hot(now) }
 
 // Whether `at` comes at or after `from` and before `until`, on a clock that wraps at midnight.

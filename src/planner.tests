@@ -1,0 +1,75 @@
+import ./config { Board, Fan, JobCommands }
+
+fn board(name: Str) -> Board { Board { name, read: "read", target: 65, critical: 80 } }
+
+// A job on the top board, and how many degrees it warms the top and low boards.
+fn heater(name: Str, cost: Int, top: Int, low: Int = 0) -> Heater {
+  lines = JobCommands { is_running: "probe", pause: "pause", resume: "resume" }
+  job = Job { name, board: "top", essential: name == "dns", cost, commands: lines }
+  Heater { job, warms: [top * degree, low * degree] }
+}
+
+fn waiter(minutes: Int, paused: Heater) -> Waiter {
+  Waiter { heater: paused, waited: 1m * minutes }
+}
+
+// Shows the plan as "-paused +resumed".
+fn planned(top: Int?, low: Int?, running: List<Heater>, waiting: List<Waiter> = []) -> Text {
+  readings = [("top", top), ("low", low)].map(((name, degrees)) => {
+    Reading { board: board(name), now: degrees.map(whole => whole * degree) }
+  })
+
+  shelf = Config {
+    fan: Fan { set: "fan", quiet_limit: 40 },
+    boards: [board("top"), board("low")],
+    jobs: running.map(each => copy each.job) + waiting.map(each => copy each.heater.job),
+  }
+
+  chosen = plan(shelf, Situation { readings, running, waiting })
+  var steps = chosen.pause.map(job => "-{job.name}")
+  if chosen.resume is some(job) { steps.push("+{job.name}") }
+  steps.join(" ")
+}
+
+test "the cheapest jobs that bring a board down to its target are paused" {
+  running: List<Heater> = [heater("dns", 1, 30), heater("a", 3, 9), heater("b", 1, 4)]
+  (top, expected) = each((65, ""), (69, "-b"), (70, "-a"), (75, "-a -b"), (99, "-a -b"))
+  expect planned(top, 50, running) == expected
+}
+
+test "a job is paused for a neighbor that it warms" {
+  expect planned(50, 68, [heater("a", 1, 9), heater("b", 5, 9, low: 3)]) == "-b"
+}
+
+expect planned(none, 50, [heater("a", 1, 9)]) == ""
+
+test "jobs resume one at a time, longest wait first, when they fit" {
+  waiting: List<Waiter> = [waiter(1, heater("a", 1, 3)), waiter(2, heater("b", 1, 8))]
+  (top, expected) = each((55, "+b"), (56, "+a"), (60, "+a"), (61, ""))
+  expect planned(top, 50, [], waiting) == expected
+}
+
+test "after a turn the cheapest other jobs stand in" {
+  running: List<Heater> = [heater("dns", 1, 30), heater("b", 9, 8), heater("c", 2, 8)]
+  expect planned(62, 50, running, [waiter(14, heater("a", 1, 8))]) == ""
+  expect planned(62, 50, running, [waiter(15, heater("a", 1, 8))]) == "-c +a"
+}
+
+test "a costlier job's turn comes sooner" {
+  expect planned(62, 50, [heater("a", 100, 8)], [waiter(4, heater("b", 300, 8))]) == ""
+  expect planned(62, 50, [heater("a", 100, 8)], [waiter(5, heater("b", 300, 8))]) == "-a +b"
+}
+
+test "with no stand-in, a job gets its turn unless that would be close to critical" {
+  (warmth, minutes, expected) = each((15, 15, "+a"), (16, 15, ""), (16, 1440, "+a"))
+  expect planned(60, 50, [heater("b", 1, 1)], [waiter(minutes, heater("a", 1, warmth))]) == expected
+}
+
+test "a job waits while a board that it warms is hot, or its own is unknown, or any is critical" {
+  overdue: List<Waiter> = [waiter(9999, heater("a", 1, 5, low: 1))]
+  expect planned(40, 66, [], overdue) == "" and planned(none, 40, [], overdue) == ""
+  expect planned(40, none, [], overdue) == "+a"
+
+  unrelated: List<Waiter> = [waiter(9999, heater("a", 1, 5))]
+  expect planned(40, 66, [], unrelated) == "+a" and planned(40, 80, [], unrelated) == ""
+}
