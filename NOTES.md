@@ -16,4 +16,4 @@
 4. A crash or a power cut never makes the governor forget a job that it paused.
 5. No job is paused until the fan has been asked for all that it's allowed to give.
 6. The jobs that are paused are the cheapest ones that give the cooling needed.
-7. A board or a job that doesn't answer never holds up the fan or the other boards.
+7. A board or a job that doesn't answer never holds up the fan, or the other boards' readings.

@@ -1,5 +1,6 @@
 // Runs the owner's shell lines, which are the governor's only way to reach the shelf.
 import exec
+import tasks
 import ./config { Board, Config, Fan, Job, Percent }
 import ./temperature { Temperature }
 
@@ -33,6 +34,23 @@ pub fn read_temperature(board: Board, timeout: Duration) -> Temperature {
 // The fan's line finds the speed in $SPEED.
 pub fn set_fan(fan: Fan, speed: Percent, timeout: Duration) {
   _ = run(fan.set, timeout, :discard, [exec.Variable { name: "SPEED", value: "{speed}" }])
+}
+
+// Fails unless the job says that it's running.
+pub fn expect_running(job: Job, timeout: Duration) {
+  lines = job.commands else panic("a job that isn't essential has commands")
+  _ = run(lines.is_running, timeout, :discard)
+}
+
+// Asks all the jobs that aren't essential at once, and returns those that say they're running.
+pub fn running_jobs(shelf: Config) -> List<Job> {
+  jobs = shelf.jobs.filter(job => not job.essential)
+  answers = tasks.map(jobs, job => {
+    expect_running(job, shelf.timeout) catch _ { return none }
+    some(copy job)
+  })
+
+  answers.filter_map(answer => copy answer)
 }
 
 pub fn pause(job: Job, timeout: Duration) {

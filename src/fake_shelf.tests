@@ -1,6 +1,9 @@
 // A simulated shelf for the tests of main. It plays `sh`, and understands the config's lines.
 import tasks
 
+// How many degrees each job adds to the top and low boards while it runs.
+const heat: [(Str, Int, Int)] = [("fold", 8, 0), ("video", 8, 0), ("sync", 3, 6)]
+
 // How a command answers. One that's `lost` does its work and then fails, as when ssh is cut off.
 pub type Fault = refused | hangs | lost | slow
 
@@ -18,7 +21,7 @@ pub shared port Shelf = FakeShelf {
 }
 
 pub type FakeShelf {
-  // Each board's temperature in degrees, with the fan off.
+  // Each board's temperature in degrees, with the fan off and every job running.
   base: Map<Text, Int> = Map.of_pairs([("top", 50), ("low", 50)]),
   faults: Map<Text, Fault> = Map(),
   fan_speeds: List<Int> = [0],
@@ -43,7 +46,16 @@ fn FakeShelf.set_running(edit self, job: Str, is_running: Bool) {
 }
 
 // The fan takes off a degree for every 10%.
-fn FakeShelf.millidegrees(self, board: Str) -> Int { @base[board] * 1000 - @fan() * 100 }
+fn FakeShelf.millidegrees(self, board: Str) -> Int {
+  var degrees = @base[board]
+  for (job, top, low) in heat {
+    if @stopped_jobs.has(job) {
+      degrees -= if board == "top" { top } else { low }
+    }
+  }
+
+  degrees * 1000 - @fan() * 100
+}
 
 // Returns the line's exit code and output.
 fn FakeShelf.perform(edit self, line: Str, speed: Text?) -> (u8, Text) {
@@ -54,6 +66,7 @@ fn FakeShelf.perform(edit self, line: Str, speed: Text?) -> (u8, Text) {
       if percent != @fan() { @fan_speeds.push(percent) }
       (0, "")
     }
+    ["probe", job] => (if @stopped_jobs.has(job) { 1 } else { 0 }, "")
     ["pause", job] | ["resume", job] => {
       expect line != "pause dns"  // It's essential.
       @set_running(job, line.starts_with("resume"))

@@ -6,6 +6,27 @@ import ./config { Config, Percent }
 import ./fan { Conditions, Reading }
 import ./sensors
 
+// What this task and the one for jobs tell each other.
+pub shared port FanState = FanRecord { status, note_asked, hold_at_limit }
+
+pub data FanStatus {
+  asked: Percent? = none,  // the latest speed, whether or not the fan took it
+  at_limit_since: MonotonicTime? = none,
+  holds_at_limit: Bool = false,
+}
+
+pub type FanRecord { latest: FanStatus }
+
+pub fn FanRecord.new() -> FanRecord { FanRecord { latest: FanStatus {} } }
+fn FanRecord.status(self) -> FanStatus { @latest }
+fn FanRecord.hold_at_limit(edit self, holds: Bool) { @latest.holds_at_limit = holds }
+
+fn FanRecord.note_asked(edit self, speed: Percent, limit: Percent, now: MonotonicTime) {
+  @latest.asked = speed
+  @latest.at_limit_since = if speed >= limit { some(@latest.at_limit_since else now) } else { none }
+  sensors.news.wake_all()
+}
+
 fn has_alarm(readings: [Reading]) -> Bool { readings.any(reading => reading.is_alarming()) }
 
 // Whether a speed that's chosen now may still be in force during quiet hours. It has to be set,
@@ -39,21 +60,25 @@ fn log_alarm(readings: [Reading]) {
 // Sets the fan at each poll, and as soon as an alarm starts or ends, until the task is canceled. An
 // unchanged speed is sent again, since the board that drives the fan may have restarted.
 pub fn keep_driving(shelf: Config, local: Zone) {
-  var previous_speed: Percent? = none, is_working = true, is_alarmed = false
+  var is_working = true, is_alarmed = false
   while not tasks.is_canceled() {
     readings = sensors.readings(shelf)
     if has_alarm(readings) != is_alarmed { log_alarm(readings) }
     is_alarmed = has_alarm(readings)
 
-    conditions = Conditions { readings, is_quiet: is_quiet(shelf, local), previous_speed }
-    speed = fan.speed(shelf.fan, conditions)
-    is_working = set(shelf, speed, is_working)
-    previous_speed = speed
+    status = FanState.status()
+    conditions = Conditions {
+      readings,
+      is_quiet: is_quiet(shelf, local),
+      holds_at_limit: status.holds_at_limit,
+      previous_speed: status.asked,
+    }
 
-    _ = sensors.polled.wait_until(
-      shelf.poll,
-      () => has_alarm(sensors.readings(shelf)) != is_alarmed,
-    )
+    speed = fan.speed(shelf.fan, conditions)
+    FanState.note_asked(speed, fan.limit(shelf.fan, conditions.is_quiet), Clock.monotonic())
+    is_working = set(shelf, speed, is_working)
+
+    _ = sensors.news.wait_until(shelf.poll, () => has_alarm(sensors.readings(shelf)) != is_alarmed)
   }
 }
 

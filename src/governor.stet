@@ -2,25 +2,37 @@
 import tasks
 import zone { Zone }
 import ./config { Config }
-import ./fan_control
+import ./fan_control { FanRecord, FanState }
+import ./job_control { JobControl }
+import ./pauses
 import ./sensors { LatestSamples, Samples }
+import ./store { Store }
 
-// How long `govern` may need after it's canceled.
-pub fn time_to_stop(shelf: Config) -> Duration { shelf.timeout + 10s }
+// How long `govern` may need after it's canceled: for a pause that's under way, and then for each
+// try at resuming.
+pub fn time_to_stop(shelf: Config) -> Duration {
+  (shelf.timeout + pauses.time_between_tries) * (1 + pauses.final_tries) + 30s
+}
 
 // Governs the shelf until the task is canceled. Returns whether it left everything as it should.
-pub fn govern(shelf: Config, local: Zone) -> Bool {
-  with Samples = LatestSamples.new() {
+pub fn govern(shelf: Config, local: Zone, state: Store) -> Bool {
+  var jobs = JobControl.load(shelf, state)
+  with Samples = LatestSamples.new(), FanState = FanRecord.new() {
     // The fan waits for this first poll, or every start would find the boards unknown.
     answered = sensors.poll_once(shelf)
-    if tasks.is_canceled() { return true }
+    if tasks.is_canceled() { return tasks.uncanceled(forever, () => jobs.finish()) }
 
     _ = tasks.all(
+      () => jobs.keep_governing(),
       () => fan_control.keep_driving(shelf, local),
       () => sensors.keep_polling(shelf, answered),
     )
 
     last_readings = sensors.readings(shelf)
-    tasks.uncanceled(forever, () => fan_control.park(shelf, last_readings))
+    (are_resumed, is_parked) = tasks.uncanceled(forever, () => {
+      tasks.all(() => jobs.finish(), () => fan_control.park(shelf, last_readings))
+    })
+
+    are_resumed and is_parked
   }
 }

@@ -54,7 +54,7 @@ fn run(shelf: Config, state: Store) -> u8 {
   // A signal is the usual way to stop, so the exit code only says whether the tidying up worked.
   grace = governor.time_to_stop(shelf)
   (is_tidy, _) =
-    sockets.until_signal([:int, :term, :hup], grace, () => governor.govern(shelf, local))
+    sockets.until_signal([:int, :term, :hup], grace, () => governor.govern(shelf, local, state))
   if is_tidy { 0 } else { 1 }
 }
 

@@ -1,8 +1,9 @@
 // These tests run the real main on a simulated machine, beside a simulated shelf.
 import time
+import unix
 import server/scenarios {
   CommandResult, HostProcess, becomes_true, consistently, move_clock, read_file, run_command,
-  start_command, wait, write_file,
+  set_disk_fault, start_command, wait, write_file,
 }
 import ./fake_shelf { FakeShelf, Shelf }
 
@@ -131,7 +132,7 @@ test "a fan that fails is tried again, and reported once" with scenarios {
 }
 
 test "on exit the fan is left at its quiet limit, unless a board is critical" with scenarios {
-  (base, parked) = each((50, 40), (76, 40), (95, 100))
+  (base, parked) = each((50, 40), (76, 40), (120, 100))
   with_shelf(() => {
     Shelf.set_base("top", base)
     process = start_at("12:00")
@@ -185,5 +186,151 @@ test "only one governor uses a state folder at a time" with scenarios {
       == CommandResult { exit_code: 2, stderr: "governor: another governor is running\n" }
     expect run_command("--state other resume shelf.json").exit_code == 0
     expect stop(process) == 0
+  })
+}
+
+// With the fan at its quiet limit, the top board is 4 degrees over its target.
+fn start_on_a_hot_night() -> HostProcess {
+  Shelf.set_base("top", 73)
+  start_at("23:00")
+}
+
+fn has_stopped(time: Duration, jobs: Str) -> Bool {
+  becomes_true(time, () => Shelf.stopped() == jobs)
+}
+
+test "the fan gets its chance first, and then the cheapest job is paused" with scenarios {
+  signal = each(unix.SignalKind.term, :int, :hup)
+  with_shelf(() => {
+    process = start_on_a_hot_night()
+    expect consistently(55s, () => Shelf.stopped() == "") and Shelf.fan() == 40
+    expect has_stopped(20s, "fold")
+    wait(30s)
+    process.signal(signal)
+    expect process.wait_for_exit(1s) == 0
+    expect Shelf.job_history() == ["pause fold", "resume fold"] and Shelf.fan_history() == [0, 40]
+  })
+}
+
+test "by day the fan is enough, and no job loses time" with scenarios {
+  with_shelf(() => {
+    Shelf.set_base("top", 73)
+    process = start_at("12:00")
+    wait(5m)
+    expect stop(process) == 0 and Shelf.job_history().is_empty()
+  })
+}
+
+test "a critical board doesn't wait, and its essential job still runs" with scenarios {
+  with_shelf(() => {
+    Shelf.set_base("top", 120)
+    process = start_at("23:00")
+    expect has_stopped(1s, "fold sync video") and Shelf.fan() == 100
+    wait(2m)
+    expect stop(process) == 0 and Shelf.stopped() == ""
+  })
+}
+
+test "a job that its owner stopped is neither paused nor resumed" with scenarios {
+  with_shelf(() => {
+    Shelf.set_running("fold", false)
+    Shelf.set_base("top", 81)
+    process = start_at("23:00")
+    expect has_stopped(80s, "fold video")
+    expect stop(process) == 0 and Shelf.job_history() == ["pause video", "resume video"]
+  })
+}
+
+test "jobs take turns, and resume once the shelf is cool" with scenarios {
+  with_shelf(() => {
+    Shelf.set_running("sync", false)
+    Shelf.set_base("top", 76)
+    process = start_at("23:00")
+    expect has_stopped(80s, "fold sync")
+    expect consistently(5m, () => Shelf.stopped() == "fold sync") and has_stopped(2m, "sync video")
+    expect has_stopped(3m, "fold sync")
+    Shelf.set_base("top", 50)
+    expect has_stopped(80s, "sync") and becomes_true(90s, () => Shelf.fan() == 0)
+    expect stop(process) == 0
+  })
+}
+
+test "a pause that fails is undone in case it worked, and another job is tried" with scenarios {
+  fault = each(fake_shelf.Fault.refused, :hangs, :lost)
+  with_shelf(() => {
+    Shelf.break_line("pause fold", fault)
+    process = start_on_a_hot_night()
+    expect has_stopped(2m, "video") and Shelf.job_history().has("resume fold")
+    expect stop(process) == 0 and Shelf.stopped() == ""
+  })
+}
+
+test "a paused job that someone else resumes is left running" with scenarios {
+  with_shelf(() => {
+    process = start_on_a_hot_night()
+    expect has_stopped(80s, "fold")
+    Shelf.set_running("fold", true)
+    expect has_stopped(80s, "video") and stop(process) == 0 and Shelf.stopped() == ""
+  })
+}
+
+test "a signal during a slow pause waits for it, and then undoes it" with scenarios {
+  with_shelf(() => {
+    Shelf.break_line("pause fold", :slow)
+    process = start_on_a_hot_night()
+    expect becomes_true(80s, () => read_file(paused_file) is not none) and Shelf.stopped() == ""
+    expect stop(process) == 0
+    wait(30s)
+    expect Shelf.job_history() == ["pause fold", "resume fold"]
+  })
+}
+
+test "a job that won't resume on exit is reported, and the next run resumes it" with scenarios {
+  with_shelf(() => {
+    process = start_on_a_hot_night()
+    expect has_stopped(80s, "fold")
+    Shelf.break_line("resume fold", :hangs)
+    expect stop(process) == 1 and process.stderr().contains(`"fold" may still be paused`)
+
+    Shelf.mend_line("resume fold")
+    next = start_at("12:00")
+    expect has_stopped(1s, "") and stop(next) == 0
+  })
+}
+
+test "jobs that hang hold up neither the readings nor the fan" with scenarios {
+  with_shelf(() => {
+    for line in ["probe video", "pause fold", "resume fold"] { Shelf.break_line(line, :hangs) }
+    process = start_on_a_hot_night()
+    wait(1s * each(61, 75, 95))
+    Shelf.set_base("low", 120)
+    expect becomes_true(11s, () => Shelf.fan() == 100)
+    expect stop(process) == 1
+  })
+}
+
+test "with a full disk no job is paused, and the fan still works" with scenarios {
+  with_shelf(() => {
+    process = start_on_a_hot_night()
+    wait(1s)
+    set_disk_fault(:full)
+    wait(2m)
+    expect Shelf.job_history().is_empty() and Shelf.fan() == 40
+    set_disk_fault(:ok)
+    expect has_stopped(11s, "fold") and stop(process) == 0
+  })
+}
+
+test "whatever fails, no paused job is forgotten and no other is resumed" with scenarios {
+  with_shelf(() => {
+    Shelf.set_running("sync", false)
+    Shelf.set_base("top", 120)
+    simulate(() => {
+      process = start_at("23:00")
+      wait(3s)
+      if stop(process) == 0 { expect Shelf.stopped() == "sync" }
+    })
+
+    expect run_command("resume shelf.json").exit_code == 0 and Shelf.stopped() == "sync"
   })
 }

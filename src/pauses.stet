@@ -33,6 +33,13 @@ pub fn Pauses.load(state: Store) -> Pauses {
   Pauses { store: state, holds: Map.of(saved.paused, name => (copy name, Hold.unsure)) }
 }
 
+// The jobs that are known to be paused.
+pub fn Pauses.paused(self) -> List<Text> {
+  @holds.keys().filter(name => @holds[name] is not :unsure)
+}
+
+pub fn Pauses.has_waiting_jobs(self) -> Bool { @holds.any((_, hold) => hold is :kept(_)) }
+
 fn record(state: Store, names: List<Text>) { state.save(file_name, Saved { paused: names }) }
 
 fn try_pause(job: Job, timeout: Duration) -> Bool {
@@ -67,6 +74,11 @@ pub fn Pauses.pause(edit self, jobs: [Job], timeout: Duration) -> List<Text> {
 // Makes a job due to be resumed, if the governor paused it.
 pub fn Pauses.end(edit self, name: Str) {
   if edit @holds.get(name) is some(hold) and hold is :kept(_) { hold = :ending }
+}
+
+// Notes that a paused job seems to be running. It still gets its resume, in case that's wrong.
+pub fn Pauses.doubt(edit self, name: Str) {
+  if edit @holds.get(name) is some(hold) { hold = :unsure }
 }
 
 fn try_resume(shelf: Config, name: Str) -> Bool {

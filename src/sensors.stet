@@ -5,8 +5,8 @@ import ./config { Board, Config }
 import ./fan { Reading }
 import ./temperature { Temperature }
 
-// This is woken after each attempt to read a board.
-pub const polled = tasks.Notify.new()
+// This is woken after each attempt to read a board, and whenever the fan is asked for a speed.
+pub const news = tasks.Notify.new()
 
 pub shared port Samples = LatestSamples { record, get }
 
@@ -54,7 +54,7 @@ pub fn keep_polling(shelf: Config, answered: [Bool]) {
     var is_answering = answered[at]
     while tasks.sleep(shelf.poll) is :woke {
       is_answering = poll(shelf.boards[at], shelf.timeout, is_answering)
-      polled.wake_all()
+      news.wake_all()
     }
   })
 }

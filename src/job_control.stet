@@ -1,0 +1,127 @@
+// The task that pauses and resumes jobs. It decides when to plan, and carries the plans out.
+import cores
+import tasks
+import ./commands
+import ./config { Config, Job }
+import ./fan_control { FanState }
+import ./fan { Reading }
+import ./pauses { Pauses }
+import ./planner { Heater, Plan, Situation, Waiter }
+import ./sensors
+import ./store { Store }
+import ./warmth
+
+pub type JobControl {
+  shelf: Config,
+  pauses: Pauses,
+  last_change: MonotonicTime = MonotonicTime.distant_past(),
+  // When each job last refused to pause or to stay paused.
+  refusals: Map<Text, MonotonicTime> = Map(),
+}
+
+pub fn JobControl.load(shelf: Config, state: Store) -> JobControl {
+  JobControl { shelf, pauses: Pauses.load(state) }
+}
+
+// Whether a board is critical, and the fan has already been asked for everything.
+fn is_emergency(readings: [Reading]) -> Bool {
+  readings.any(reading => reading.is_critical()) and FanState.status().asked == 100
+}
+
+// Takes a turn at each poll, and as soon as an emergency starts, until the task is canceled.
+pub fn JobControl.keep_governing(edit self) {
+  while not tasks.is_canceled() {
+    @resume_due()
+    readings = sensors.readings(@shelf)
+    was_emergency = is_emergency(readings)
+    if was_emergency or (@has_work(readings) and @is_settled()) { @replan(readings) }
+    FanState.hold_at_limit(@needs_fan_at_limit())
+
+    _ = sensors.news.wait_until(@shelf.poll, () => {
+      not was_emergency and is_emergency(sensors.readings(@shelf))
+    })
+  }
+}
+
+// Returns whether every job that the governor paused is running again.
+pub fn JobControl.finish(edit self) -> Bool { @pauses.resume_all(@shelf) }
+
+fn JobControl.has_work(self, readings: [Reading]) -> Bool {
+  @pauses.has_waiting_jobs() or readings.any(reading => reading.is_hot())
+}
+
+// A pause that failed may still have cooled the shelf for a moment. If the fan followed that dip,
+// the next job would have to wait for it to settle again.
+fn JobControl.needs_fan_at_limit(self) -> Bool {
+  now = Clock.monotonic()
+  @pauses.has_waiting_jobs() or @refusals.any((_, refused) => now - refused < @shelf.settle)
+}
+
+// Whether the fan at its limit, and the last plan, have both had time to take effect.
+fn JobControl.is_settled(self) -> Bool {
+  at_limit_since = FanState.status().at_limit_since else return false
+  Clock.monotonic() - max(at_limit_since, @last_change) >= @shelf.settle
+}
+
+fn JobControl.resume_due(edit self) {
+  paused_before = @pauses.paused().size
+  @pauses.resume_due(@shelf)
+  if @pauses.paused().size != paused_before { @last_change = Clock.monotonic() }
+}
+
+fn JobControl.replan(edit self, readings: [Reading]) {
+  running = commands.running_jobs(@shelf)
+  if tasks.is_canceled() { return }
+  for job in running {
+    if @pauses.holds.get(job.name) is some(:kept(_)) {
+      Log.line("{job.name} is running, though it was paused, so it's left alone for a turn")
+      @pauses.doubt(job.name)
+      @refusals[job.name] = Clock.monotonic()
+    }
+  }
+
+  // The search can be long, and mustn't hold up the fan.
+  shelf = @shelf
+  situation = @situation(readings, running)
+  if cores.compute(() => planner.plan(shelf, situation)) is some(plan) { @carry_out(plan) }
+}
+
+fn JobControl.situation(self, readings: [Reading], running: [Job]) -> Situation {
+  now = Clock.monotonic()
+  is_urgent = readings.any(reading => reading.is_critical())
+  time_off = if is_urgent { @shelf.settle } else { max(@shelf.turn, @shelf.settle) }
+  available = running.filter(job => {
+    has_just_refused = @refusals.get(job.name) is some(refused) and now - refused < time_off
+    not has_just_refused and not @pauses.holds.has(job.name)
+  })
+
+  waiting = @shelf.jobs.filter_map(job => {
+    some(:kept(since)) = @pauses.holds.get(job.name) else return none
+    Waiter { heater: @heater(job), waited: now - since }
+  })
+
+  Situation { readings, running: available.map(job => @heater(job)), waiting }
+}
+
+fn JobControl.heater(self, job: Job) -> Heater {
+  Heater { job, warms: @shelf.boards.map(board => warmth.guess(job, board)) }
+}
+
+fn JobControl.carry_out(edit self, plan: Plan) {
+  if not plan.pause.is_empty() {
+    FanState.hold_at_limit(true)
+    refused = @pauses.pause(plan.pause, @shelf.timeout) catch e {
+      if not tasks.is_canceled() { Log.line("can't record a pause, so no job is paused: {e}") }
+      return
+    }
+
+    for name in refused { @refusals[name] = Clock.monotonic() }
+    if refused.size < plan.pause.size { @last_change = Clock.monotonic() }
+    if not refused.is_empty() { return }
+  }
+
+  if plan.resume is some(job) {
+    @pauses.end(job.name)
+    @resume_due()
+  }
+}
