@@ -61,7 +61,7 @@ pub data Job {
 
 pub data JobCommands { is_running: ShellLine, pause: ShellLine, resume: ShellLine }
 
-fn are_distinct(names: [Text]) -> Bool { Set.of(names).size == names.size }
+pub fn are_distinct(names: [Text]) -> Bool { Set.of(names).size == names.size }
 
 pub fn Board.excess(self, now: Temperature) -> Int { now - @target * degree }
 pub fn Board.is_hot(self, now: Temperature) -> Bool { @excess(now) > 0 }

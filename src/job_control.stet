@@ -9,18 +9,20 @@ import ./pauses { Pauses }
 import ./planner { Heater, Plan, Situation, Waiter }
 import ./sensors
 import ./store { Store }
-import ./warmth
+import ./temperature { Warmth }
+import ./warmth { History }
 
 pub type JobControl {
   shelf: Config,
   pauses: Pauses,
+  estimates: Map<Text, List<Warmth>>,
   last_change: MonotonicTime = MonotonicTime.distant_past(),
   // When each job last refused to pause or to stay paused.
   refusals: Map<Text, MonotonicTime> = Map(),
 }
 
 pub fn JobControl.load(shelf: Config, state: Store) -> JobControl {
-  JobControl { shelf, pauses: Pauses.load(state) }
+  JobControl { shelf, pauses: Pauses.load(state), estimates: History {}.estimates(shelf) }
 }
 
 // Whether a board is critical, and the fan has already been asked for everything.
@@ -103,9 +105,7 @@ fn JobControl.situation(self, readings: [Reading], running: [Job]) -> Situation 
   Situation { readings, running: available.map(job => @heater(job)), waiting }
 }
 
-fn JobControl.heater(self, job: Job) -> Heater {
-  Heater { job, warms: @shelf.boards.map(board => warmth.guess(job, board)) }
-}
+fn JobControl.heater(self, job: Job) -> Heater { Heater { job, warms: @estimates[job.name] } }
 
 fn JobControl.carry_out(edit self, plan: Plan) {
   if not plan.pause.is_empty() {

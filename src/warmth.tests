@@ -1,0 +1,77 @@
+import random
+import ./config { Fan }
+
+// Jobs a, b and c are all on the top board.
+const shelf = Config {
+  fan: Fan { set: "fan", quiet_limit: 40 },
+  boards: ["top", "low"].map(name => Board { name, read: "read", target: 65, critical: 80 }),
+  jobs: ["a", "b", "c"].map(name => Job { name, board: "top", essential: true }),
+}
+
+fn History.note(edit self, paused: List<Text>, resumed: List<Text>, top: Int, low: Int = 0) {
+  cooling = Map.of_pairs([("top", top), ("low", low)].map(((name, degrees)) => {
+    (Text(name), Cooling(degrees * degree))
+  }))
+
+  @add(Lesson { paused, resumed, cooling })
+}
+
+// In whole degrees, for the top and low boards.
+fn History.of(self, job: Str) -> List<Int> {
+  @estimates(shelf)[job].map(warmth => (warmth + 500) / degree)
+}
+
+expect History {}.of("a") == [5, 1]
+
+test "a pause and a resume each teach what a job does to every board" {
+  var history = History {}
+  history.note(["a"], [], 12, low: 3)
+  history.note([], ["b"], -7)
+  expect history.of("a") == [12, 3] and history.of("b") == [7, 0] and history.of("c") == [5, 1]
+}
+
+test "jobs that were paused together are told apart by a swap" {
+  var history = History {}
+  history.note(["a", "b"], [], 14, low: 4)
+  expect history.of("a") == [7, 2] and history.of("b") == [7, 2]
+  history.note(["a"], ["b"], 8, low: -4)
+  expect history.of("a") == [11, 0] and history.of("b") == [3, 4]
+}
+
+test "a job that seemed to do nothing still counts on its own board" {
+  var history = History {}
+  history.note(["a"], [], -9, low: -9)
+  expect history.of("a") == [1, 0]
+}
+
+test "a job's old lessons give way to its new ones, and another job's are kept" {
+  var history = History {}
+  history.note(["b"], [], 9)
+  for _ in 0..50 { history.note(["a"], [], 20) }
+  for _ in 0..8 { history.note(["a"], [], 4) }
+  expect history.lessons.size == 9 and history.of("a")[0] == 4 and history.of("b")[0] == 9
+}
+
+test "a lesson is ignored for a board that it missed, or if one of its jobs is gone" {
+  var history = History {}
+  history.add(Lesson { paused: ["a"], resumed: [], cooling: Map.of_pairs([("top", 9000)]) })
+  history.note(["a", "gone"], [], 30, low: 30)
+  expect history.of("a") == [9, 1]
+}
+
+test "the true warmths are found despite noise" (seed: u32) {
+  var rng = random.new(seed), history = History {}
+  truth = List.filled_by(3, _ => 3 + rng.below(20))
+  for round in 0..24 {
+    (one, other) = (round % 3, (round + 1) % 3)
+    (name, other_name) = (shelf.jobs[one].name, shelf.jobs[other].name)
+    noise = rng.below(3) - 1
+    if round % 2 == 0 {
+      history.note([name], [], truth[one] + noise)
+    } else {
+      history.note([name], [other_name], truth[one] - truth[other] + noise)
+    }
+  }
+
+  for at, job in shelf.jobs { expect (history.of(job.name)[0] - truth[at]).abs() <= 2 }
+}
