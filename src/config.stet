@@ -28,7 +28,10 @@ pub data Config {
     are_distinct(boards.map(board => board.name)), "two boards have the same name",
     are_distinct(jobs.map(job => job.name)), "two jobs have the same name",
     jobs.all(job => boards.any(board => board.name == job.board)),
-    "a job's board isn't one of the boards"
+    "a job's board isn't one of the boards",
+    // Otherwise a reading from before a pause could be taken for its result.
+    settle >= (poll + timeout) * 2,
+    "settle_seconds has to be at least 2 × (poll_seconds + timeout_seconds)"
 
 pub Config is Json {
   poll as "poll_seconds"

@@ -33,6 +33,7 @@ test "a config that makes no sense is refused, with the reason" {
     (`"07:00"`, `"22:00"`, "are the same"),
     (`"cost": 2`, `"cost": 0`, "cost"),
     (`"set": "fan"`, `"set": " "`, "blank"),
+    ("0.5", "81", "at least 2"),
     ("0.5", "0", "more than 0"),
   )
   var message = ""

@@ -1,14 +1,12 @@
 // A simulated shelf for the tests of main. It plays `sh`, and understands the config's lines.
 import tasks
 
-// How many degrees each job adds to the top and low boards while it runs.
-const heat: [(Str, Int, Int)] = [("fold", 8, 0), ("video", 8, 0), ("sync", 3, 6)]
-
 // How a command answers. One that's `lost` does its work and then fails, as when ssh is cut off.
 pub type Fault = refused | hangs | lost | slow
 
 pub shared port Shelf = FakeShelf {
   set_base,
+  set_heat,
   break_line,
   mend_line,
   fault,
@@ -23,6 +21,9 @@ pub shared port Shelf = FakeShelf {
 pub type FakeShelf {
   // Each board's temperature in degrees, with the fan off and every job running.
   base: Map<Text, Int> = Map.of_pairs([("top", 50), ("low", 50)]),
+  // How many degrees each job adds to the top and low boards while it runs.
+  heat: Map<Text, (Int, Int)> =
+    Map.of_pairs([("fold", (8, 0)), ("video", (8, 0)), ("sync", (3, 6))]),
   faults: Map<Text, Fault> = Map(),
   fan_speeds: List<Int> = [0],
   stopped_jobs: Set<Text> = Set(),
@@ -31,6 +32,7 @@ pub type FakeShelf {
 
 pub fn FakeShelf.new() -> FakeShelf { FakeShelf {} }
 fn FakeShelf.set_base(edit self, board: Str, degrees: Int) { @base[board] = degrees }
+fn FakeShelf.set_heat(edit self, job: Str, top: Int, low: Int) { @heat[job] = (top, low) }
 fn FakeShelf.break_line(edit self, line: Str, fault: Fault) { @faults[line] = fault }
 fn FakeShelf.mend_line(edit self, line: Str) { @faults.swap_remove(line) }
 fn FakeShelf.fault(self, line: Str) -> Fault? { copy @faults.get(line) }
@@ -48,7 +50,7 @@ fn FakeShelf.set_running(edit self, job: Str, is_running: Bool) {
 // The fan takes off a degree for every 10%.
 fn FakeShelf.millidegrees(self, board: Str) -> Int {
   var degrees = @base[board]
-  for (job, top, low) in heat {
+  for job, (top, low) in @heat {
     if @stopped_jobs.has(job) {
       degrees -= if board == "top" { top } else { low }
     }

@@ -7,11 +7,12 @@ import ./fan { Conditions, Reading }
 import ./sensors
 
 // What this task and the one for jobs tell each other.
-pub shared port FanState = FanRecord { status, note_asked, hold_at_limit }
+pub shared port FanState = FanRecord { status, note_asked, note_change, hold_at_limit }
 
 pub data FanStatus {
   asked: Percent? = none,  // the latest speed, whether or not the fan took it
   at_limit_since: MonotonicTime? = none,
+  steady_since: MonotonicTime = MonotonicTime.distant_past(),
   holds_at_limit: Bool = false,
 }
 
@@ -20,8 +21,10 @@ pub type FanRecord { latest: FanStatus }
 pub fn FanRecord.new() -> FanRecord { FanRecord { latest: FanStatus {} } }
 fn FanRecord.status(self) -> FanStatus { @latest }
 fn FanRecord.hold_at_limit(edit self, holds: Bool) { @latest.holds_at_limit = holds }
+fn FanRecord.note_change(edit self, now: MonotonicTime) { @latest.steady_since = now }
 
 fn FanRecord.note_asked(edit self, speed: Percent, limit: Percent, now: MonotonicTime) {
+  if @latest.asked != speed { @note_change(now) }
   @latest.asked = speed
   @latest.at_limit_since = if speed >= limit { some(@latest.at_limit_since else now) } else { none }
   sensors.news.wake_all()
@@ -44,7 +47,11 @@ fn set(shelf: Config, speed: Percent, was_working: Bool) -> Bool {
     return false
   }
 
-  if not was_working { Log.line("the fan answers again") }
+  if not was_working {
+    Log.line("the fan answers again")
+    FanState.note_change(Clock.monotonic())  // It may have been at any speed meanwhile.
+  }
+
   true
 }
 

@@ -10,19 +10,31 @@ import ./planner { Heater, Plan, Situation, Waiter }
 import ./sensors
 import ./store { Store }
 import ./temperature { Warmth }
-import ./warmth { History }
+import ./trial { Snapshot, Trial }
+import ./warmth { History, Lesson }
 
 pub type JobControl {
   shelf: Config,
+  store: Store,
   pauses: Pauses,
+  history: History,
   estimates: Map<Text, List<Warmth>>,
+  // The latest plan, until its result has been seen.
+  trial: Trial? = none,
   last_change: MonotonicTime = MonotonicTime.distant_past(),
   // When each job last refused to pause or to stay paused.
   refusals: Map<Text, MonotonicTime> = Map(),
 }
 
 pub fn JobControl.load(shelf: Config, state: Store) -> JobControl {
-  JobControl { shelf, pauses: Pauses.load(state), estimates: History {}.estimates(shelf) }
+  history = History.load(state)
+  JobControl {
+    shelf,
+    store: state,
+    pauses: Pauses.load(state),
+    history,
+    estimates: history.estimates(shelf),
+  }
 }
 
 // Whether a board is critical, and the fan has already been asked for everything.
@@ -48,15 +60,17 @@ pub fn JobControl.keep_governing(edit self) {
 // Returns whether every job that the governor paused is running again.
 pub fn JobControl.finish(edit self) -> Bool { @pauses.resume_all(@shelf) }
 
+fn JobControl.is_busy(self) -> Bool { @pauses.has_waiting_jobs() or @trial is not none }
+
 fn JobControl.has_work(self, readings: [Reading]) -> Bool {
-  @pauses.has_waiting_jobs() or readings.any(reading => reading.is_hot())
+  @is_busy() or readings.any(reading => reading.is_hot())
 }
 
 // A pause that failed may still have cooled the shelf for a moment. If the fan followed that dip,
 // the next job would have to wait for it to settle again.
 fn JobControl.needs_fan_at_limit(self) -> Bool {
   now = Clock.monotonic()
-  @pauses.has_waiting_jobs() or @refusals.any((_, refused) => now - refused < @shelf.settle)
+  @is_busy() or @refusals.any((_, refused) => now - refused < @shelf.settle)
 }
 
 // Whether the fan at its limit, and the last plan, have both had time to take effect.
@@ -72,8 +86,35 @@ fn JobControl.resume_due(edit self) {
 }
 
 fn JobControl.replan(edit self, readings: [Reading]) {
+  fan_steady_since = FanState.status().steady_since
   running = commands.running_jobs(@shelf)
   if tasks.is_canceled() { return }
+  snapshot = Snapshot {
+    readings,
+    running: Set.of(running.map(job => Text(job.name))),
+    fan_steady_since,
+  }
+
+  if @trial.take()?.lesson(snapshot, @shelf.settle) is some(lesson) { @learn(lesson) }
+  @doubt_pauses(running)
+
+  // The search can be long, and mustn't hold up the fan.
+  shelf = @shelf
+  situation = @situation(readings, running)
+  plan = cores.compute(() => planner.plan(shelf, situation)) else return
+  started = Clock.monotonic()
+  was_settled = @is_settled()
+  @carry_out(plan)
+  if was_settled and @last_change >= started { @trial = Trial { before: snapshot, plan, started } }
+}
+
+fn JobControl.learn(edit self, lesson: Lesson) {
+  @history.add(lesson)
+  @estimates = @history.estimates(@shelf)
+  @history.save(@store) catch e { Log.line("can't save what was learned: {e}") }
+}
+
+fn JobControl.doubt_pauses(edit self, running: [Job]) {
   for job in running {
     if @pauses.holds.get(job.name) is some(:kept(_)) {
       Log.line("{job.name} is running, though it was paused, so it's left alone for a turn")
@@ -81,11 +122,6 @@ fn JobControl.replan(edit self, readings: [Reading]) {
       @refusals[job.name] = Clock.monotonic()
     }
   }
-
-  // The search can be long, and mustn't hold up the fan.
-  shelf = @shelf
-  situation = @situation(readings, running)
-  if cores.compute(() => planner.plan(shelf, situation)) is some(plan) { @carry_out(plan) }
 }
 
 fn JobControl.situation(self, readings: [Reading], running: [Job]) -> Situation {

@@ -7,14 +7,15 @@ import settings
 import sockets
 import system
 import tasks
-import unicode
 import zone
 import ./commands
 import ./config { Config }
+import ./fan { Reading }
 import ./governor
 import ./pauses { Pauses }
 import ./store { Store }
-import ./temperature
+import ./tables
+import ./warmth { History }
 
 // Keeps a shelf of small computers cool, with one fan and by pausing background jobs.
 data Options {
@@ -23,9 +24,10 @@ data Options {
 }
 
 type Action =
-  | run(config: cli.File)     // govern the shelf until Ctrl-C or SIGTERM
-  | check(config: cli.File)   // read each board once, and change nothing
-  | resume(config: cli.File)  // resume the jobs that a killed governor left paused
+  | run(config: cli.File)      // govern the shelf until Ctrl-C or SIGTERM
+  | check(config: cli.File)    // read each board once, and change nothing
+  | resume(config: cli.File)   // resume the jobs that a killed governor left paused
+  | learned(config: cli.File)  // show how much each job warms each board
 
 Options is cli.Cli { state as "--state FOLDER", command as "COMMAND" }
 
@@ -66,31 +68,31 @@ fn resume(shelf: Config, state: Store) -> u8 {
 
 fn check(shelf: Config) -> u8 {
   readings = tasks.map(shelf.boards, board => {
-    some(commands.read_temperature(board, shelf.timeout)) catch e {
+    now = some(commands.read_temperature(board, shelf.timeout)) catch e {
       Log.line("can't read {board.name}: {e}")
       none
     }
+
+    Reading { board, now }
   })
 
-  var rows: List<List<Text>> = [["board", "°C", "state"]]
-  for at, board in shelf.boards {
-    rows.push(match readings[at] {
-      none => [board.name, "?", "unknown"]
-      some(now) if board.is_critical(now) => [board.name, temperature.show(now), "critical"]
-      some(now) if board.is_hot(now) => [board.name, temperature.show(now), "hot"]
-      some(now) => [board.name, temperature.show(now), "ok"]
-    })
-  }
-
-  io.write_stdout(unicode.format_table(rows, [:left, :right]))
-  if readings.has(none) { 1 } else { 0 }
+  io.write_stdout(tables.boards(readings))
+  if readings.any(reading => reading.now is none) { 1 } else { 0 }
 }
+
+fn show_learned(shelf: Config, state: Store) -> u8 {
+  io.write_stdout(tables.warmths(shelf, History.load(state)))
+  0
+}
+
+fn read_config(file: cli.File) -> Config { settings.json_file<Config>(file.path()) }
 
 fn perform(options: Options) -> u8 {
   match options.command {
-    :run(file) => run(settings.json_file<Config>(file.path()), open_store(options))
-    :resume(file) => resume(settings.json_file<Config>(file.path()), open_store(options))
-    :check(file) => check(settings.json_file<Config>(file.path()))
+    :run(file) => run(read_config(file), open_store(options))
+    :resume(file) => resume(read_config(file), open_store(options))
+    :learned(file) => show_learned(read_config(file), open_store(options))
+    :check(file) => check(read_config(file))
   }
 }
 

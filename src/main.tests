@@ -334,3 +334,39 @@ test "whatever fails, no paused job is forgotten and no other is resumed" with s
     expect run_command("resume shelf.json").exit_code == 0 and Shelf.stopped() == "sync"
   })
 }
+
+test "it learns which job heats a neighbor, and remembers that in its next run" with scenarios {
+  with_shelf(() => {
+    // The low board's job does far more to the top board than the top's own jobs do.
+    Shelf.set_heat("fold", 1, 0)
+    Shelf.set_heat("video", 1, 0)
+    Shelf.set_heat("sync", 9, 6)
+    first = start_on_a_hot_night()
+    for _ in 0..2 { wait(10m) }
+    expect stop(first) == 0
+    expect run_command("learned shelf.json").stdout == """
+      °C added by  top  low  lessons
+      fold         1.0  0.0        2
+      video        1.0  0.0        2
+      sync         9.0  6.0        8
+
+      """
+
+    before = Shelf.job_history().size
+    second = start_at("23:00")
+    wait(3m)
+    expect Shelf.job_history()[before..] == ["pause sync"] and stop(second) == 0
+  })
+}
+
+test "a job that drives its board to critical isn't resumed into that again" with scenarios {
+  with_shelf(() => {
+    for job in ["video", "sync"] { Shelf.set_running(job, false) }
+    Shelf.set_heat("fold", 35, 0)
+    Shelf.set_base("top", 100)
+    process = start_at("23:00")
+    for _ in 0..3 { wait(10m) }
+    expect Shelf.job_history() == ["pause fold", "resume fold", "pause fold"]
+    expect Shelf.fan_history() == [0, 100, 40, 100, 40] and stop(process) == 0
+  })
+}

@@ -1,7 +1,10 @@
 // Learns how much each job warms each board, from what happened after past pauses and resumes.
 import json { Json }
 import ./config { Board, Config, Job, are_distinct }
+import ./store { Store }
 import ./temperature { Warmth, degree }
+
+const file_name = "lessons.json"
 
 // Older lessons are dropped, so that the estimates follow a job whose work changes.
 const lessons_per_job = 8
@@ -25,6 +28,9 @@ pub data Lesson { paused: List<Text>, resumed: List<Text>, cooling: Map<Text, Co
 pub data History { lessons: List<Lesson> = [] }
 
 pub History is Json { is_saved = true }
+
+pub fn History.load(state: Store) -> History { state.load<History>(file_name) else History {} }
+pub fn History.save(self, state: Store) { state.save(file_name, self) }
 
 pub fn Lesson.is_about(self, job: Text) -> Bool { @paused.has(job) or @resumed.has(job) }
 
