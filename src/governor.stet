@@ -16,7 +16,7 @@ pub fn time_to_stop(shelf: Config) -> Duration {
 
 // Governs the shelf until the task is canceled. Returns whether it left everything as it should.
 pub fn govern(shelf: Config, local: Zone, state: Store) -> Bool {
-  var jobs = JobControl.load(shelf, state)
+  var jobs = JobControl.load(shelf, local, state)
   with Samples = LatestSamples.new(), FanState = FanRecord.new() {
     // The fan waits for this first poll, or every start would find the boards unknown.
     answered = sensors.poll_once(shelf)

@@ -1,10 +1,12 @@
 // The task that pauses and resumes jobs. It decides when to plan, and carries the plans out.
 import cores
 import tasks
+import zone { Zone }
 import ./commands
 import ./config { Config, Job }
 import ./fan_control { FanState }
 import ./fan { Reading }
+import ./ledger { Meter }
 import ./pauses { Pauses }
 import ./planner { Heater, Plan, Situation, Waiter }
 import ./sensors
@@ -17,6 +19,7 @@ pub type JobControl {
   shelf: Config,
   store: Store,
   pauses: Pauses,
+  meter: Meter,
   history: History,
   estimates: Map<Text, List<Warmth>>,
   // The latest plan, until its result has been seen.
@@ -26,12 +29,13 @@ pub type JobControl {
   refusals: Map<Text, MonotonicTime> = Map(),
 }
 
-pub fn JobControl.load(shelf: Config, state: Store) -> JobControl {
+pub fn JobControl.load(shelf: Config, local: Zone, state: Store) -> JobControl {
   history = History.load(state)
   JobControl {
     shelf,
     store: state,
     pauses: Pauses.load(state),
+    meter: Meter.load(state, local),
     history,
     estimates: history.estimates(shelf),
   }
@@ -50,6 +54,8 @@ pub fn JobControl.keep_governing(edit self) {
     was_emergency = is_emergency(readings)
     if was_emergency or (@has_work(readings) and @is_settled()) { @replan(readings) }
     FanState.hold_at_limit(@needs_fan_at_limit())
+    @meter.count(@pauses.paused())
+    if not tasks.is_canceled() { @meter.save_if_due() }
 
     _ = sensors.news.wait_until(@shelf.poll, () => {
       not was_emergency and is_emergency(sensors.readings(@shelf))
@@ -57,8 +63,12 @@ pub fn JobControl.keep_governing(edit self) {
   }
 }
 
-// Returns whether every job that the governor paused is running again.
-pub fn JobControl.finish(edit self) -> Bool { @pauses.resume_all(@shelf) }
+// Returns whether every job that the governor paused is running again, and its lost time is saved.
+pub fn JobControl.finish(edit self) -> Bool {
+  are_resumed = @pauses.resume_all(@shelf)
+  @meter.count([])
+  @meter.save() and are_resumed
+}
 
 fn JobControl.is_busy(self) -> Bool { @pauses.has_waiting_jobs() or @trial is not none }
 
@@ -82,7 +92,12 @@ fn JobControl.is_settled(self) -> Bool {
 fn JobControl.resume_due(edit self) {
   paused_before = @pauses.paused().size
   @pauses.resume_due(@shelf)
-  if @pauses.paused().size != paused_before { @last_change = Clock.monotonic() }
+  if @pauses.paused().size != paused_before { @note_change() }
+}
+
+fn JobControl.note_change(edit self) {
+  @last_change = Clock.monotonic()
+  @meter.count(@pauses.paused())
 }
 
 fn JobControl.replan(edit self, readings: [Reading]) {
@@ -138,7 +153,13 @@ fn JobControl.situation(self, readings: [Reading], running: [Job]) -> Situation 
     Waiter { heater: @heater(job), waited: now - since }
   })
 
-  Situation { readings, running: available.map(job => @heater(job)), waiting }
+  // Among like jobs, the one that has lost the least today is the next to be paused.
+  lost = Map.of(available, job => (copy job.name, @meter.lost_today(job.name)))
+  Situation {
+    readings,
+    running: available.sorted_by(job => lost[job.name]).map(job => @heater(job)),
+    waiting,
+  }
 }
 
 fn JobControl.heater(self, job: Job) -> Heater { Heater { job, warms: @estimates[job.name] } }
@@ -152,7 +173,7 @@ fn JobControl.carry_out(edit self, plan: Plan) {
     }
 
     for name in refused { @refusals[name] = Clock.monotonic() }
-    if refused.size < plan.pause.size { @last_change = Clock.monotonic() }
+    if refused.size < plan.pause.size { @note_change() }
     if not refused.is_empty() { return }
   }
 

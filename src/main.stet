@@ -12,6 +12,7 @@ import ./commands
 import ./config { Config }
 import ./fan { Reading }
 import ./governor
+import ./ledger { Ledger }
 import ./pauses { Pauses }
 import ./store { Store }
 import ./tables
@@ -24,11 +25,19 @@ data Options {
 }
 
 type Action =
-  | run(config: cli.File)      // govern the shelf until Ctrl-C or SIGTERM
-  | check(config: cli.File)    // read each board once, and change nothing
-  | resume(config: cli.File)   // resume the jobs that a killed governor left paused
-  | learned(config: cli.File)  // show how much each job warms each board
+  | run(config: cli.File)             // govern the shelf until Ctrl-C or SIGTERM
+  | check(config: cli.File)           // read each board once, and change nothing
+  | resume(config: cli.File)          // resume the jobs that a killed governor left paused
+  | report(config: cli.File, Report)  // show the running time that each job lost each day
+  | learned(config: cli.File)         // show how much each job warms each board
 
+data Report {
+  days: Days = 7,  // how many days to show, up to today
+}
+
+type Days = Int where 1 <= it <= 36_500
+
+Report is cli.Cli
 Options is cli.Cli { state as "--state FOLDER", command as "COMMAND" }
 
 data AlreadyRunning {}
@@ -80,6 +89,13 @@ fn check(shelf: Config) -> u8 {
   if readings.any(reading => reading.now is none) { 1 } else { 0 }
 }
 
+fn report(shelf: Config, state: Store, days: Days) -> u8 {
+  today = zone.local(system.time_zone()).to_local(Clock.now()).date
+  first = today.plus_days(1 - days) else panic("the clock is past the year 100")
+  io.write_stdout(tables.lost_time(shelf, Ledger.load(state), first.through(today)))
+  0
+}
+
 fn show_learned(shelf: Config, state: Store) -> u8 {
   io.write_stdout(tables.warmths(shelf, History.load(state)))
   0
@@ -91,6 +107,7 @@ fn perform(options: Options) -> u8 {
   match options.command {
     :run(file) => run(read_config(file), open_store(options))
     :resume(file) => resume(read_config(file), open_store(options))
+    :report(file, Report { days }) => report(read_config(file), open_store(options), days)
     :learned(file) => show_learned(read_config(file), open_store(options))
     :check(file) => check(read_config(file))
   }

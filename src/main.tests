@@ -370,3 +370,46 @@ test "a job that drives its board to critical isn't resumed into that again" wit
     expect Shelf.fan_history() == [0, 100, 40, 100, 40] and stop(process) == 0
   })
 }
+
+test "the report shows what each job lost each day, over several runs" with scenarios {
+  with_shelf(() => {
+    Shelf.set_base("top", 73)
+    for (start, paused_for) in [("23:58", 3m), ("01:00", 30s)] {
+      process = start_at(start)
+      expect becomes_true(80s, () => Shelf.stopped() == "fold")
+      wait(paused_for)
+      expect stop(process) == 0
+    }
+
+    stdout = """
+      time lost      fold  video  sync
+      2027-02-28        -      -     -
+      2027-03-01  0:01:00      -     -
+      2027-03-02  0:02:31      -     -
+      total       0:03:31      -     -
+
+      """
+    expect run_command("report shelf.json --days 3") == CommandResult { stdout }
+  })
+}
+
+test "lost time is saved each minute, and a jump in the date adds none" with scenarios {
+  with_shelf(() => {
+    Shelf.set_base("top", 73)
+    process = start_at("01:00")
+    expect has_stopped(80s, "fold")
+    move_clock(2h)
+    wait(75s)
+    expect run_command("report shelf.json").stdout.contains("total       0:01:00")
+    expect stop(process) == 0
+  })
+}
+
+test "the report keeps a job that has left the config" with scenarios {
+  with_shelf(() => {
+    write_file("state/shelf-governor/lost.json", `{"lost_ms":{"2027-03-01":{"old":90061000}}}`)
+    lines = run_command("report shelf.json --days 1").stdout.lines().map(line => Text(line))
+    expect lines[0] == "time lost   fold  video  sync       old"
+    expect lines[1] == "2027-03-01     -      -     -  25:01:01"
+  })
+}

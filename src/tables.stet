@@ -1,7 +1,9 @@
 // The tables that the commands print.
+import time { Date }
 import unicode
 import ./config { Config }
 import ./fan { Reading }
+import ./ledger { Ledger }
 import ./temperature
 import ./warmth { History }
 
@@ -38,4 +40,34 @@ pub fn warmths(shelf: Config, history: History) -> Text {
   }
 
   format_numbers(rows)
+}
+
+fn hours_minutes_seconds(lost: Duration) -> Text {
+  if lost == 0s { return "-" }
+  seconds = (lost + 500ms).seconds()
+  "{seconds / 3600}:{(seconds / 60 % 60).zero_pad(2)}:{(seconds % 60).zero_pad(2)}"
+}
+
+// Has a column for each job that may be paused, and for any other that lost time on these days.
+pub fn lost_time(shelf: Config, ledger: Ledger, days: [Date]) -> Text {
+  var jobs = shelf.jobs.filter(job => not job.essential).map(job => Text(job.name))
+  for day in days {
+    for job, _ in ledger.lost_ms.get(day) else continue { jobs.push_unique(job) }
+  }
+
+  var rows: List<List<Text>> = [["time lost"]], totals = List.filled(jobs.size, 0s)
+  rows[0].extend(jobs)
+  for day in days {
+    var row: List<Text> = ["{day}"]
+    for at, job in jobs {
+      row.push(hours_minutes_seconds(ledger.lost(day, job)))
+      totals[at] += ledger.lost(day, job)
+    }
+
+    rows.push(row)
+  }
+
+  var last_row: List<Text> = ["total"]
+  last_row.append(totals.map(total => hours_minutes_seconds(total)))
+  format_numbers(rows + [last_row])
 }

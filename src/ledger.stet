@@ -1,0 +1,82 @@
+// Adds up the running time that each job loses, by local date.
+import json { Json }
+import time { Date }
+import zone { Zone }
+import ./store { Store }
+
+const file_name = "lost.json"
+
+// The state may be on an SD card, which wears out if it's written at every poll.
+const time_between_saves = 1m
+
+pub data Ledger { lost_ms: Map<Date, Map<Text, time.Milliseconds>> = Map() }
+
+pub Ledger is Json { is_saved = true }
+
+pub fn Ledger.load(state: Store) -> Ledger { state.load<Ledger>(file_name) else Ledger {} }
+
+pub fn Ledger.lost(self, day: Date, job: Str) -> Duration { @lost_ms.get(day)?.get(job) else 0s }
+
+// Charges a job for the time from `start` to `end`, which may run past midnight.
+fn Ledger.charge(edit self, job: Str, start: Moment, end: Moment, local: Zone) {
+  var from = start
+  while from < end {
+    day = local.to_local(from).date
+    midnight = day.plus_days(1).map(next => local.start_of_day(next)) else end
+
+    // Where clocks go back across midnight, the next day may have started once already.
+    until = if from < midnight { min(midnight, end) } else { end }
+    @lost_ms.get_or_insert(day, Map()).get_or_insert(job, 0s) += until - from
+    from = until
+  }
+}
+
+// Keeps the ledger while the governor runs. It measures by the steady clock, since a small computer
+// often sets its date only after it has started.
+pub type Meter {
+  store: Store,
+  local: Zone,
+  ledger: Ledger,
+  paused: List<Text> = [],
+  counted_until: MonotonicTime,
+  last_save: MonotonicTime = MonotonicTime.distant_past(),
+  is_saved: Bool = true,
+}
+
+pub fn Meter.load(state: Store, local: Zone) -> Meter {
+  Meter { store: state, local, ledger: Ledger.load(state), counted_until: Clock.monotonic() }
+}
+
+pub fn Meter.lost_today(self, job: Str) -> Duration {
+  @ledger.lost(@local.to_local(Clock.now()).date, job)
+}
+
+// Charges the jobs that were paused at the last call, and notes which are paused now.
+pub fn Meter.count(edit self, take paused_now: List<Text>) {
+  now = Clock.monotonic()
+  end = Clock.now()
+  for job in @paused {
+    @ledger.charge(job, end - (now - @counted_until), end, @local)
+    @is_saved = false
+  }
+
+  @paused = paused_now
+  @counted_until = now
+}
+
+pub fn Meter.save_if_due(edit self) {
+  if Clock.monotonic() - @last_save >= time_between_saves { _ = @save() }
+}
+
+// Returns whether all that has been counted is saved.
+pub fn Meter.save(edit self) -> Bool {
+  if @is_saved { return true }
+  @last_save = Clock.monotonic()
+  @store.save(file_name, @ledger) catch e {
+    Log.line("can't save the lost time: {e}")
+    return false
+  }
+
+  @is_saved = true
+  true
+}
