@@ -37,7 +37,7 @@ pub fn set_fan(fan: Fan, speed: Percent, timeout: Duration) {
 }
 
 // Fails unless the job says that it's running.
-pub fn expect_running(job: Job, timeout: Duration) {
+fn expect_running(job: Job, timeout: Duration) {
   lines = job.commands else panic("a job that isn't essential has commands")
   _ = run(lines.is_running, timeout, :discard)
 }

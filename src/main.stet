@@ -26,7 +26,7 @@ data Options {
 
 type Action =
   | run(config: cli.File)             // govern the shelf until Ctrl-C or SIGTERM
-  | check(config: cli.File)           // read each board once, and change nothing
+  | check(config: cli.File)           // ask each board and job once, and change nothing
   | resume(config: cli.File)          // resume the jobs that a killed governor left paused
   | report(config: cli.File, Report)  // show the running time that each job lost each day
   | learned(config: cli.File)         // show how much each job warms each board
@@ -85,7 +85,7 @@ fn check(shelf: Config) -> u8 {
     Reading { board, now }
   })
 
-  io.write_stdout(tables.boards(readings))
+  io.write_stdout(tables.boards(readings) + "\n" + tables.jobs(shelf, commands.running_jobs(shelf)))
   if readings.any(reading => reading.now is none) { 1 } else { 0 }
 }
 

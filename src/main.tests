@@ -38,10 +38,22 @@ fn stop(process: HostProcess) -> Int? {
   process.wait_for_exit(5m)
 }
 
-test "check shows each board's temperature" with scenarios {
+test "check shows each board's temperature and each job's state" with scenarios {
   with_shelf(() => {
-    Shelf.set_base("top", 66)
-    stdout = "board    °C  state\ntop    66.0  hot\nlow    50.0  ok\n"
+    Shelf.set_base("top", 74)
+    Shelf.set_running("video", false)
+    stdout = """
+      board    °C  state
+      top    66.0  hot
+      low    50.0  ok
+
+      job    board  state
+      dns    top    essential
+      fold   top    running
+      video  top    not running
+      sync   low    running
+
+      """
     expect run_command("check shelf.json") == CommandResult { stdout }
   })
 }
@@ -52,7 +64,9 @@ test "check says which board can't be read" with scenarios {
     Shelf.set_base("top", 80)
     Shelf.break_line("read low", fault)
     result = run_command("check shelf.json")
-    expect result.stdout == "board    °C  state\ntop    80.0  critical\nlow       ?  unknown\n"
+    expect result.stdout.starts_with(
+      "board    °C  state\ntop    80.0  critical\nlow       ?  unknown\n\n"
+    )
     expect result.exit_code == 1 and result.stderr.contains("can't read low")
   })
 }

@@ -1,7 +1,7 @@
 // The tables that the commands print.
 import time { Date }
 import unicode
-import ./config { Config }
+import ./config { Config, Job }
 import ./fan { Reading }
 import ./ledger { Ledger }
 import ./temperature
@@ -27,6 +27,17 @@ pub fn boards(readings: [Reading]) -> Text {
   unicode.format_table(rows, [:left, :right])
 }
 
+// `running` has only the jobs that may be paused.
+pub fn jobs(shelf: Config, running: [Job]) -> Text {
+  var rows: List<List<Text>> = [["job", "board", "state"]]
+  for job in shelf.jobs {
+    activity = if running.has(job) { "running" } else { "not running" }
+    rows.push([job.name, job.board, if job.essential { "essential" } else { activity }])
+  }
+
+  unicode.format_table(rows, [])
+}
+
 pub fn warmths(shelf: Config, history: History) -> Text {
   estimates = history.estimates(shelf)
   var rows: List<List<Text>> = [["°C added by"]]
@@ -50,16 +61,16 @@ fn hours_minutes_seconds(lost: Duration) -> Text {
 
 // Has a column for each job that may be paused, and for any other that lost time on these days.
 pub fn lost_time(shelf: Config, ledger: Ledger, days: [Date]) -> Text {
-  var jobs = shelf.jobs.filter(job => not job.essential).map(job => Text(job.name))
+  var names = shelf.jobs.filter(job => not job.essential).map(job => Text(job.name))
   for day in days {
-    for job, _ in ledger.lost_ms.get(day) else continue { jobs.push_unique(job) }
+    for job, _ in ledger.lost_ms.get(day) else continue { names.push_unique(job) }
   }
 
-  var rows: List<List<Text>> = [["time lost"]], totals = List.filled(jobs.size, 0s)
-  rows[0].extend(jobs)
+  var rows: List<List<Text>> = [["time lost"]], totals = List.filled(names.size, 0s)
+  rows[0].extend(names)
   for day in days {
     var row: List<Text> = ["{day}"]
-    for at, job in jobs {
+    for at, job in names {
       row.push(hours_minutes_seconds(ledger.lost(day, job)))
       totals[at] += ledger.lost(day, job)
     }
