@@ -1,4 +1,5 @@
 // A simulated shelf for the tests of main. It plays `sh`, and understands the config's lines.
+import random
 import tasks
 
 // How a command answers. One that's `lost` does its work and then fails, as when ssh is cut off.
@@ -7,6 +8,8 @@ pub type Fault = refused | hangs | lost | slow
 pub shared port Shelf = FakeShelf {
   set_base,
   set_heat,
+  add_lag_and_noise,
+  peak,
   break_line,
   mend_line,
   fault,
@@ -28,7 +31,13 @@ pub type FakeShelf {
   fan_speeds: List<Int> = [0],
   stopped_jobs: Set<Text> = Set(),
   job_lines: List<Text> = [],
+  physics: Physics? = none,
 }
+
+// With this, a board takes time to warm and cool, and its sensor is off by up to half a degree.
+type Physics { rng: random.Rng, actual: Map<Text, F64>, updated: MonotonicTime, peak: F64 = 0.0 }
+
+const time_constant = 25s
 
 pub fn FakeShelf.new() -> FakeShelf { FakeShelf {} }
 fn FakeShelf.set_base(edit self, board: Str, degrees: Int) { @base[board] = degrees }
@@ -59,10 +68,37 @@ fn FakeShelf.millidegrees(self, board: Str) -> Int {
   degrees * 1000 - @fan() * 100
 }
 
+fn FakeShelf.add_lag_and_noise(edit self, seed: Int, now: MonotonicTime) {
+  actual = Map.of(@base.keys(), board => (copy board, 45_000.0))
+  @physics = Physics { rng: random.new(seed), actual, updated: now }
+}
+
+fn FakeShelf.peak(self) -> F64 {
+  (@physics?.peak else panic("only physics has a peak")) / 1000.0
+}
+
+fn FakeShelf.advance(edit self, now: MonotonicTime) {
+  resting = Map.of(@base.keys(), board => (copy board, F64(@millidegrees(board))))
+  edit physics = @physics else return
+  remaining = (-(now - physics.updated).float_seconds() / time_constant.float_seconds()).exp()
+  for board, final in resting {
+    physics.actual[board] = final + (physics.actual[board] - final) * remaining
+    physics.peak = max(physics.peak, physics.actual[board])
+  }
+
+  physics.updated = now
+}
+
+fn FakeShelf.sense(edit self, board: Str) -> Text {
+  edit physics = @physics else return "{@millidegrees(board)}"
+  (physics.actual[board] + physics.rng.float() * 1000.0 - 500.0).to_fixed(0)
+}
+
 // Returns the line's exit code and output.
-fn FakeShelf.perform(edit self, line: Str, speed: Text?) -> (u8, Text) {
+fn FakeShelf.perform(edit self, line: Str, speed: Text?, now: MonotonicTime) -> (u8, Text) {
+  @advance(now)
   match line.words().list() {
-    ["read", board] => (0, "{@millidegrees(board)}")
+    ["read", board] => (0, @sense(board))
     ["fan"] => {
       percent = speed?.to_int() else panic("the fan's line is given SPEED")
       if percent != @fan() { @fan_speeds.push(percent) }
@@ -87,7 +123,7 @@ pub fn play_shell() -> u8 {
   if fault is some(:hangs) and tasks.sleep(24h) is not :woke { return 255 }
   if fault is some(:slow) and tasks.sleep(8s) is not :woke { return 255 }
 
-  (code, output) = Shelf.perform(line, Env.get("SPEED").map(speed => "{speed}"))
+  (code, output) = Shelf.perform(line, Env.get("SPEED").map(speed => "{speed}"), Clock.monotonic())
   if not output.is_empty() { Console.print(output) }
   if fault is some(:lost) { 255 } else { code }
 }

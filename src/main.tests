@@ -427,3 +427,21 @@ test "the report keeps a job that has left the config" with scenarios {
     expect lines[1] == "2027-03-01     -      -     -  25:01:01"
   })
 }
+
+// The two jobs on top can't both run, and the costlier should lose about a third as much.
+test "a slow and noisy shelf stays quiet at night, and its jobs share the loss" with scenarios {
+  set_time_limit(120s)
+  seed = each(1, 2, 3)
+  with_shelf(() => {
+    Shelf.set_base("top", 75)
+    Shelf.add_lag_and_noise(seed, Clock.monotonic())
+    process = start_at("01:00")
+    for _ in 0..6 { wait(10m) }
+    expect stop(process) == 0 and Shelf.stopped() == ""
+    expect Shelf.fan_history().all(speed => speed <= 40) and Shelf.peak() < 72.0
+
+    printed = run_command("report shelf.json").stdout
+    [fold, video, sync] = printed.words().list().last_items(3) else panic("the totals are last")
+    expect "0:40:00" < fold < "0:48:00" and "0:11:00" < video < "0:16:00" and sync < "0:05:00"
+  })
+}
