@@ -8,3 +8,4 @@ limits src/main.stet
   only src/commands may use programs
   only src/commands may use exec.any_program
   only src/pauses may use src/commands.pause, src/commands.resume
+  only src/fan_control may use src/commands.set_fan

@@ -54,6 +54,9 @@ pub fn running_jobs(shelf: Config) -> List<Job> {
 }
 
 pub fn pause(job: Job, timeout: Duration) {
+  // A job that's marked essential is never paused.
+  proved require not job.essential
+
   lines = job.commands else panic("a job that isn't essential has commands")
   _ = run(lines.pause, timeout, :discard)
 }

@@ -67,6 +67,8 @@ fn log_alarm(readings: [Reading]) {
 // Sets the fan at each poll, and as soon as an alarm starts or ends, until the task is canceled. An
 // unchanged speed is sent again, since the board that drives the fan may have restarted.
 pub fn keep_driving(shelf: Config, local: Zone) {
+  claim before commands.set_fan(_, sent, _) { last fan.speed returned chosen and sent == chosen }
+
   var is_working = true, is_alarmed = false
   while not tasks.is_canceled() {
     readings = sensors.readings(shelf)
@@ -92,6 +94,10 @@ pub fn keep_driving(shelf: Config, local: Zone) {
 // Leaves the fan at a speed that suits every hour, since nothing will change it from here on.
 // Returns whether it took that speed.
 pub fn park(shelf: Config, readings: [Reading]) -> Bool {
+  claim before commands.set_fan(_, sent, _) {
+    sent <= shelf.fan.quiet_limit or any reading in readings { reading.is_alarming() }
+  }
+
   conditions = Conditions { readings, is_quiet: true, holds_at_limit: true }
   set(shelf, fan.speed(shelf.fan, conditions), true)
 }

@@ -165,6 +165,8 @@ fn JobControl.situation(self, readings: [Reading], running: [Job]) -> Situation 
 fn JobControl.heater(self, job: Job) -> Heater { Heater { job, warms: @estimates[job.name] } }
 
 fn JobControl.carry_out(edit self, plan: Plan) {
+  proved require every job in plan.pause { not job.essential }
+
   if not plan.pause.is_empty() {
     FanState.hold_at_limit(true)
     refused = @pauses.pause(plan.pause, @shelf.timeout) catch e {

@@ -43,6 +43,8 @@ pub fn Pauses.has_waiting_jobs(self) -> Bool { @holds.any((_, hold) => hold is :
 fn record(state: Store, names: List<Text>) { state.save(file_name, Saved { paused: names }) }
 
 fn try_pause(job: Job, timeout: Duration) -> Bool {
+  proved require not job.essential
+
   commands.pause(job, timeout) catch e {
     Log.line("can't pause {job.name}: {e}")
     return false
@@ -55,6 +57,26 @@ fn try_pause(job: Job, timeout: Duration) -> Bool {
 // Pauses the jobs, all at once, and returns the names of those that wouldn't pause. If it can't
 // write their names down first, it fails and pauses none.
 pub fn Pauses.pause(edit self, jobs: [Job], timeout: Duration) -> List<Text> {
+  proved require every job in jobs { not job.essential }
+
+  // A job is on disk before it's paused, along with all those that were paused before.
+  claim before commands.pause(job, _) {
+    last record(_, names) returned _
+      and names.has(job.name)
+      and every name, _ in old @holds { names.has(name) }
+  }
+
+  // Exactly these jobs join those that are owed a resume, whether or not their pauses worked.
+  claim if fails {
+    commands.pause never called and identical(@holds, old @holds)
+  }
+
+  claim if succeeds {
+    every name: Text {
+      @holds.has(name) == ((old @holds).has(name) or any job in jobs { job.name == name })
+    }
+  }
+
   // A save that fails may still have taken effect.
   @is_file_stale = true
   record(@store, @holds.keys() + jobs.map(job => copy job.name))
@@ -82,6 +104,8 @@ pub fn Pauses.doubt(edit self, name: Str) {
 }
 
 fn try_resume(shelf: Config, name: Str) -> Bool {
+  claim if result { commands.resume(_, name) returned _ }
+
   commands.resume(shelf, name) catch e {
     if not tasks.is_canceled() { Log.line("can't resume {name}: {e}") }
     return false
@@ -93,9 +117,24 @@ fn try_resume(shelf: Config, name: Str) -> Bool {
 
 // Resumes the jobs that are due, all at once. One that won't resume stays due.
 pub fn Pauses.resume_due(edit self, shelf: Config) {
+  // Only a job that the governor paused is resumed, and none is let go until that has worked.
+  claim before commands.resume(_, name) { (old @holds).has(name) }
+  claim every name, _ in @holds { (old @holds).has(name) }
+  claim every name, _ in old @holds { @holds.has(name) or commands.resume(_, name) returned _ }
+
+  // Nor does its name leave the disk until then.
+  claim before record(_, names) {
+    every name, _ in old @holds { names.has(name) or commands.resume(_, name) returned _ }
+  }
+
   due = @holds.keys().filter(name => @holds[name] is not :kept(_))
   worked = tasks.map(due, name => try_resume(shelf, name))
   for at, name in due {
+    invariant every held, _ in @holds { (old @holds).has(held) }
+    invariant every held, _ in old @holds {
+      @holds.has(held) or commands.resume(_, held) returned _
+    }
+
     if worked[at] {
       @holds.swap_remove(name)
       @is_file_stale = true
@@ -114,6 +153,11 @@ pub fn Pauses.resume_due(edit self, shelf: Config) {
 // Resumes every job that the governor paused. Returns whether they're all running, and the file
 // says so.
 pub fn Pauses.resume_all(edit self, shelf: Config) -> Bool {
+  claim before commands.resume(_, name) { (old @holds).has(name) }
+  claim if result {
+    every name, _ in old @holds { commands.resume(_, name) returned _ }
+  }
+
   for name in @holds.keys() { @end(name) }
   for attempt in 0..final_tries {
     if attempt > 0 { _ = tasks.sleep(time_between_tries) }

@@ -28,6 +28,18 @@ pub data Situation {
 pub data Plan { pause: List<Job> = [], resume: Job? = none }
 
 pub fn plan(shelf: Config, situation: Situation) -> Plan {
+  // It pauses only jobs that are running, and never an essential one.
+  claim every job in result.pause {
+    not job.essential and any heater in situation.running { heater.job == job }
+  }
+
+  // Nothing resumes while a board is critical.
+  claim if result.resume is not none {
+    every reading in situation.readings {
+      if reading.now is some(now) { now < reading.board.critical * 1000 }
+    }
+  }
+
   readings = situation.readings
   candidates = situation.running.filter(heater => not heater.job.essential)
   excesses = readings.map(reading => reading.now.map(now => reading.board.excess(now)) else 0)
