@@ -125,8 +125,11 @@ fn JobControl.replan(edit self, readings: [Reading]) {
 
 fn JobControl.learn(edit self, lesson: Lesson) {
   @history.add(lesson)
-  @estimates = @history.estimates(@shelf)
   @history.save(@store) catch e { Log.line("can't save what was learned: {e}") }
+
+  // On a large shelf the fit takes seconds, and meanwhile the readings have to stay fresh.
+  (shelf, history) = (@shelf, @history)
+  @estimates = cores.compute(() => history.estimates(shelf)) else return
 }
 
 fn JobControl.doubt_pauses(edit self, running: [Job]) {

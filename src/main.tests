@@ -335,6 +335,19 @@ test "with a full disk no job is paused, and the fan still works" with scenarios
   })
 }
 
+test "a disk that stalls doesn't hold up the fan" with scenarios {
+  with_shelf(() => {
+    process = start_on_a_hot_night()
+    wait(1s)
+    set_disk_fault(:stalled("state"))
+    wait(2m)
+    Shelf.set_base("top", 120)
+    expect becomes_true(11s, () => Shelf.fan() == 100)
+    set_disk_fault(:ok)
+    expect stop(process) == 0 and Shelf.stopped() == ""
+  })
+}
+
 test "whatever fails, no paused job is forgotten and no other is resumed" with scenarios {
   with_shelf(() => {
     Shelf.set_running("sync", false)

@@ -1,4 +1,5 @@
 // The folder where the governor keeps what it has to remember, as JSON files.
+import cores
 import io
 import json { Json }
 
@@ -24,6 +25,9 @@ pub fn Store.load<T: Json + Owned>(self, name: Str) -> T? {
   json.decode_saved<T>(contents) catch reason { fail Damaged { name, reason } }
 }
 
+// A disk that stalls holds up only the task that saves, and not the fan.
 pub fn Store.save<T: Json>(self, name: Str, value: T) {
-  io.save("{@folder}/{name}", json.encode(value) + "\n")
+  file: Path = "{@folder}/{name}"
+  contents = json.encode(value) + "\n"
+  cores.without_blocking(() => io.save(file, contents))
 }
