@@ -95,11 +95,15 @@ pub fn Pauses.pause(edit self, jobs: [Job], timeout: Duration) -> List<Text> {
 
 // Makes a job due to be resumed, if the governor paused it.
 pub fn Pauses.end(edit self, name: Str) {
+  claim every job: Text { @holds.has(job) == (old @holds).has(job) }
+
   if edit @holds.get(name) is some(hold) and hold is :kept(_) { hold = :ending }
 }
 
 // Notes that a paused job seems to be running. It still gets its resume, in case that's wrong.
 pub fn Pauses.doubt(edit self, name: Str) {
+  claim every job: Text { @holds.has(job) == (old @holds).has(job) }
+
   if edit @holds.get(name) is some(hold) { hold = :unsure }
 }
 
