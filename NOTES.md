@@ -17,3 +17,43 @@
 5. No job is paused until the fan has been asked for all that it's allowed to give.
 6. The jobs that are paused are the cheapest ones that give the cooling needed.
 7. A board or a job that doesn't answer never holds up the fan, or the other boards' readings.
+
+## Other rules that you may notice
+**The fan**
+- It rises from `min_speed` to its limit over the last 10 °C below a board's target, and ignores a
+  drop of under 5 points. It stays at its limit while a job is waiting or a change is being measured.
+- It's lowered ahead of quiet hours, by one poll and two timeouts.
+- At the start it's left alone until every board has answered or timed out.
+- A temperature is unknown if the board has given no reading yet, or none for twice the sum of the
+  poll and the timeout. So one missed poll doesn't count. A reading outside -55 to 150 °C is a miss.
+
+**Pausing**
+- Jobs are paused or resumed only after the fan has been at its limit, and the jobs unchanged, for
+  `settle_seconds`. A critical board doesn't wait, and gets more jobs paused at each poll.
+- If pauses can't give all the cooling needed, every job that helps is paused. No job is paused for
+  a board that's unknown.
+- When over 20 jobs could help, the search may stop early, with a set that cools enough but may not
+  be the cheapest.
+- If the list of paused jobs can't be saved, no job is paused.
+- A pause that fails may still have worked, so the job is resumed. So is a paused job that says it's
+  running. Either is then left alone for a turn, or for `settle_seconds` while a board is critical.
+
+**Resuming**
+- Jobs resume one at a time, longest wait first, when that should leave 2 °C under the target of each
+  board that they warm.
+- A job's turn comes after `turn_seconds`, or sooner in proportion to its cost. The cheapest other
+  jobs are then paused in its place. If they can't make room, it runs over the target for one
+  `settle_seconds`, provided that should stay 5 °C under critical, or it has waited a whole day.
+- A job goes on waiting while any board is critical, a board that it warms is over its target, or
+  its own board is unknown.
+- A resume that fails is tried again at each poll, and three times on exit.
+- A new run first resumes whatever the last one left paused. If such a job has lost its commands in
+  the config, it's reported until they're put back.
+
+**Learning and the report**
+- Until it's measured, a job is taken to add 5 °C to its own board and 1 °C to the others. Under
+  1 °C counts as nothing, but a job always counts for 1 °C on its own board.
+- Estimates come from each job's last 8 changes or more. A change isn't used if the fan's speed or
+  another job changed too, except that a resume which makes a board critical is.
+- Lost time is counted only while the governor runs, and the report may be about a minute behind.
+- A damaged state file stops each command that needs it, and is left as it is.
