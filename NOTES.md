@@ -46,7 +46,8 @@
   `settle_seconds`, provided that should stay 5 °C under critical, or it has waited a whole day.
 - A job goes on waiting while any board is critical, a board that it warms is over its target, or
   its own board is unknown.
-- A resume that fails is tried again at each poll, and three times on exit.
+- A resume that fails is tried again at each poll, and three times on exit. On exit a save gets 10
+  seconds, so a disk that stalls only delays those tries.
 - A new run first resumes whatever the last one left paused. If such a job has lost its commands in
   the config, it's reported until they're put back.
 

@@ -6,12 +6,13 @@ import ./fan_control { FanRecord, FanState }
 import ./job_control { JobControl }
 import ./pauses
 import ./sensors { LatestSamples, Samples }
-import ./store { Store }
+import ./store { Store, time_to_save_on_exit }
 
 // How long `govern` may need after it's canceled: for a pause that's under way, and then for each
-// try at resuming.
+// try at resuming and saving.
 pub fn time_to_stop(shelf: Config) -> Duration {
-  (shelf.timeout + pauses.time_between_tries) * (1 + pauses.final_tries) + 30s
+  (shelf.timeout + time_to_save_on_exit + pauses.time_between_tries) * (1 + pauses.final_tries)
+    + 30s
 }
 
 // Governs the shelf until the task is canceled. Returns whether it left everything as it should.

@@ -10,7 +10,7 @@ import ./ledger { Meter }
 import ./pauses { Pauses }
 import ./planner { Heater, Plan, Situation, Waiter }
 import ./sensors
-import ./store { Store }
+import ./store { Store, time_to_save_on_exit }
 import ./temperature { Warmth }
 import ./trial { Snapshot, Trial }
 import ./warmth { History, Lesson }
@@ -67,7 +67,7 @@ pub fn JobControl.keep_governing(edit self) {
 pub fn JobControl.finish(edit self) -> Bool {
   are_resumed = @pauses.resume_all(@shelf)
   @meter.count([])
-  @meter.save() and are_resumed
+  tasks.limit_waits(time_to_save_on_exit, () => @meter.save()) and are_resumed
 }
 
 fn JobControl.is_busy(self) -> Bool { @pauses.has_waiting_jobs() or @trial is not none }

@@ -348,6 +348,25 @@ test "a disk that stalls doesn't hold up the fan" with scenarios {
   })
 }
 
+test "a disk that stalls on exit doesn't stop a resume from being retried" with scenarios {
+  is_mended = each(true, false)
+  with_shelf(() => {
+    process = start_on_a_hot_night()
+    expect has_stopped(80s, "fold")
+    Shelf.set_base("top", 120)
+    expect has_stopped(20s, "fold sync video")
+    wait(1s)
+    set_disk_fault(:stalled("state"))
+    Shelf.break_line("resume fold", :refused)
+    process.signal(:term)
+    expect has_stopped(1s, "fold")
+    if is_mended { Shelf.mend_line("resume fold") }
+    expect process.wait_for_exit(5m) == 1
+    expect Shelf.stopped() == if is_mended { "" } else { "fold" }
+    expect process.stderr().contains(`"fold" may still be paused`) != is_mended
+  })
+}
+
 test "whatever fails, no paused job is forgotten and no other is resumed" with scenarios {
   with_shelf(() => {
     Shelf.set_running("sync", false)

@@ -3,7 +3,7 @@ import json { Json }
 import tasks
 import ./commands
 import ./config { Config, Job }
-import ./store { Store }
+import ./store { Store, time_to_save_on_exit }
 
 const file_name = "paused.json"
 
@@ -120,7 +120,7 @@ fn try_resume(shelf: Config, name: Str) -> Bool {
 }
 
 // Resumes the jobs that are due, all at once. One that won't resume stays due.
-pub fn Pauses.resume_due(edit self, shelf: Config) {
+pub fn Pauses.resume_due(edit self, shelf: Config, time_to_save: Duration = forever) {
   // Only a job that the governor paused is resumed, and none is let go until that has worked.
   claim before commands.resume(_, name) { (old @holds).has(name) }
   claim every name, _ in @holds { (old @holds).has(name) }
@@ -146,7 +146,7 @@ pub fn Pauses.resume_due(edit self, shelf: Config) {
   }
 
   if not @is_file_stale { return }
-  record(@store, @holds.keys()) catch e {
+  tasks.limit_waits(time_to_save, () => record(@store, @holds.keys())) catch e {
     if not tasks.is_canceled() { Log.line("can't update the list of paused jobs: {e}") }
     return
   }
@@ -165,7 +165,7 @@ pub fn Pauses.resume_all(edit self, shelf: Config) -> Bool {
   for name in @holds.keys() { @end(name) }
   for attempt in 0..final_tries {
     if attempt > 0 { _ = tasks.sleep(time_between_tries) }
-    @resume_due(shelf)
+    @resume_due(shelf, time_to_save_on_exit)
     if @holds.is_empty() and not @is_file_stale { return true }
   }
 

@@ -3,6 +3,10 @@ import cores
 import io
 import json { Json }
 
+// A disk that stalls mustn't keep the governor from finishing its resumes. Until then a save has no
+// limit, since one that was given up on could land late, over a list with more jobs on it.
+pub const time_to_save_on_exit = 10s
+
 pub data Damaged { name: Text, reason: json.Error }
 
 Damaged is Shown {
