@@ -48,6 +48,8 @@
   its own board is unknown.
 - A resume that fails is tried again at each poll, and three times on exit. On exit a save gets 10
   seconds, so a disk that stalls only delays those tries.
+- Another Ctrl-C, SIGTERM or SIGHUP doesn't cut those tries short, in `run` or in `resume`. Ctrl-\
+  and SIGKILL do, and count as a crash.
 - A new run first resumes whatever the last one left paused. If such a job has lost its commands in
   the config, it's reported until they're put back.
 

@@ -58,21 +58,35 @@ fn lock(state: Store) -> io.Lock {
   state.lock() catch io.Error { reason: :busy, .. } { fail AlreadyRunning {} }
 }
 
+// Runs `work`, cancels it when the governor is told to stop, and then waits for it to tidy up.
+fn until_stopped<E>(shelf: Config, work: fn() -> Bool fails E) -> Bool {
+  (is_tidy, _) = sockets.until_signal([:term, :hup], governor.time_to_stop(shelf), () => {
+    // `until_signal` would let a second Ctrl-C end the program, with jobs still paused.
+    sockets.receive_signals([:int], interrupts => {
+      tasks.cancel_when(work, () => {
+        if interrupts.next() is not none { Log.line("stopping, once any paused jobs are resumed") }
+      })
+    })
+  })
+
+  is_tidy
+}
+
 fn run(shelf: Config, state: Store) -> u8 {
   _lock = lock(state)
   local = zone.local(system.time_zone())
 
   // A signal is the usual way to stop, so the exit code only says whether the tidying up worked.
-  grace = governor.time_to_stop(shelf)
-  (is_tidy, _) =
-    sockets.until_signal([:int, :term, :hup], grace, () => governor.govern(shelf, local, state))
+  is_tidy = until_stopped(shelf, () => governor.govern(shelf, local, state))
   if is_tidy { 0 } else { 1 }
 }
 
 fn resume(shelf: Config, state: Store) -> u8 {
   _lock = lock(state)
   var left_paused = Pauses.load(state)
-  if left_paused.resume_all(shelf) { 0 } else { 1 }
+  is_tidy =
+    until_stopped(shelf, () => tasks.uncanceled(forever, () => left_paused.resume_all(shelf)))
+  if is_tidy { 0 } else { 1 }
 }
 
 fn check(shelf: Config) -> u8 {

@@ -299,6 +299,38 @@ test "a signal during a slow pause waits for it, and then undoes it" with scenar
   })
 }
 
+test "a second signal doesn't cut the resumes short" with scenarios {
+  (first, second) = (each(unix.SignalKind.int, :term, :hup), each(unix.SignalKind.int, :term))
+  with_shelf(() => {
+    process = start_on_a_hot_night()
+    expect has_stopped(80s, "fold")
+    Shelf.break_line("resume fold", :slow)
+    process.signal(first)
+    for _ in 0..3 {
+      wait(300ms)
+      process.signal(second)
+    }
+
+    expect process.wait_for_exit(1m) == 0 and Shelf.stopped() == ""
+  })
+}
+
+test "a signal doesn't cut the resume command short" with scenarios {
+  signal = each(unix.SignalKind.int, :term, :hup)
+  with_shelf(() => {
+    Shelf.set_running("fold", false)
+    write_file(paused_file, `{"paused":["fold"]}`)
+    Shelf.break_line("resume fold", :slow)
+    process = start_command("resume shelf.json")
+    for _ in 0..2 {
+      wait(300ms)
+      process.signal(signal)
+    }
+
+    expect process.wait_for_exit(1m) == 0 and Shelf.stopped() == ""
+  })
+}
+
 test "a job that won't resume on exit is reported, and the next run resumes it" with scenarios {
   with_shelf(() => {
     process = start_on_a_hot_night()
