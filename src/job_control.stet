@@ -21,7 +21,8 @@ pub type JobControl {
   pauses: Pauses,
   meter: Meter,
   history: History,
-  estimates: Map<Text, List<Warmth>>,
+  // This is empty until `keep_governing` has made the first fit.
+  estimates: Map<Text, List<Warmth>> = Map(),
   // The latest plan, until its result has been seen.
   trial: Trial? = none,
   last_change: MonotonicTime = MonotonicTime.distant_past(),
@@ -30,14 +31,12 @@ pub type JobControl {
 }
 
 pub fn JobControl.load(shelf: Config, local: Zone, state: Store) -> JobControl {
-  history = History.load(state)
   JobControl {
     shelf,
     store: state,
     pauses: Pauses.load(state),
     meter: Meter.load(state, local),
-    history,
-    estimates: history.estimates(shelf),
+    history: History.load(state),
   }
 }
 
@@ -48,6 +47,8 @@ fn is_emergency(readings: [Reading]) -> Bool {
 
 // Takes a turn at each poll, and as soon as an emergency starts, until the task is canceled.
 pub fn JobControl.keep_governing(edit self) {
+  @resume_due()  // What the last run left paused shouldn't wait for the fit.
+  @refit()
   while not tasks.is_canceled() {
     @resume_due()
     readings = sensors.readings(@shelf)
@@ -126,8 +127,11 @@ fn JobControl.replan(edit self, readings: [Reading]) {
 fn JobControl.learn(edit self, lesson: Lesson) {
   @history.add(lesson)
   @history.save(@store) catch e { Log.line("can't save what was learned: {e}") }
+  @refit()
+}
 
-  // On a large shelf the fit takes seconds, and meanwhile the readings have to stay fresh.
+// On a large shelf the fit takes seconds, and meanwhile the fan and the readings have to go on.
+fn JobControl.refit(edit self) {
   (shelf, history) = (@shelf, @history)
   @estimates = cores.compute(() => history.estimates(shelf)) else return
 }
