@@ -23,7 +23,7 @@
 - It rises from `min_speed` to its limit over the last 10 °C below a board's target, and ignores a
   drop of under 5 points. It stays at its limit while a job is waiting or a change is being measured.
 - It's lowered ahead of quiet hours, by one poll and two timeouts.
-- At the start it's left alone until every board has answered or timed out.
+- At the start it's left alone until every board has answered or timed out, or one is critical.
 - A temperature is unknown if the board has given no reading yet, or none for twice the sum of the
   poll and the timeout. So one missed poll doesn't count. A reading outside -55 to 150 °C is a miss.
 

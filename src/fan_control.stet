@@ -30,6 +30,8 @@ fn FanRecord.note_asked(edit self, speed: Percent, limit: Percent, now: Monotoni
   sensors.news.wake_all()
 }
 
+pub fn has_started() -> Bool { FanState.status().asked is not none }
+
 fn has_alarm(readings: [Reading]) -> Bool { readings.any(reading => reading.is_alarming()) }
 
 // Whether a speed that's chosen now may still be in force during quiet hours. It has to be set,
@@ -69,6 +71,8 @@ fn log_alarm(readings: [Reading]) {
 pub fn keep_driving(shelf: Config, local: Zone) {
   claim before commands.set_fan(_, sent, _) { last fan.speed returned chosen and sent == chosen }
 
+  // Otherwise every start would find the boards unknown.
+  sensors.wait_for_first_poll(shelf)
   var is_working = true, is_alarmed = false
   while not tasks.is_canceled() {
     readings = sensors.readings(shelf)

@@ -19,19 +19,20 @@ pub fn time_to_stop(shelf: Config) -> Duration {
 pub fn govern(shelf: Config, local: Zone, state: Store) -> Bool {
   var jobs = JobControl.load(shelf, local, state)
   with Samples = LatestSamples.new(), FanState = FanRecord.new() {
-    // The fan waits for this first poll, or every start would find the boards unknown.
-    answered = sensors.poll_once(shelf)
-    if tasks.is_canceled() { return tasks.uncanceled(forever, () => jobs.finish()) }
-
     _ = tasks.all(
       () => jobs.keep_governing(),
       () => fan_control.keep_driving(shelf, local),
-      () => sensors.keep_polling(shelf, answered),
+      () => sensors.keep_polling(shelf),
     )
 
+    // If it's stopped during the first poll, the boards only seem unknown.
+    was_fan_driven = fan_control.has_started()
     last_readings = sensors.readings(shelf)
     (are_resumed, is_parked) = tasks.uncanceled(forever, () => {
-      tasks.all(() => jobs.finish(), () => fan_control.park(shelf, last_readings))
+      tasks.all(
+        () => jobs.finish(),
+        () => not was_fan_driven or fan_control.park(shelf, last_readings),
+      )
     })
 
     are_resumed and is_parked

@@ -49,6 +49,7 @@ fn is_emergency(readings: [Reading]) -> Bool {
 pub fn JobControl.keep_governing(edit self) {
   @resume_due()  // What the last run left paused shouldn't wait for the fit.
   @refit()
+  _ = sensors.news.wait_until(forever, () => fan_control.has_started())
   while not tasks.is_canceled() {
     @resume_due()
     readings = sensors.readings(@shelf)

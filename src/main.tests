@@ -133,6 +133,26 @@ test "one missed poll doesn't set off the fan, but a silent board does" with sce
   })
 }
 
+test "at the start, a board that hangs doesn't keep the fan from a critical one" with scenarios {
+  with_shelf(() => {
+    Shelf.break_line("read low", :hangs)
+    Shelf.set_base("top", 120)
+    process = start_at("23:00")
+    expect becomes_true(1s, () => Shelf.fan() == 100) and stop(process) == 0
+  })
+}
+
+test "a slow first reading doesn't set off the fan, even if the governor is stopped"
+    with scenarios {
+  (time, speeds) = each((2s, "0"), (30s, "0 40"))
+  with_shelf(() => {
+    Shelf.break_line("read low", :slow)
+    process = start_at("23:00")
+    wait(time)
+    expect stop(process) == 0 and Shelf.fan_history().map(speed => "{speed}").join(" ") == speeds
+  })
+}
+
 test "a fan that fails is tried again, and reported once" with scenarios {
   with_shelf(() => {
     Shelf.set_base("top", 72)

@@ -8,12 +8,18 @@ import ./temperature { Temperature }
 // This is woken after each attempt to read a board, and whenever the fan is asked for a speed.
 pub const news = tasks.Notify.new()
 
-pub shared port Samples = LatestSamples { record, get }
+pub shared port Samples = LatestSamples { record, get, note_polled, count_polled }
 
 data Sample { value: Temperature, taken: MonotonicTime }
-pub type LatestSamples { by_board: Map<Text, Sample> }
+
+pub type LatestSamples {
+  by_board: Map<Text, Sample>,
+  polled: Set<Text> = Set(),  // the boards that have answered or failed to
+}
 
 pub fn LatestSamples.new() -> LatestSamples { LatestSamples { by_board: Map() } }
+fn LatestSamples.note_polled(edit self, board: Str) { @polled.add(board) }
+fn LatestSamples.count_polled(self) -> Int { @polled.size }
 
 fn LatestSamples.record(edit self, board: Str, value: Temperature, taken: MonotonicTime) {
   @by_board[board] = Sample { value, taken }
@@ -43,18 +49,24 @@ fn poll(board: Board, timeout: Duration, was_answering: Bool) -> Bool {
   true
 }
 
-// Reads every board once, and returns which of them answered.
-pub fn poll_once(shelf: Config) -> List<Bool> {
-  tasks.map(shelf.boards, board => poll(board, shelf.timeout, true))
+// Polls until the task is canceled.
+pub fn keep_polling(shelf: Config) {
+  tasks.each_index(shelf.boards.size, at => {
+    board = shelf.boards[at]
+    var is_answering = true
+    loop {
+      is_answering = poll(board, shelf.timeout, is_answering)
+      Samples.note_polled(board.name)
+      news.wake_all()
+      if tasks.sleep(shelf.poll) is not :woke { return }
+    }
+  })
 }
 
-// Goes on from `poll_once`, until the task is canceled.
-pub fn keep_polling(shelf: Config, answered: [Bool]) {
-  tasks.each_index(shelf.boards.size, at => {
-    var is_answering = answered[at]
-    while tasks.sleep(shelf.poll) is :woke {
-      is_answering = poll(shelf.boards[at], shelf.timeout, is_answering)
-      news.wake_all()
-    }
+// Waits until every board has been polled once, or until one is found to be critical.
+pub fn wait_for_first_poll(shelf: Config) {
+  _ = news.wait_until(forever, () => {
+    Samples.count_polled() == shelf.boards.size
+      or readings(shelf).any(reading => reading.is_critical())
   })
 }
