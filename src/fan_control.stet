@@ -16,7 +16,7 @@ pub data FanStatus {
   holds_at_limit: Bool = false,
 }
 
-pub type FanRecord { latest: FanStatus }
+pub type FanRecord { latest: FanStatus, limit: Percent = 100 }
 
 pub fn FanRecord.new() -> FanRecord { FanRecord { latest: FanStatus {} } }
 fn FanRecord.status(self) -> FanStatus { @latest }
@@ -26,6 +26,10 @@ fn FanRecord.note_change(edit self, now: MonotonicTime) { @latest.steady_since =
 fn FanRecord.note_asked(edit self, speed: Percent, limit: Percent, now: MonotonicTime) {
   if @latest.asked != speed { @note_change(now) }
   @latest.asked = speed
+
+  // When quiet hours end, the fan gets a new chance before any more jobs are paused.
+  if limit > @limit { @latest.at_limit_since = none }
+  @limit = limit
   @latest.at_limit_since = if speed >= limit { some(@latest.at_limit_since else now) } else { none }
   sensors.news.wake_all()
 }
@@ -40,6 +44,13 @@ fn is_quiet(shelf: Config, local: Zone) -> Bool {
   now = Clock.now()
   replaced = now + shelf.poll + shelf.timeout * 2
   fan.is_quiet(shelf.fan.quiet_hours, local.to_local(now).time, local.to_local(replaced).time)
+}
+
+// Whether the fan has been asked for all that it's allowed to give just now.
+pub fn is_asked_for_all(shelf: Config, local: Zone) -> Bool {
+  asked = FanState.status().asked else return false
+  is_held_back = is_quiet(shelf, local) and not has_alarm(sensors.readings(shelf))
+  asked >= fan.limit(shelf.fan, is_held_back)
 }
 
 // Returns whether the fan took the speed. Only a change in that is logged.

@@ -17,6 +17,7 @@ import ./warmth { History, Lesson }
 
 pub type JobControl {
   shelf: Config,
+  local: Zone,
   store: Store,
   pauses: Pauses,
   meter: Meter,
@@ -33,6 +34,7 @@ pub type JobControl {
 pub fn JobControl.load(shelf: Config, local: Zone, state: Store) -> JobControl {
   JobControl {
     shelf,
+    local,
     store: state,
     pauses: Pauses.load(state),
     meter: Meter.load(state, local),
@@ -176,6 +178,8 @@ fn JobControl.carry_out(edit self, plan: Plan) {
   proved require every job in plan.pause { not job.essential }
 
   if not plan.pause.is_empty() {
+    // While the plan was being made, the fan may have slowed down or been allowed to give more.
+    if not fan_control.is_asked_for_all(@shelf, @local) { return }
     FanState.hold_at_limit(true)
     refused = @pauses.pause(plan.pause, @shelf.timeout) catch e {
       if not tasks.is_canceled() { Log.line("can't record a pause, so no job is paused: {e}") }

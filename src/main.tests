@@ -246,6 +246,48 @@ test "the fan gets its chance first, and then the cheapest job is paused" with s
   })
 }
 
+fn set_poll_seconds(seconds: Int) {
+  write_file("shelf.json", shelf_json.replace(`"poll_seconds": 10`, "\"poll_seconds\": {seconds}"))
+}
+
+test "no job is paused if the fan slowed down while the plan was being made" with scenarios {
+  with_shelf(() => {
+    set_poll_seconds(2)
+    Shelf.break_line("probe video", :hangs)
+    process = start_on_a_hot_night()
+    wait(63s)
+    Shelf.set_base("top", 50)
+    wait(1m)
+    expect Shelf.job_history().is_empty() and Shelf.fan() == 0 and stop(process) == 0
+  })
+}
+
+test "no job is paused if quiet hours ended while the plan was being made" with scenarios {
+  with_shelf(() => {
+    Shelf.break_line("probe video", :slow)
+    Shelf.set_base("top", 73)
+    process = start_at("06:58:55")
+    wait(2m)
+    expect Shelf.job_history().is_empty() and Shelf.fan_history()[..3] == [0, 40, 100]
+    expect stop(process) == 0
+  })
+}
+
+test "no job is paused for a critical board until the fan is asked for 100%" with scenarios {
+  with_shelf(() => {
+    set_poll_seconds(2)
+    process = start_on_a_hot_night()
+    wait(55s)
+
+    // The fan is busy with its next line until 66 seconds in, and is then asked for 100%.
+    Shelf.break_line("fan", :hangs)
+    wait(2s)
+    Shelf.mend_line("fan")
+    Shelf.set_base("top", 120)
+    expect has_stopped(20s, "fold sync video") and Shelf.fan() == 100 and stop(process) == 0
+  })
+}
+
 test "by day the fan is enough, and no job loses time" with scenarios {
   with_shelf(() => {
     Shelf.set_base("top", 73)
