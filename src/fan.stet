@@ -1,5 +1,6 @@
 // Decides how fast the fan should turn.
 import time { TimeOfDay }
+import zone { OffsetSeconds, Zone }
 import ./config { Board, Fan, Hours, Percent }
 import ./temperature { Temperature, degree }
 
@@ -8,6 +9,8 @@ const ramp = 10 * degree
 
 // The fan ignores a smaller drop than this, so that a noisy sensor doesn't make it waver.
 const least_drop = 5
+
+const ms_per_day = 86_400_000
 
 // What's known of a board. Its temperature is none if it's unknown.
 pub data Reading { board: Board, now: Temperature? }
@@ -21,26 +24,84 @@ fn is_between(at: TimeOfDay, from: TimeOfDay, until: TimeOfDay) -> Bool {
   if from <= until { from <= at and at < until } else { at >= from or at < until }
 }
 
-// Whether any of the time from `start` to `end` is quiet. A speed stays until the next one is set,
-// so it has to suit all of that time.
-pub fn is_quiet(hours: Hours?, start: TimeOfDay, end: TimeOfDay) -> Bool {
-  claim if hours is some(quiet) {
-    every at: TimeOfDay {
-      is_in_span = if start <= end { start <= at and at <= end } else { at >= start or at <= end }
-      is_in_hours = if quiet.from < quiet.until {
-        quiet.from <= at and at < quiet.until
-      } else {
-        not (quiet.until <= at and at < quiet.from)
-      }
-
-      if is_in_span and is_in_hours { result }
-    }
+pub spec fn is_in_hours(hours: Hours?, at: TimeOfDay) -> Bool {
+  quiet = hours else return true
+  if quiet.from < quiet.until {
+    quiet.from <= at and at < quiet.until
+  } else {
+    not (quiet.until <= at and at < quiet.from)
   }
+}
 
+spec fn is_in_span(at: TimeOfDay, start: TimeOfDay, end: TimeOfDay) -> Bool {
+  if start <= end { start <= at and at <= end } else { at >= start or at <= end }
+}
+
+// Whether any of the time from `start` to `end` is quiet.
+fn is_quiet(hours: Hours?, start: TimeOfDay, end: TimeOfDay) -> Bool {
+  claim result == any at: TimeOfDay { is_in_span(at, start, end) and is_in_hours(hours, at) }
+
+  prove is_in_span(start, start, end) and is_in_span(end, start, end)
+  prove if hours is some(quiet) { is_in_hours(hours, quiet.from) }
   quiet = hours else return true
   is_between(start, quiet.from, quiet.until)
     or is_between(end, quiet.from, quiet.until)
     or is_between(quiet.from, start, end)
+}
+
+// Whether quiet hours touch the time from `start` to `end`. A speed stays until the next one is
+// set, so it has to suit all of that time. If the clocks change in it, it's read by both of them.
+pub fn is_quiet_during(hours: Hours?, local: Zone, start: Moment, end: Moment) -> Bool {
+  proved require start <= end
+
+  // No quiet moment is missed, unless the clocks change twice in this time.
+  claim every at: Moment {
+    offset = local.offset_at(at).seconds
+    is_usual = offset == local.offset_at(start).seconds or offset == local.offset_at(end).seconds
+    if start <= at <= end and is_usual and is_in_hours(hours, clock_time(at.ms(), offset)) {
+      result
+    }
+  }
+
+  // The fan isn't held back at any other time.
+  claim if result {
+    any ms in start.ms()..=end.ms() {
+      is_in_hours(hours, clock_time(ms, local.offset_at(start).seconds))
+        or is_in_hours(hours, clock_time(ms, local.offset_at(end).seconds))
+    }
+  }
+
+  is_quiet_by_clock(hours, local.offset_at(start).seconds, start.ms(), end.ms())
+    or is_quiet_by_clock(hours, local.offset_at(end).seconds, start.ms(), end.ms())
+}
+
+// What a clock that's `offset` seconds ahead of UTC shows, `ms` after the start of 1970.
+pub spec fn clock_time(ms: SafeInt, offset: OffsetSeconds) -> TimeOfDay {
+  TimeOfDay.from_ms_since_midnight(ms + offset * 1000)
+}
+
+fn is_quiet_by_clock(hours: Hours?, offset: OffsetSeconds, start: SafeInt, end: SafeInt) -> Bool {
+  proved require start <= end
+  claim result == any ms in start..=end { is_in_hours(hours, clock_time(ms, offset)) }
+
+  first = TimeOfDay.from_ms_since_midnight(start + offset * 1000)
+  last = TimeOfDay.from_ms_since_midnight(end + offset * 1000)
+  prove is_in_hours(hours, first) == is_in_hours(hours, clock_time(start, offset))
+  prove every ms in start..=end {
+    end - start >= ms_per_day or is_in_span(clock_time(ms, offset), first, last)
+  }
+
+  prove every at: TimeOfDay {
+    if end - start >= ms_per_day or is_in_span(at, first, last) {
+      any ms in start..=end { clock_time(ms, offset) == at }
+    }
+  } by {
+    spec ms = start + (at.ms_since_midnight() - first.ms_since_midnight()).floor_mod(ms_per_day)
+    prove ms <= end and clock_time(ms, offset) == at
+  }
+
+  prove if hours is some(quiet) { is_in_hours(hours, quiet.from) }
+  end - start >= ms_per_day or is_quiet(hours, first, last)
 }
 
 // The most that the fan may do while no board is alarming.

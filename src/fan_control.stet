@@ -43,7 +43,7 @@ fn has_alarm(readings: [Reading]) -> Bool { readings.any(reading => reading.is_a
 fn is_quiet(shelf: Config, local: Zone) -> Bool {
   now = Clock.now()
   replaced = now + shelf.poll + shelf.timeout * 2
-  fan.is_quiet(shelf.fan.quiet_hours, local.to_local(now).time, local.to_local(replaced).time)
+  fan.is_quiet_during(shelf.fan.quiet_hours, local, now, replaced)
 }
 
 // Whether the fan has been asked for all that it's allowed to give just now.
