@@ -38,9 +38,26 @@ pub fn has_started() -> Bool { FanState.status().asked is not none }
 
 fn has_alarm(readings: [Reading]) -> Bool { readings.any(reading => reading.is_alarming()) }
 
+spec fn is_quiet_from(shelf: Config, local: Zone, now: Moment) -> Bool {
+  fan.is_quiet_during(shelf.fan.quiet_hours, local, now, now + shelf.poll + shelf.timeout * 2)
+}
+
+spec fn is_critical_or_unknown(readings: [Reading]) -> Bool {
+  any reading in readings {
+    not (reading.now is some(now) and now < reading.board.critical * 1000)
+  }
+}
+
+// All that the fan is allowed to give.
+spec fn most_allowed(shelf: Config, readings: [Reading], is_quiet_time: Bool) -> Int {
+  if is_quiet_time and not is_critical_or_unknown(readings) { shelf.fan.quiet_limit } else { 100 }
+}
+
 // Whether a speed that's chosen now may still be in force during quiet hours. It has to be set,
 // last for one poll, and then be replaced.
 fn is_quiet(shelf: Config, local: Zone) -> Bool {
+  claim last Clock.now returned now and result == is_quiet_from(shelf, local, now)
+
   now = Clock.now()
   replaced = now + shelf.poll + shelf.timeout * 2
   fan.is_quiet_during(shelf.fan.quiet_hours, local, now, replaced)
@@ -77,10 +94,53 @@ fn log_alarm(readings: [Reading]) {
   if not has_alarm(readings) { Log.line("no board is critical or unknown any more") }
 }
 
+spec fn suits(
+  shelf: Config,
+  speed: Int,
+  readings: [Reading],
+  is_quiet_time: Bool,
+  is_held: Bool,
+) -> Bool {
+  is_hot = any reading in readings {
+    reading.now is some(now) and now > reading.board.target * 1000
+  }
+
+  most = most_allowed(shelf, readings, is_quiet_time)
+  if is_held or is_hot or is_critical_or_unknown(readings) { speed == most } else { speed <= most }
+}
+
 // Sets the fan at each poll, and as soon as an alarm starts or ends, until the task is canceled. An
 // unchanged speed is sent again, since the board that drives the fan may have restarted.
 pub fn keep_driving(shelf: Config, local: Zone) {
   claim before commands.set_fan(_, sent, _) { last fan.speed returned chosen and sent == chosen }
+
+  // This shelf's fan never gets more than the latest readings and the present hour allow. It gets
+  // all of that for a board that's hot, critical or unknown, and while the jobs' task asks for it.
+  claim before commands.set_fan(target, sent, _) {
+    target == shelf.fan
+      and last sensors.readings(of) returned readings
+      and of == shelf
+      and last Clock.now returned now
+      and last FanState.status returned status
+      and suits(shelf, sent, readings, is_quiet_from(shelf, local, now), status.holds_at_limit)
+  }
+
+  // The readings and the hour are looked up again after every wait.
+  claim before commands.set_fan(_, _, _) {
+    after wait_for_next_speed returned _ { sensors.readings called and Clock.now called }
+      and after set returned _ { sensors.readings called and Clock.now called }
+  }
+
+  // The jobs' task is told of just the speeds that are sent.
+  claim before commands.set_fan(_, sent, _) {
+    last FanState.note_asked(told, _, _) returned _ and told == sent
+  }
+
+  claim after FanState.note_asked(told, _, _) returned _ { commands.set_fan(_, told, _) called }
+
+  // No board, job or disk can hold this task up, since it uses none of them.
+  claim never uses programs except [commands.set_fan]
+  claim never uses files except [commands.set_fan]
 
   // Otherwise every start would find the boards unknown.
   sensors.wait_for_first_poll(shelf)
@@ -102,17 +162,32 @@ pub fn keep_driving(shelf: Config, local: Zone) {
     FanState.note_asked(speed, fan.limit(shelf.fan, conditions.is_quiet), Clock.monotonic())
     is_working = set(shelf, speed, is_working)
 
-    _ = sensors.news.wait_until(shelf.poll, () => has_alarm(sensors.readings(shelf)) != is_alarmed)
+    wait_for_next_speed(shelf, is_alarmed)
   }
+}
+
+fn wait_for_next_speed(shelf: Config, is_alarmed: Bool) {
+  _ = sensors.news.wait_until(shelf.poll, () => has_alarm(sensors.readings(shelf)) != is_alarmed)
 }
 
 // Leaves the fan at a speed that suits every hour, since nothing will change it from here on.
 // Returns whether it took that speed.
-pub fn park(shelf: Config, readings: [Reading]) -> Bool {
-  claim before commands.set_fan(_, sent, _) {
-    sent <= shelf.fan.quiet_limit or any reading in readings { reading.is_alarming() }
+pub fn park(shelf: Config) -> Bool {
+  claim before commands.set_fan(target, sent, _) {
+    target == shelf.fan
+      and last sensors.readings(of) returned readings
+      and of == shelf
+      and sent == if is_critical_or_unknown(readings) { 100 } else { shelf.fan.quiet_limit }
   }
 
-  conditions = Conditions { readings, is_quiet: true, holds_at_limit: true }
+  claim commands.set_fan called
+  claim result == (commands.set_fan returned _)
+
+  conditions = Conditions {
+    readings: sensors.readings(shelf),
+    is_quiet: true,
+    holds_at_limit: true,
+  }
+
   set(shelf, fan.speed(shelf.fan, conditions), true)
 }

@@ -17,6 +17,9 @@ pub fn time_to_stop(shelf: Config) -> Duration {
 
 // Governs the shelf until the task is canceled. Returns whether it left everything as it should.
 pub fn govern(shelf: Config, local: Zone, state: Store) -> Bool {
+  claim before fan_control.keep_driving(of, zone) { of == shelf and identical(zone, local) }
+  claim before fan_control.park(of) { of == shelf }
+
   var jobs = JobControl.load(shelf, local, state)
   with Samples = LatestSamples.new(), FanState = FanRecord.new() {
     _ = tasks.all(
@@ -27,12 +30,8 @@ pub fn govern(shelf: Config, local: Zone, state: Store) -> Bool {
 
     // If it's stopped during the first poll, the boards only seem unknown.
     was_fan_driven = fan_control.has_started()
-    last_readings = sensors.readings(shelf)
     (are_resumed, is_parked) = tasks.uncanceled(forever, () => {
-      tasks.all(
-        () => jobs.finish(),
-        () => not was_fan_driven or fan_control.park(shelf, last_readings),
-      )
+      tasks.all(() => jobs.finish(), () => not was_fan_driven or fan_control.park(shelf))
     })
 
     are_resumed and is_parked

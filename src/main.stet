@@ -11,12 +11,25 @@ import zone
 import ./commands
 import ./config { Config }
 import ./fan { Reading }
+import ./fan_control { FanState }
 import ./governor
 import ./ledger { Ledger }
 import ./pauses { Pauses }
+import ./sensors { Samples }
 import ./store { Store }
 import ./tables
 import ./warmth { History }
+
+// Nothing gets around the functions whose claims keep the rules.
+claim never uses commands.set_fan except [fan_control.keep_driving, fan_control.park]
+claim never uses FanState.note_asked except [fan_control.keep_driving]
+claim never uses Samples.record except [sensors.poll]
+
+// The shelf that's governed is the one in the config, and its hours are in local time.
+claim before governor.govern(shelf, local, _) {
+  any settings.json_file<Config> returned read { read == shelf }
+    and any zone.local returned found { identical(found, local) }
+}
 
 // Keeps a shelf of small computers cool, with one fan and by pausing background jobs.
 data Options {

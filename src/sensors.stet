@@ -22,10 +22,21 @@ fn LatestSamples.note_polled(edit self, board: Str) { @polled.add(board) }
 fn LatestSamples.count_polled(self) -> Int { @polled.size }
 
 fn LatestSamples.record(edit self, board: Str, value: Temperature, taken: MonotonicTime) {
+  claim @by_board.get(board) == Sample { value, taken }
+  claim every other: Text {
+    other == board or @by_board.get(other) == (old @by_board).get(other)
+  }
+
   @by_board[board] = Sample { value, taken }
 }
 
 fn LatestSamples.get(self, board: Str, not_before: MonotonicTime) -> Temperature? {
+  claim if @by_board.get(board) is some(latest) and latest.taken >= not_before {
+    result == latest.value
+  } else {
+    result is none
+  }
+
   sample = try @by_board.get(board)
   if sample.taken >= not_before { sample.value } else { none }
 }
@@ -33,12 +44,33 @@ fn LatestSamples.get(self, board: Str, not_before: MonotonicTime) -> Temperature
 // What's known of each board now, in the config's order. A reading lasts long enough to cover one
 // poll that hangs, so that a single dropped connection doesn't set off the fan at night.
 pub fn readings(shelf: Config) -> List<Reading> {
+  // No board is left out or given another's temperature, and no temperature is too old.
+  claim result.map(reading => reading.board) == shelf.boards
+  claim every reading in result {
+    any Samples.get(name, _) returned now { name == reading.board.name and now == reading.now }
+  }
+
+  claim before Samples.get(_, oldest) {
+    last Clock.monotonic returned now and oldest == now - (shelf.poll + shelf.timeout) * 2
+  }
+
   not_before = Clock.monotonic() - (shelf.poll + shelf.timeout) * 2
   shelf.boards.map(board => Reading { board, now: Samples.get(board.name, not_before) })
 }
 
 // Returns whether the board answered. Only a change in that is logged.
 fn poll(board: Board, timeout: Duration, was_answering: Bool) -> Bool {
+  // What the board has just answered is recorded, under its own name and the present time.
+  claim before Samples.record(name, value, taken) {
+    name == board.name
+      and last commands.read_temperature(board, _) returned answer
+      and value == answer
+      and last Clock.monotonic returned now
+      and taken == now
+  }
+
+  claim after commands.read_temperature returned _ { Samples.record called }
+
   value = commands.read_temperature(board, timeout) catch e {
     if was_answering and not tasks.is_canceled() { Log.line("can't read {board.name}: {e}") }
     return false
