@@ -19,11 +19,28 @@ pub data FanStatus {
 pub type FanRecord { latest: FanStatus, limit: Percent = 100 }
 
 pub fn FanRecord.new() -> FanRecord { FanRecord { latest: FanStatus {} } }
-fn FanRecord.status(self) -> FanStatus { @latest }
-fn FanRecord.hold_at_limit(edit self, holds: Bool) { @latest.holds_at_limit = holds }
-fn FanRecord.note_change(edit self, now: MonotonicTime) { @latest.steady_since = now }
+
+fn FanRecord.status(self) -> FanStatus {
+  claim result == @latest
+
+  @latest
+}
+
+fn FanRecord.hold_at_limit(edit self, holds: Bool) {
+  claim @latest == FanStatus { ..old @latest, holds_at_limit: holds }
+
+  @latest.holds_at_limit = holds
+}
+
+fn FanRecord.note_change(edit self, now: MonotonicTime) {
+  claim @latest == FanStatus { ..old @latest, steady_since: now }
+
+  @latest.steady_since = now
+}
 
 fn FanRecord.note_asked(edit self, speed: Percent, limit: Percent, now: MonotonicTime) {
+  claim @latest.asked == speed and @latest.holds_at_limit == old @latest.holds_at_limit
+
   if @latest.asked != speed { @note_change(now) }
   @latest.asked = speed
 
@@ -65,9 +82,19 @@ fn is_quiet(shelf: Config, local: Zone) -> Bool {
 
 // Whether the fan has been asked for all that it's allowed to give just now.
 pub fn is_asked_for_all(shelf: Config, local: Zone) -> Bool {
+  claim last FanState.status returned status
+    and if status.asked is some(asked) {
+      last sensors.readings(of) returned readings
+        and of == shelf
+        and last Clock.now returned now
+        and result == (asked >= most_allowed(shelf, readings, is_quiet_from(shelf, local, now)))
+    } else {
+      not result
+    }
+
   asked = FanState.status().asked else return false
-  is_held_back = is_quiet(shelf, local) and not has_alarm(sensors.readings(shelf))
-  asked >= fan.limit(shelf.fan, is_held_back)
+  (readings, is_quiet_time) = (sensors.readings(shelf), is_quiet(shelf, local))
+  asked >= if has_alarm(readings) { 100 } else { fan.limit(shelf.fan, is_quiet_time) }
 }
 
 // Returns whether the fan took the speed. Only a change in that is logged.

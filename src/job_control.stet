@@ -177,6 +177,15 @@ fn JobControl.heater(self, job: Job) -> Heater { Heater { job, warms: @estimates
 fn JobControl.carry_out(edit self, plan: Plan) {
   proved require every job in plan.pause { not job.essential }
 
+  // The fan has just been found to be asked for all that it may give, and is held there.
+  claim before Pauses.pause(_, _, _) {
+    last fan_control.is_asked_for_all(shelf, local) returned true
+      and shelf == old @shelf
+      and identical(local, old @local)
+      and last FanState.hold_at_limit(holds) returned _
+      and holds
+  }
+
   if not plan.pause.is_empty() {
     // While the plan was being made, the fan may have slowed down or been allowed to give more.
     if not fan_control.is_asked_for_all(@shelf, @local) { return }

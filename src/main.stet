@@ -13,6 +13,7 @@ import ./config { Config }
 import ./fan { Reading }
 import ./fan_control { FanState }
 import ./governor
+import ./job_control { JobControl }
 import ./ledger { Ledger }
 import ./pauses { Pauses }
 import ./sensors { Samples }
@@ -24,6 +25,8 @@ import ./warmth { History }
 claim never uses commands.set_fan except [fan_control.keep_driving, fan_control.park]
 claim never uses FanState.note_asked except [fan_control.keep_driving]
 claim never uses Samples.record except [sensors.poll]
+claim never uses commands.pause except [Pauses.pause]
+claim never uses Pauses.pause except [JobControl.carry_out]
 
 // The shelf that's governed is the one in the config, and its hours are in local time.
 claim before governor.govern(shelf, local, _) {
