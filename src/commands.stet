@@ -15,6 +15,14 @@ const max_output_bytes = 4096
 
 // Returns what the line wrote to `output`, and fails unless it exits with 0 in time.
 fn run(line: Str, timeout: Duration, output: exec.Stdio, env: [exec.Variable] = []) -> List<u8> {
+  claim before exec.run(command, options, limit, _, _, _) {
+    identical(command, exec.any_program("sh", ["-c", line]))
+      and options.env == env
+      and limit == timeout
+  }
+
+  claim if succeeds { last exec.run returned ended and ended.status is :exited(0) }
+
   // A line may leave a process behind on purpose, as ssh does to share its connection. But if the
   // line is cut short, all that it started is killed, so that none of it takes effect later.
   options = exec.Start { output, env, error: :inherit, group: :tree_until_exit }
@@ -27,23 +35,39 @@ fn run(line: Str, timeout: Duration, output: exec.Stdio, env: [exec.Variable] = 
 }
 
 pub fn read_temperature(board: Board, timeout: Duration) -> Temperature {
+  claim before run(line, _, _, _) { line == board.read }
+  claim if succeeds {
+    last run returned output and temperature.parse(output.utf8_lossy()) == result
+  }
+
   output = run(board.read, timeout, :pipe).utf8_lossy()
   temperature.parse(output) else fail Failed { reason: "{output.trim()} isn't a temperature" }
 }
 
 // The fan's line finds the speed in $SPEED.
 pub fn set_fan(fan: Fan, speed: Percent, timeout: Duration) {
+  claim before run(line, _, _, env) {
+    line == fan.set and env.size == 1 and env[0].name == "SPEED" and env[0].value == "{speed}"
+  }
+
+  claim run called and succeeds == (run returned _)
+
   _ = run(fan.set, timeout, :discard, [exec.Variable { name: "SPEED", value: "{speed}" }])
 }
 
 // Fails unless the job says that it's running.
 fn expect_running(job: Job, timeout: Duration) {
+  claim before run(line, _, _, _) { job.commands is some(lines) and line == lines.is_running }
+  claim succeeds == (run returned _)
+
   lines = job.commands else panic("a job that isn't essential has commands")
   _ = run(lines.is_running, timeout, :discard)
 }
 
 // Asks all the jobs that aren't essential at once, and returns those that say they're running.
 pub fn running_jobs(shelf: Config) -> List<Job> {
+  claim every job in result { shelf.jobs.has(job) and expect_running(job, _) returned _ }
+
   jobs = shelf.jobs.filter(job => not job.essential)
   answers = tasks.map(jobs, job => {
     expect_running(job, shelf.timeout) catch _ { return none }
@@ -56,6 +80,8 @@ pub fn running_jobs(shelf: Config) -> List<Job> {
 pub fn pause(job: Job, timeout: Duration) {
   // A job that's marked essential is never paused.
   proved require not job.essential
+  claim before run(line, _, _, _) { job.commands is some(lines) and line == lines.pause }
+  claim succeeds == (run returned _)
 
   lines = job.commands else panic("a job that isn't essential has commands")
   _ = run(lines.pause, timeout, :discard)
@@ -63,6 +89,15 @@ pub fn pause(job: Job, timeout: Duration) {
 
 // This goes by name, since the job may have been paused by an earlier run, with another config.
 pub fn resume(shelf: Config, name: Str) {
+  claim before run(line, _, _, _) {
+    any job in shelf.jobs {
+      job.name == name and job.commands is some(lines) and line == lines.resume
+    }
+  }
+
+  claim if shelf.jobs.first_where(job => job.name == name)?.commands is not none { run called }
+  claim succeeds == (run returned _)
+
   lines = shelf.jobs.first_where(job => job.name == name)?.commands
     else fail Failed { reason: "the config has no commands for it any more" }
   _ = run(lines.resume, shelf.timeout, :discard)

@@ -22,6 +22,14 @@ import ./tables
 import ./warmth { History }
 
 // Nothing gets around the functions whose claims keep the rules.
+claim never uses programs except [
+  commands.read_temperature,
+  commands.set_fan,
+  commands.expect_running,
+  commands.pause,
+  commands.resume,
+]
+
 claim never uses commands.set_fan except [fan_control.keep_driving, fan_control.park]
 claim never uses FanState.note_asked except [fan_control.keep_driving]
 claim never uses Samples.record except [sensors.poll]

@@ -29,6 +29,12 @@ pub type Pauses {
 
 // Whatever an earlier run left paused is due to be resumed.
 pub fn Pauses.load(state: Store) -> Pauses {
+  claim if succeeds {
+    last Store.load<Saved>(_, from) returned found and from == file_name and every name: Text {
+      result.holds.has(name) == (found is some(saved) and saved.paused.has(name))
+    }
+  }
+
   saved = state.load<Saved>(file_name) else Saved { paused: [] }
   Pauses { store: state, holds: Map.of(saved.paused, name => (copy name, Hold.unsure)) }
 }
@@ -40,7 +46,13 @@ pub fn Pauses.paused(self) -> List<Text> {
 
 pub fn Pauses.has_waiting_jobs(self) -> Bool { @holds.any((_, hold) => hold is :kept(_)) }
 
-fn record(state: Store, names: List<Text>) { state.save(file_name, Saved { paused: names }) }
+fn record(state: Store, names: List<Text>) {
+  claim if succeeds {
+    any Store.save<Saved>(_, name, saved) returned _ { name == file_name and saved.paused == names }
+  }
+
+  state.save(file_name, Saved { paused: names })
+}
 
 fn try_pause(job: Job, timeout: Duration) -> Bool {
   proved require not job.essential

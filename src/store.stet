@@ -31,6 +31,10 @@ pub fn Store.load<T: Json + Owned>(self, name: Str) -> T? {
 
 // A disk that stalls holds up only the task that saves, and not the fan.
 pub fn Store.save<T: Json>(self, name: Str, value: T) {
+  claim if succeeds {
+    any io.save(_, _, durable) returned _ { durable }
+  }
+
   file: Path = "{@folder}/{name}"
   contents = json.encode(value) + "\n"
   cores.without_blocking(() => io.save(file, contents))
