@@ -108,6 +108,9 @@ pub fn Pauses.pause(edit self, jobs: [Job], timeout: Duration) -> List<Text> {
 // Makes a job due to be resumed, if the governor paused it.
 pub fn Pauses.end(edit self, name: Str) {
   claim every job: Text { @holds.has(job) == (old @holds).has(job) }
+  claim every job, hold in @holds {
+    if hold is :kept(_) { job != name and hold == (old @holds)[job] }
+  }
 
   if edit @holds.get(name) is some(hold) and hold is :kept(_) { hold = :ending }
 }
@@ -120,7 +123,9 @@ pub fn Pauses.doubt(edit self, name: Str) {
 }
 
 fn try_resume(shelf: Config, name: Str) -> Bool {
-  claim if result { commands.resume(_, name) returned _ }
+  claim before commands.resume(of, resumed) { of == shelf and resumed == name }
+  claim commands.resume(_, name) called and result == (commands.resume(_, name) returned _)
+  claim result or commands.resume failed _
 
   commands.resume(shelf, name) catch e {
     if not tasks.is_canceled() { Log.line("can't resume {name}: {e}") }
@@ -138,14 +143,25 @@ pub fn Pauses.resume_due(edit self, shelf: Config, time_to_save: Duration = fore
   claim every name, _ in @holds { (old @holds).has(name) }
   claim every name, _ in old @holds { @holds.has(name) or commands.resume(_, name) returned _ }
 
-  // Nor does its name leave the disk until then.
+  // Each job that's due is tried, and the others go on waiting.
+  claim every name, hold in old @holds { hold is :kept(_) or commands.resume(_, name) called }
+  claim every name, hold in @holds { hold == (old @holds)[name] }
+  claim commands.resume failed _ or every _, hold in @holds { hold is :kept(_) }
+  claim not @is_file_stale or record failed _
+
+  // A job's name doesn't leave the disk until it's resumed.
   claim before record(_, names) {
     every name, _ in old @holds { names.has(name) or commands.resume(_, name) returned _ }
   }
 
   due = @holds.keys().filter(name => @holds[name] is not :kept(_))
   worked = tasks.map(due, name => try_resume(shelf, name))
+  prove every name, hold in @holds { hold is :kept(_) or due.has(name) }
+  prove every name, hold in @holds { hold is :kept(_) or commands.resume(_, name) called }
+  prove commands.resume failed _ or every has_worked in worked { has_worked }
   for at, name in due {
+    invariant every held, hold in @holds { (old @holds).get(held) == hold }
+    invariant every done in 0..at { not worked[done] or not @holds.has(due[done]) }
     invariant every held, _ in @holds { (old @holds).has(held) }
     invariant every held, _ in old @holds {
       @holds.has(held) or commands.resume(_, held) returned _
@@ -155,6 +171,10 @@ pub fn Pauses.resume_due(edit self, shelf: Config, time_to_save: Duration = fore
       @holds.swap_remove(name)
       @is_file_stale = true
     }
+  }
+
+  prove every name, hold in @holds { hold is :kept(_) or commands.resume failed _ } by {
+    prove hold is :kept(_) or due.has(name)
   }
 
   if not @is_file_stale { return }
@@ -174,16 +194,43 @@ pub fn Pauses.resume_all(edit self, shelf: Config) -> Bool {
     every name, _ in old @holds { commands.resume(_, name) returned _ }
   }
 
-  for name in @holds.keys() { @end(name) }
+  // Every job is tried, and its owner is told of each one that didn't resume.
+  claim every name, _ in old @holds {
+    commands.resume(_, name) called
+      and (commands.resume(_, name) returned _ or report_still_paused(name) called)
+  }
+
+  // It reports failure only if a resume or a save failed.
+  claim result or commands.resume failed _ or record failed _
+
+  names = @holds.keys()
+  for at, name in names {
+    invariant every held: Text { @holds.has(held) == (old @holds).has(held) }
+    invariant every done in names[..at] { @holds[done] is not :kept(_) }
+
+    @end(name)
+  }
+
   for attempt in 0..final_tries {
+    invariant every name, hold in @holds { (old @holds).has(name) and hold is not :kept(_) }
+    invariant every name, _ in old @holds {
+      @holds.has(name) or commands.resume(_, name) returned _
+    }
+
+    invariant attempt == 0 or every name, _ in old @holds { commands.resume(_, name) called }
+    invariant attempt == 0 or commands.resume failed _ or record failed _
+
     if attempt > 0 { _ = tasks.sleep(time_between_tries) }
     @resume_due(shelf, time_to_save_on_exit)
     if @holds.is_empty() and not @is_file_stale { return true }
   }
 
-  for name, _ in @holds {
-    Log.line("{name} may still be paused. To try again: governor resume")
-  }
-
+  for name, _ in @holds { report_still_paused(name) }
   false
+}
+
+fn report_still_paused(name: Str) {
+  claim Log.line called
+
+  Log.line("{name} may still be paused. To try again: governor resume")
 }
