@@ -4,7 +4,7 @@ import zone { Zone }
 import ./config { Config }
 import ./fan_control { FanRecord, FanState }
 import ./job_control { JobControl }
-import ./pauses
+import ./pauses { Pauses }
 import ./sensors { LatestSamples, Samples }
 import ./store { Store, time_to_save_on_exit }
 
@@ -19,6 +19,16 @@ pub fn time_to_stop(shelf: Config) -> Duration {
 pub fn govern(shelf: Config, local: Zone, state: Store) -> Bool {
   claim before fan_control.keep_driving(of, zone) { of == shelf and identical(zone, local) }
   claim before fan_control.park(of) { of == shelf }
+
+  // Every job that this run paused, or that the last one left paused, is resumed on the way out.
+  claim after pauses.try_pause(job, _) returned _ {
+    succeeds and pauses.is_dealt_with(job.name, result)
+  }
+
+  claim if succeeds { Pauses.load returned _ }
+  claim after Pauses.load returned left {
+    fails or every name, _ in left.holds { pauses.is_dealt_with(name, result) }
+  }
 
   var jobs = JobControl.load(shelf, local, state)
   with Samples = LatestSamples.new(), FanState = FanRecord.new() {

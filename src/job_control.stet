@@ -16,10 +16,10 @@ import ./trial { Snapshot, Trial }
 import ./warmth { History, Lesson }
 
 pub type JobControl {
-  shelf: Config,
+  pub readonly shelf: Config,
   local: Zone,
   store: Store,
-  pauses: Pauses,
+  pub readonly pauses: Pauses,
   meter: Meter,
   history: History,
   // This is empty until `keep_governing` has made the first fit.
@@ -29,6 +29,15 @@ pub type JobControl {
   last_change: MonotonicTime = MonotonicTime.distant_past(),
   // When each job last refused to pause or to stay paused.
   refusals: Map<Text, MonotonicTime> = Map(),
+}
+
+// No job that's owed a resume has been forgotten, whether it was paused before or since.
+pub spec fn keeps_track(earlier: JobControl, now: JobControl) -> Bool {
+  now.shelf == earlier.shelf
+    and pauses.are_all_owed(now.pauses.holds)
+    and every name, _ in earlier.pauses.holds {
+      now.pauses.holds.has(name) or commands.resume(_, name) returned _
+    }
 }
 
 pub fn JobControl.load(shelf: Config, local: Zone, state: Store) -> JobControl {
@@ -49,10 +58,14 @@ fn is_emergency(readings: [Reading]) -> Bool {
 
 // Takes a turn at each poll, and as soon as an emergency starts, until the task is canceled.
 pub fn JobControl.keep_governing(edit self) {
+  claim keeps_track(old self, self)
+
   @resume_due()  // What the last run left paused shouldn't wait for the fit.
   @refit()
   _ = sensors.news.wait_until(forever, () => fan_control.has_started())
   while not tasks.is_canceled() {
+    invariant keeps_track(old self, self)
+
     @resume_due()
     readings = sensors.readings(@shelf)
     was_emergency = is_emergency(readings)
@@ -69,6 +82,8 @@ pub fn JobControl.keep_governing(edit self) {
 
 // Returns whether every job that the governor paused is running again, and its lost time is saved.
 pub fn JobControl.finish(edit self) -> Bool {
+  claim every name, _ in (old @pauses).holds { pauses.is_dealt_with(name, result) }
+
   are_resumed = @pauses.resume_all(@shelf)
   @meter.count([])
   tasks.limit_waits(time_to_save_on_exit, () => @meter.save()) and are_resumed
@@ -105,6 +120,8 @@ fn JobControl.note_change(edit self) {
 }
 
 fn JobControl.replan(edit self, readings: [Reading]) {
+  claim keeps_track(old self, self)
+
   fan_steady_since = FanState.status().steady_since
   running = commands.running_jobs(@shelf)
   if tasks.is_canceled() { return }
@@ -140,6 +157,8 @@ fn JobControl.refit(edit self) {
 }
 
 fn JobControl.doubt_pauses(edit self, running: [Job]) {
+  claim every name: Text { @pauses.holds.has(name) == (old @pauses).holds.has(name) }
+
   for job in running {
     if @pauses.holds.get(job.name) is some(:kept(_)) {
       Log.line("{job.name} is running, though it was paused, so it's left alone for a turn")
@@ -176,6 +195,8 @@ fn JobControl.heater(self, job: Job) -> Heater { Heater { job, warms: @estimates
 
 fn JobControl.carry_out(edit self, plan: Plan) {
   proved require every job in plan.pause { not job.essential }
+
+  claim keeps_track(old self, self)
 
   // The fan has just been found to be asked for all that it may give, and is held there.
   claim before Pauses.pause(_, _, _) {

@@ -33,7 +33,8 @@ claim never uses programs except [
 claim never uses commands.set_fan except [fan_control.keep_driving, fan_control.park]
 claim never uses FanState.note_asked except [fan_control.keep_driving]
 claim never uses Samples.record except [sensors.poll]
-claim never uses commands.pause except [Pauses.pause]
+claim never uses commands.pause except [pauses.try_pause]
+claim never uses pauses.try_pause except [Pauses.pause]
 claim never uses Pauses.pause except [JobControl.carry_out]
 
 // The shelf that's governed is the one in the config, and its hours are in local time.
@@ -152,6 +153,13 @@ fn perform(options: Options) -> u8 {
 }
 
 fn main() -> u8 {
+  // However it ends, short of a crash, each job that it paused or found on record has had its
+  // resume tried. Exit code 0 means that they all worked.
+  claim after pauses.try_pause(job, _) returned _ { pauses.is_dealt_with(job.name, result == 0) }
+  claim after Pauses.load returned left {
+    result == 2 or every name, _ in left.holds { pauses.is_dealt_with(name, result == 0) }
+  }
+
   options = cli.read<Options>("governor") catch e { return cli.report(e) }
   perform(options) catch e { io.report(2, "governor: {e}") }
 }

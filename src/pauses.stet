@@ -27,6 +27,21 @@ pub type Pauses {
   is_file_stale: Bool = false,
 }
 
+// Each pause so far has been undone since, or its job is still owed a resume.
+pub spec fn are_all_owed(holds: Map<Text, Hold>) -> Bool {
+  after try_pause(job, _) returned _ {
+    holds.has(job.name) or commands.resume(_, job.name) returned _
+  }
+}
+
+// The job's resume was tried. If that didn't work, its owner was told, and so is the caller.
+pub spec fn is_dealt_with(name: Text, reports_success: Bool) -> Bool {
+  commands.resume(_, name) returned _
+    or (commands.resume(_, name) called
+      and report_still_paused(name) called
+      and not reports_success)
+}
+
 // Whatever an earlier run left paused is due to be resumed.
 pub fn Pauses.load(state: Store) -> Pauses {
   claim if succeeds {
@@ -89,6 +104,9 @@ pub fn Pauses.pause(edit self, jobs: [Job], timeout: Duration) -> List<Text> {
     }
   }
 
+  claim before try_pause(job, _) { jobs.has(job) }
+  claim every try_pause(job, _) returned _ { @holds.has(job.name) }
+
   // A save that fails may still have taken effect.
   @is_file_stale = true
   record(@store, @holds.keys() + jobs.map(job => copy job.name))
@@ -96,6 +114,7 @@ pub fn Pauses.pause(edit self, jobs: [Job], timeout: Duration) -> List<Text> {
 
   // A pause that was cut short might take effect after the resume that's meant to undo it.
   worked = tasks.uncanceled(forever, () => tasks.map(jobs, job => try_pause(job, timeout)))
+  prove every try_pause(job, _) returned _ { jobs.has(job) }
   var refused = List<Text>()
   for at, job in jobs {
     @holds[job.name] = if worked[at] { :kept(Clock.monotonic()) } else { :unsure }
