@@ -7,6 +7,7 @@ import ./job_control { JobControl }
 import ./pauses { Pauses }
 import ./sensors { LatestSamples, Samples }
 import ./store { Store, time_to_save_on_exit }
+import ./commands
 
 // How long `govern` may need after it's canceled: for a pause that's under way, and then for each
 // try at resuming and saving.
@@ -19,6 +20,9 @@ pub fn time_to_stop(shelf: Config) -> Duration {
 pub fn govern(shelf: Config, local: Zone, state: Store) -> Bool {
   claim before fan_control.keep_driving(of, zone) { of == shelf and identical(zone, local) }
   claim before fan_control.park(of) { of == shelf }
+
+  claim before commands.pause(job, _) { job_control.may_pause(shelf, job) }
+  claim before commands.resume(of, name) { of == shelf and pauses.is_ours(name) }
 
   // Every job that this run paused, or that the last one left paused, is resumed on the way out.
   claim after pauses.try_pause(job, _) returned _ {

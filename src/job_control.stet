@@ -31,13 +31,24 @@ pub type JobControl {
   refusals: Map<Text, MonotonicTime> = Map(),
 }
 
-// No job that's owed a resume has been forgotten, whether it was paused before or since.
+// No job that's owed a resume has been forgotten, whether it was paused before or since, and no
+// other job has joined them.
 pub spec fn keeps_track(earlier: JobControl, now: JobControl) -> Bool {
   now.shelf == earlier.shelf
     and pauses.are_all_owed(now.pauses.holds)
+    and (every name, _ in now.pauses.holds { earlier.may_resume(name) })
     and every name, _ in earlier.pauses.holds {
       now.pauses.holds.has(name) or commands.resume(_, name) returned _
     }
+}
+
+// The config has the job, not marked essential, and it has said that it's running.
+pub spec fn may_pause(shelf: Config, job: Job) -> Bool {
+  shelf.jobs.has(job) and not job.essential and commands.expect_running(job, _) returned _
+}
+
+spec fn JobControl.may_resume(self, name: Text) -> Bool {
+  @pauses.holds.has(name) or pauses.is_ours(name)
 }
 
 pub fn JobControl.load(shelf: Config, local: Zone, state: Store) -> JobControl {
@@ -58,6 +69,8 @@ fn is_emergency(readings: [Reading]) -> Bool {
 
 // Takes a turn at each poll, and as soon as an emergency starts, until the task is canceled.
 pub fn JobControl.keep_governing(edit self) {
+  claim before commands.pause(job, _) { may_pause(old @shelf, job) }
+  claim before commands.resume(of, name) { of == old @shelf and (old self).may_resume(name) }
   claim keeps_track(old self, self)
 
   @resume_due()  // What the last run left paused shouldn't wait for the fit.
@@ -120,6 +133,9 @@ fn JobControl.note_change(edit self) {
 }
 
 fn JobControl.replan(edit self, readings: [Reading]) {
+  claim before commands.resume(of, name) { of == old @shelf and (old self).may_resume(name) }
+  claim before commands.pause(job, _) { may_pause(old @shelf, job) }
+
   claim keeps_track(old self, self)
 
   fan_steady_since = FanState.status().steady_since
@@ -138,6 +154,7 @@ fn JobControl.replan(edit self, readings: [Reading]) {
   shelf = @shelf
   situation = @situation(readings, running)
   plan = cores.compute(() => planner.plan(shelf, situation)) else return
+  prove every job in plan.pause { not job.essential and running.has(job) }
   started = Clock.monotonic()
   was_settled = @is_settled()
   @carry_out(plan)
@@ -169,6 +186,8 @@ fn JobControl.doubt_pauses(edit self, running: [Job]) {
 }
 
 fn JobControl.situation(self, readings: [Reading], running: [Job]) -> Situation {
+  claim every heater in result.running { running.has(heater.job) }
+
   now = Clock.monotonic()
   is_urgent = readings.any(reading => reading.is_critical())
   time_off = if is_urgent { @shelf.settle } else { max(@shelf.turn, @shelf.settle) }
@@ -197,6 +216,8 @@ fn JobControl.carry_out(edit self, plan: Plan) {
   proved require every job in plan.pause { not job.essential }
 
   claim keeps_track(old self, self)
+
+  claim before commands.pause(job, _) { plan.pause.has(job) }
 
   // The fan has just been found to be asked for all that it may give, and is held there.
   claim before Pauses.pause(_, _, _) {

@@ -36,6 +36,10 @@ claim never uses Samples.record except [sensors.poll]
 claim never uses commands.pause except [pauses.try_pause]
 claim never uses pauses.try_pause except [Pauses.pause]
 claim never uses Pauses.pause except [JobControl.carry_out]
+claim never uses JobControl.carry_out except [governor.govern]
+
+// Only a job that the governor paused is resumed.
+claim before commands.resume(_, name) { pauses.is_ours(name) }
 
 // The shelf that's governed is the one in the config, and its hours are in local time.
 claim before governor.govern(shelf, local, _) {

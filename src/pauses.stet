@@ -42,6 +42,12 @@ pub spec fn is_dealt_with(name: Text, reports_success: Bool) -> Bool {
       and not reports_success)
 }
 
+// The governor paused this job, in this run or in one that left it on record.
+pub spec fn is_ours(name: Text) -> Bool {
+  (any try_pause(job, _) returned _ { job.name == name })
+    or any Pauses.load returned left { left.holds.has(name) }
+}
+
 // Whatever an earlier run left paused is due to be resumed.
 pub fn Pauses.load(state: Store) -> Pauses {
   claim if succeeds {
@@ -106,6 +112,7 @@ pub fn Pauses.pause(edit self, jobs: [Job], timeout: Duration) -> List<Text> {
 
   claim before try_pause(job, _) { jobs.has(job) }
   claim every try_pause(job, _) returned _ { @holds.has(job.name) }
+  claim every name, _ in @holds { (old @holds).has(name) or is_ours(name) }
 
   // A save that fails may still have taken effect.
   @is_file_stale = true
@@ -115,6 +122,8 @@ pub fn Pauses.pause(edit self, jobs: [Job], timeout: Duration) -> List<Text> {
   // A pause that was cut short might take effect after the resume that's meant to undo it.
   worked = tasks.uncanceled(forever, () => tasks.map(jobs, job => try_pause(job, timeout)))
   prove every try_pause(job, _) returned _ { jobs.has(job) }
+  prove every at in 0..worked.size { try_pause(jobs[at], _) returned _ }
+  prove every job in jobs { is_ours(job.name) }
   var refused = List<Text>()
   for at, job in jobs {
     @holds[job.name] = if worked[at] { :kept(Clock.monotonic()) } else { :unsure }
@@ -158,7 +167,7 @@ fn try_resume(shelf: Config, name: Str) -> Bool {
 // Resumes the jobs that are due, all at once. One that won't resume stays due.
 pub fn Pauses.resume_due(edit self, shelf: Config, time_to_save: Duration = forever) {
   // Only a job that the governor paused is resumed, and none is let go until that has worked.
-  claim before commands.resume(_, name) { (old @holds).has(name) }
+  claim before commands.resume(of, name) { of == shelf and (old @holds).has(name) }
   claim every name, _ in @holds { (old @holds).has(name) }
   claim every name, _ in old @holds { @holds.has(name) or commands.resume(_, name) returned _ }
 
@@ -208,7 +217,7 @@ pub fn Pauses.resume_due(edit self, shelf: Config, time_to_save: Duration = fore
 // Resumes every job that the governor paused. Returns whether they're all running, and the file
 // says so.
 pub fn Pauses.resume_all(edit self, shelf: Config) -> Bool {
-  claim before commands.resume(_, name) { (old @holds).has(name) }
+  claim before commands.resume(of, name) { of == shelf and (old @holds).has(name) }
   claim if result {
     every name, _ in old @holds { commands.resume(_, name) returned _ }
   }
