@@ -37,6 +37,7 @@ claim never uses commands.pause except [pauses.try_pause]
 claim never uses pauses.try_pause except [Pauses.pause]
 claim never uses Pauses.pause except [JobControl.carry_out]
 claim never uses JobControl.carry_out except [governor.govern]
+claim never uses pauses.record except [Pauses.pause, Pauses.resume_due]
 
 // Only a job that the governor paused is resumed.
 claim before commands.resume(_, name) { pauses.is_ours(name) }

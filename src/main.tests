@@ -2,8 +2,8 @@
 import time
 import unix
 import server/scenarios {
-  CommandResult, HostProcess, becomes_true, consistently, move_clock, read_file, run_command,
-  set_disk_fault, start_command, wait, write_file,
+  CommandResult, HostProcess, becomes_true, consistently, move_clock, power_loss, read_file,
+  run_command, set_disk_fault, start_command, wait, write_file,
 }
 import ./fake_shelf { FakeShelf, Shelf }
 
@@ -471,6 +471,20 @@ test "whatever fails, no paused job is forgotten and no other is resumed" with s
       if stop(process) == 0 { expect Shelf.stopped() == "sync" }
     })
 
+    expect run_command("resume shelf.json").exit_code == 0 and Shelf.stopped() == "sync"
+  })
+}
+
+test "a power cut after a pause or a change of turns loses no job" with scenarios {
+  stopped = each("fold sync", "fold sync video", "sync video")
+  with_shelf(() => {
+    Shelf.set_running("sync", false)
+    Shelf.set_base("top", 76)
+    Shelf.break_line("resume fold", :slow)
+    process = start_at("23:00")
+    expect has_stopped(10m, stopped)
+    power_loss()
+    expect process.wait_for_exit(1s) is not none and Shelf.stopped() == stopped
     expect run_command("resume shelf.json").exit_code == 0 and Shelf.stopped() == "sync"
   })
 }
