@@ -19,9 +19,9 @@ pub fn cheapest(offers: [Offer], needs: [Int]) -> List<Int> {
   order = positions(offers.size)
     .filter(at => usefulness(offers[at], reachable) > 0)
     .sorted_by(at => -F64(usefulness(offers[at], reachable)) / F64(offers[at].cost))
-  var search = Search.new(order.map(at => copy offers[at]), reachable)
+  var search = Search.new(offers, order, reachable)
   search.explore(0, 0)
-  search.best.map(at => order[at]).sorted()
+  search.best.sorted()
 }
 
 // Whether the offers together can meet every need in full.
@@ -41,12 +41,36 @@ fn usefulness(offer: Offer, needs: [Int]) -> Int {
   useful
 }
 
-// What the offers from some position on can do for one board.
-data Prospect { cooling: Int = 0, lowest_price: F64 = F64.infinity() }
+// What some offers can do for one board. None of them cools it at a lower price than `best_buy`.
+data Prospect { cooling: Int = 0, best_buy: Price = Price { cost: 1, cooling: 0 } }
+data Price { cost: Cost, cooling: Warmth }
 
+fn Prospect.plus(self, price: Price) -> Prospect {
+  is_better = Int(price.cost) * @best_buy.cooling < Int(@best_buy.cost) * price.cooling
+  Prospect {
+    cooling: @cooling + price.cooling,
+    best_buy: if is_better { price } else { @best_buy },
+  }
+}
+
+// What the offers from each place in the order on can do for each board.
+fn list_prospects(offers: [Offer], order: [Int], boards: Size) -> List<List<Prospect>> {
+  var prospects = List.filled(order.size + 1, List.filled(boards, Prospect {}))
+  for at, pick in reverse order {
+    Offer { cost, cooling } = offers[pick]
+    prospects[at] = List.filled_by(boards, board => {
+      prospects[at + 1][board].plus(Price { cost, cooling: cooling[board] })
+    })
+  }
+
+  prospects
+}
+
+// `order`, `taken` and `best` hold positions in `offers`.
 type Search {
   offers: List<Offer>,
-  prospects: List<List<Prospect>>,  // by position, and then by board
+  order: List<Int>,
+  prospects: List<List<Prospect>>,
   unmet: List<Int>,
   taken: List<Int> = [],
   best: List<Int>,
@@ -54,40 +78,44 @@ type Search {
   steps_left: Int = max_steps,
 }
 
-fn Search.new(take offers: List<Offer>, needs: [Int]) -> Search {
-  var prospects = List.filled(offers.size + 1, List.filled(needs.size, Prospect {}))
-  for at, offer in reverse offers {
-    for board, cooling in offer.cooling {
-      later = prospects[at + 1][board]
-      price = F64(offer.cost) / F64(cooling)
-      prospects[at][board] = Prospect {
-        cooling: later.cooling + cooling,
-        lowest_price: min(later.lowest_price, price),
-      }
-    }
+fn Search.new(offers: [Offer], order: [Int], needs: [Int]) -> Search {
+  Search {
+    offers,
+    order,
+    prospects: list_prospects(offers, order, needs.size),
+    unmet: needs,
+    // Taking every offer always works, so that's the set to beat.
+    best: order,
+    best_cost: order.sum(pick => Int(offers[pick].cost)),
   }
-
-  // Taking every offer always works, so that's the set to beat.
-  best = positions(offers.size)
-  best_cost = offers.sum(offer => Int(offer.cost))
-  Search { offers, prospects, unmet: copy needs, best, best_cost }
 }
 
 // Whether the offers from `at` on might meet what's unmet, for less than the best so far.
 fn Search.is_promising(self, at: Int, spent: Int) -> Bool {
-  // Costs are whole numbers, so a better set is cheaper by 1, and the half absorbs any rounding.
-  budget = F64(@best_cost - spent) - 0.5
+  budget = @best_cost - spent - 1
+  prospects = @prospects[at]
   for board, need in @unmet {
-    prospect = @prospects[at][board]
-    if need > prospect.cooling or (need > 0 and F64(need) * prospect.lowest_price > budget) {
-      return false
-    }
+    Prospect { cooling, best_buy } = prospects[board]
+    if need > cooling or need * best_buy.cost > budget * best_buy.cooling { return false }
   }
 
   true
 }
 
-// Tries the sets that add offers from `at` on to those that are taken.
+fn Search.add(edit self, pick: Int) {
+  @taken.push(pick)
+  cooling = @offers[pick].cooling
+  for board, edit need in @unmet { need -= cooling[board] }
+}
+
+// Undoes the latest `add`.
+fn Search.put_back(edit self, pick: Int) {
+  _ = @taken.pop()
+  cooling = @offers[pick].cooling
+  for board, edit need in @unmet { need += cooling[board] }
+}
+
+// Tries the sets that add offers from `at` on in the order to those that are taken.
 fn Search.explore(edit self, at: Int, spent: Int) {
   if spent >= @best_cost or @steps_left == 0 { return }
   @steps_left -= 1
@@ -98,12 +126,11 @@ fn Search.explore(edit self, at: Int, spent: Int) {
   }
 
   if not @is_promising(at, spent) { return }
-  if usefulness(@offers[at], @unmet) > 0 {
-    @taken.push(at)
-    for board, cooling in @offers[at].cooling { @unmet[board] -= cooling }
-    @explore(at + 1, spent + @offers[at].cost)
-    for board, cooling in @offers[at].cooling { @unmet[board] += cooling }
-    _ = @taken.pop()
+  pick = @order[at]
+  if usefulness(@offers[pick], @unmet) > 0 {
+    @add(pick)
+    @explore(at + 1, spent + @offers[pick].cost)
+    @put_back(pick)
   }
 
   @explore(at + 1, spent)
