@@ -1,5 +1,7 @@
 // Finds the cheapest set of jobs whose pauses cool every board enough. That's a weighted covering
 // problem, which is solved here by branch and bound.
+part proofs/cover
+
 import ./config { Cost }
 import ./temperature { Warmth }
 
@@ -10,32 +12,116 @@ pub data Offer { cost: Cost, cooling: List<Warmth> }
 // the cheapest set that it has found.
 const max_steps = 1 << 21
 
+pub spec fn cooling_at(offers: [Offer], at: Int, board: Int) -> Int {
+  claim result >= 0
+
+  offer = offers.get(at) else return 0
+  offer.cooling.get(board) else 0
+}
+
+// How much the offers at these positions cool a board.
+pub spec fn given(offers: [Offer], picks: [Int], board: Int) -> Int {
+  claim result >= 0
+
+  picks.sum(at => cooling_at(offers, at, board))
+}
+
+// Each board gets its need, or all that the offers can give it if that's less.
+pub spec fn cools_enough(offers: [Offer], picks: [Int], needs: [Int]) -> Bool {
+  every board, need in needs {
+    given(offers, picks, board) >= min(need, given(offers, range_list(0, offers.size), board))
+  }
+}
+
+// These are positions in a list of `count` items, and none is repeated.
+pub spec fn is_selection(picks: [Int], count: Int) -> Bool {
+  (every at in picks { 0 <= at < count }) and picks.all_distinct(at => at)
+}
+
+// The offer cools some board that needs it.
+pub spec fn helps(offers: [Offer], at: Int, needs: [Int]) -> Bool {
+  any board, need in needs { need > 0 and cooling_at(offers, at, board) > 0 }
+}
+
+pub spec fn helpful(offers: [Offer], needs: [Int]) -> [Int] {
+  range_list(0, offers.size).filter(at => helps(offers, at, needs))
+}
+
 // Returns the positions of the offers to take. They give each board its need, or all that the
 // offers can give it if that's less. Among like offers, an earlier one is preferred.
 pub fn cheapest(offers: [Offer], needs: [Int]) -> List<Int> {
   require offers.all(offer => offer.cooling.size == needs.size)
 
+  // This holds even if the search stops early.
+  claim is_selection(result, offers.size) and cools_enough(offers, result, needs)
+
   reachable = List.filled_by(needs.size, board => needs[board].clamp(0, total(offers, board)))
-  order = positions(offers.size)
-    .filter(at => usefulness(offers[at], reachable) > 0)
-    .sorted_by(at => -F64(usefulness(offers[at], reachable)) / F64(offers[at].cost))
+  order = search_order(offers, reachable)
   var search = Search.new(offers, order, reachable)
   search.explore(0, 0)
-  search.best.sorted()
+  spec found = search.best
+  best = search.best.sorted()
+  proof selection_reordered(best, found, offers.size)
+  prove every board in 0..needs.size { given(offers, best, board) == given(offers, found, board) }
+  best
+}
+
+// The offers that help at all, with the best value first.
+fn search_order(offers: [Offer], needs: [Int]) -> List<Int> {
+  proved require every offer in offers { offer.cooling.size == needs.size }
+  claim is_permutation(result, helpful(offers, needs)) and is_selection(result, offers.size)
+  claim every board, need in needs {
+    need <= 0 or given(offers, result, board) == given(offers, range_list(0, offers.size), board)
+  }
+
+  useful = positions(offers.size).filter(at => usefulness(offers[at], needs) > 0)
+  prove useful == helpful(offers, needs) by {
+    filter_same(
+      range_list(0, offers.size),
+      at => usefulness(offers[at], needs) > 0,
+      at => helps(offers, at, needs),
+    )
+  }
+
+  order = useful.sorted_by(at => -F64(usefulness(offers[at], needs)) / F64(offers[at].cost))
+  proof helpful_is_selection(offers, needs)
+  proof selection_reordered(order, helpful(offers, needs), offers.size)
+  prove every board, need in needs {
+    need <= 0 or given(offers, order, board) == given(offers, range_list(0, offers.size), board)
+  } by {
+    only_helpful_count(offers, range_list(0, offers.size), needs, board)
+    prove given(offers, order, board) == given(offers, helpful(offers, needs), board)
+  }
+
+  order
 }
 
 // Whether the offers together can meet every need in full.
 pub fn is_possible(offers: [Offer], needs: [Int]) -> Bool {
+  require offers.all(offer => offer.cooling.size == needs.size)
+
   positions(needs.size).all(board => needs[board] <= total(offers, board))
 }
 
-fn positions(count: Size) -> List<Int> { List.filled_by(count, at => Int(at)) }
+fn positions(count: Size) -> List<Int> {
+  claim result == range_list(0, count)
+
+  List.filled_by(count, at => Int(at))
+}
 
 // How much all of the offers together would cool a board.
-fn total(offers: [Offer], board: Int) -> Int { offers.sum(offer => Int(offer.cooling[board])) }
+fn total(offers: [Offer], board: Int) -> Int {
+  proved require every offer in offers { 0 <= board < offer.cooling.size }
+  claim result == given(offers, range_list(0, offers.size), board)
+
+  offers.sum(offer => Int(offer.cooling[board]))
+}
 
 // How much of the cooling that's needed an offer would give.
 fn usefulness(offer: Offer, needs: [Int]) -> Int {
+  proved require offer.cooling.size == needs.size
+  claim (result > 0) == any board, need in needs { need > 0 and offer.cooling[board] > 0 }
+
   var useful = 0
   for board, need in needs { useful += max(min(offer.cooling[board], need), 0) }
   useful
@@ -71,6 +157,7 @@ type Search {
   offers: List<Offer>,
   order: List<Int>,
   prospects: List<List<Prospect>>,
+  needs: ProofOnly<List<Int>>,
   unmet: List<Int>,
   taken: List<Int> = [],
   best: List<Int>,
@@ -83,6 +170,7 @@ fn Search.new(offers: [Offer], order: [Int], needs: [Int]) -> Search {
     offers,
     order,
     prospects: list_prospects(offers, order, needs.size),
+    needs: proof_only(needs),
     unmet: needs,
     // Taking every offer always works, so that's the set to beat.
     best: order,
@@ -103,6 +191,12 @@ fn Search.is_promising(self, at: Int, spent: Int) -> Bool {
 }
 
 fn Search.add(edit self, pick: Int) {
+  claim identical(self, Search { ..old self, taken: @taken, unmet: @unmet })
+  claim @taken == old @taken + [pick] and @unmet.size == (old @unmet).size
+  claim every board, need in @unmet {
+    need == (old @unmet)[board] - cooling_at(@offers, pick, board)
+  }
+
   @taken.push(pick)
   cooling = @offers[pick].cooling
   for board, edit need in @unmet { need -= cooling[board] }
@@ -110,6 +204,13 @@ fn Search.add(edit self, pick: Int) {
 
 // Undoes the latest `add`.
 fn Search.put_back(edit self, pick: Int) {
+  proved require @taken.last() == pick
+  claim identical(self, Search { ..old self, taken: @taken, unmet: @unmet })
+  claim old @taken == @taken + [pick] and @unmet.size == (old @unmet).size
+  claim every board, need in @unmet {
+    need == (old @unmet)[board] + cooling_at(@offers, pick, board)
+  }
+
   _ = @taken.pop()
   cooling = @offers[pick].cooling
   for board, edit need in @unmet { need += cooling[board] }
@@ -117,6 +218,16 @@ fn Search.put_back(edit self, pick: Int) {
 
 // Tries the sets that add offers from `at` on in the order to those that are taken.
 fn Search.explore(edit self, at: Int, spent: Int) {
+  proved require @is_set_up() and @has_reached(at) and @is_solution(@best)
+  claim identical(self, Search {
+    ..old self,
+    best: @best,
+    best_cost: @best_cost,
+    steps_left: @steps_left,
+  })
+
+  claim @is_solution(@best)
+
   if spent >= @best_cost or @steps_left == 0 { return }
   @steps_left -= 1
   if @unmet.all(need => need <= 0) {
@@ -128,9 +239,12 @@ fn Search.explore(edit self, at: Int, spent: Int) {
   if not @is_promising(at, spent) { return }
   pick = @order[at]
   if usefulness(@offers[pick], @unmet) > 0 {
+    spec before = self
     @add(pick)
+    proof adding_an_offer(before, self, at)
     @explore(at + 1, spent + @offers[pick].cost)
     @put_back(pick)
+    prove @taken == before.taken and @unmet == before.unmet
   }
 
   @explore(at + 1, spent)
