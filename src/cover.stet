@@ -26,6 +26,21 @@ pub spec fn given(offers: [Offer], picks: [Int], board: Int) -> Int {
   picks.sum(at => cooling_at(offers, at, board))
 }
 
+pub spec fn cost_at(offers: [Offer], at: Int) -> Int {
+  claim result >= 0
+
+  offers.get(at)?.cost else 0
+}
+
+pub spec fn cost_of(offers: [Offer], picks: [Int]) -> Int {
+  claim result >= 0
+
+  picks.sum(at => cost_at(offers, at))
+}
+
+// The positions that are in both lists, in the order of the first.
+pub spec fn among(picks: [Int], rival: [Int]) -> [Int] { picks.filter(at => rival.has(at)) }
+
 // Each board gets its need, or all that the offers can give it if that's less.
 pub spec fn cools_enough(offers: [Offer], picks: [Int], needs: [Int]) -> Bool {
   every board, need in needs {
@@ -55,14 +70,37 @@ pub fn cheapest(offers: [Offer], needs: [Int]) -> List<Int> {
   // This holds even if the search stops early.
   claim is_selection(result, offers.size) and cools_enough(offers, result, needs)
 
+  // With up to 20 offers that help, no set that cools enough costs less.
+  claim every rival: List<Int> {
+    picks = among(range_list(0, offers.size), rival)
+    if helpful(offers, needs).size <= 20 and cools_enough(offers, picks, needs) {
+      cost_of(offers, result) <= cost_of(offers, picks)
+    }
+  }
+
   reachable = List.filled_by(needs.size, board => needs[board].clamp(0, total(offers, board)))
   order = search_order(offers, reachable)
   var search = Search.new(offers, order, reachable)
   search.explore(0, 0)
+  proof fewer_needs_fewer_helpful(offers, range_list(0, offers.size), reachable, needs)
+  prove order.size <= helpful(offers, needs).size
+  prove order.size > 20 or search.steps_left > 0
+  prove every rival: List<Int> {
+    picks = among(range_list(0, offers.size), rival)
+    if order.size <= 20 and cools_enough(offers, picks, needs) {
+      cost_of(offers, search.best) <= cost_of(offers, picks)
+    }
+  } by {
+    only_the_order_matters(offers, order, reachable, rival)
+    prove order[0..] == order
+    prove meets(offers, among(order, rival), reachable)
+  }
+
   spec found = search.best
   best = search.best.sorted()
   proof selection_reordered(best, found, offers.size)
   prove every board in 0..needs.size { given(offers, best, board) == given(offers, found, board) }
+  prove cost_of(offers, best) == cost_of(offers, found)
   best
 }
 
@@ -141,12 +179,27 @@ fn Prospect.plus(self, price: Price) -> Prospect {
 
 // What the offers from each place in the order on can do for each board.
 fn list_prospects(offers: [Offer], order: [Int], boards: Size) -> List<List<Prospect>> {
+  claim are_prospects(result, offers, order, boards)
+
   var prospects = List.filled(order.size + 1, List.filled(boards, Prospect {}))
   for at, pick in reverse order {
+    invariant prospects.size == order.size + 1
+    invariant every later in at..=order.size {
+      is_row_of_prospects(prospects[later], offers, order[later..], boards)
+    }
+
     Offer { cost, cooling } = offers[pick]
-    prospects[at] = List.filled_by(boards, board => {
-      prospects[at + 1][board].plus(Price { cost, cooling: cooling[board] })
-    })
+    after = prospects[at + 1]
+    row = List.filled_by(boards, board => after[board].plus(Price {
+      cost,
+      cooling: cooling[board],
+    }))
+
+    prove every board in 0..boards { is_prospect(row[board], offers, order[at..], board) } by {
+      one_more_offer(after[board], row[board], offers, order[at..], board)
+    }
+
+    prospects[at] = row
   }
 
   prospects
@@ -180,11 +233,23 @@ fn Search.new(offers: [Offer], order: [Int], needs: [Int]) -> Search {
 
 // Whether the offers from `at` on might meet what's unmet, for less than the best so far.
 fn Search.is_promising(self, at: Int, spent: Int) -> Bool {
+  proved require @is_set_up() and @has_reached(at) and spent < @best_cost
+  claim result or @beats_all_from(at, spent, @unmet)
+
   budget = @best_cost - spent - 1
   prospects = @prospects[at]
   for board, need in @unmet {
     Prospect { cooling, best_buy } = prospects[board]
-    if need > cooling or need * best_buy.cost > budget * best_buy.cooling { return false }
+    if need > cooling or need * best_buy.cost > budget * best_buy.cooling {
+      prove every rival: List<Int> {
+        picks = among(@order[at..], rival)
+        given(@offers, picks, board) < need or cost_of(@offers, picks) > budget
+      } by {
+        out_of_reach(prospects[board], @offers, @order[at..], rival, board, need, budget)
+      }
+
+      return false
+    }
   }
 
   true
@@ -228,6 +293,14 @@ fn Search.explore(edit self, at: Int, spent: Int) {
 
   claim @is_solution(@best)
 
+  // Unless it runs out of steps, it leaves no cheaper set untried.
+  proved require spent == cost_of(@offers, @taken) and @best_cost == cost_of(@offers, @best)
+  proved require @steps_left >= 0
+  claim @best_cost == cost_of(@offers, @best) and @best_cost <= old @best_cost
+  claim @steps_left == 0 or @beats_all_from(at, spent, @unmet)
+  claim 0 <= @steps_left <= old @steps_left
+  claim old @steps_left - @steps_left < 2 << (@order.size - at)
+
   if spent >= @best_cost or @steps_left == 0 { return }
   @steps_left -= 1
   if @unmet.all(need => need <= 0) {
@@ -247,5 +320,13 @@ fn Search.explore(edit self, at: Int, spent: Int) {
     prove @taken == before.taken and @unmet == before.unmet
   }
 
+  spec midway = self
   @explore(at + 1, spent)
+  prove if @steps_left > 0 { @beats_all_from(at, spent, @unmet) } by {
+    prove every rival: List<Int> { @beats(among(@order[at..], rival), spent, @unmet) } by {
+      first_offer(@offers, @order[at..], rival)
+      prove @order[at..][1..] == @order[at + 1..]
+      prove @beats(among(@order[at + 1..], rival), spent, @unmet)
+    }
+  }
 }

@@ -3,6 +3,7 @@ part of cover
 
 spec fn Search.is_set_up(self) -> Bool {
   is_selection(@order, @offers.size)
+    and are_prospects(@prospects, @offers, @order, @needs.size)
     and every offer in @offers { offer.cooling.size == @needs.size }
 }
 
@@ -48,4 +49,155 @@ proof fn only_helpful_count(offers: [Offer], picks: [Int], needs: [Int], board: 
   claim needs[board] <= 0
     or given(offers, picks.filter(at => helps(offers, at, needs)), board)
       == given(offers, picks, board)
+}
+
+spec fn meets(offers: [Offer], picks: [Int], needs: [Int]) -> Bool {
+  every board, need in needs { given(offers, picks, board) >= need }
+}
+
+// Adding `picks` to a set that cost `spent` and left `unmet` is no improvement on the best so far.
+spec fn Search.beats(self, picks: [Int], spent: Int, unmet: [Int]) -> Bool {
+  not meets(@offers, picks, unmet) or @best_cost <= spent + cost_of(@offers, picks)
+}
+
+spec fn Search.beats_all_from(self, at: Int, spent: Int, unmet: [Int]) -> Bool {
+  0 <= at <= @order.size
+    and every rival: List<Int> { @beats(among(@order[at..], rival), spent, unmet) }
+}
+
+spec fn is_prospect(prospect: Prospect, offers: [Offer], picks: [Int], board: Int) -> Bool {
+  prospect.cooling == given(offers, picks, board) and every at in picks {
+    cooling_at(offers, at, board) * prospect.best_buy.cost
+      <= cost_at(offers, at) * prospect.best_buy.cooling
+  }
+}
+
+spec fn is_row_of_prospects(row: [Prospect], offers: [Offer], picks: [Int], boards: Int) -> Bool {
+  row.size == boards
+    and every board, prospect in row { is_prospect(prospect, offers, picks, board) }
+}
+
+spec fn are_prospects(rows: [List<Prospect>], offers: [Offer], order: [Int], boards: Int) -> Bool {
+  rows.size == order.size + 1
+    and every at, row in rows { is_row_of_prospects(row, offers, order[at..], boards) }
+}
+
+proof fn one_more_offer(later: Prospect, now: Prospect, offers: [Offer], picks: [Int], board: Int) {
+  require picks.size > 0, is_prospect(later, offers, picks[1..], board)
+  require now.cooling == later.cooling + cooling_at(offers, picks[0], board)
+  require now.best_buy.cost * later.best_buy.cooling <= later.best_buy.cost * now.best_buy.cooling
+  require cooling_at(offers, picks[0], board) * now.best_buy.cost
+    <= cost_at(offers, picks[0]) * now.best_buy.cooling
+  claim is_prospect(now, offers, picks, board)
+
+  prove every at in picks[1..] {
+    cooling_at(offers, at, board) * now.best_buy.cost <= cost_at(offers, at) * now.best_buy.cooling
+  } by {
+    lower_price(cost_at(offers, at), cooling_at(offers, at, board), later.best_buy, now.best_buy)
+  }
+}
+
+proof fn lower_price(cost: Int, cooling: Int, low: Price, lower: Price) {
+  require cost >= 0, cooling * low.cost <= cost * low.cooling
+  require lower.cost * low.cooling <= low.cost * lower.cooling
+  claim cooling * lower.cost <= cost * lower.cooling
+
+  prove cooling * low.cost * lower.cost <= cost * low.cooling * lower.cost
+  prove cost * (lower.cost * low.cooling) <= cost * (low.cost * lower.cooling)
+}
+
+// No set gives more than all of the offers do, or cools at a lower price than the best buy.
+proof fn within_prospect(
+  prospect: Prospect,
+  offers: [Offer],
+  rest: [Int],
+  rival: [Int],
+  board: Int,
+) {
+  require is_prospect(prospect, offers, rest, board)
+  claim given(offers, among(rest, rival), board) <= prospect.cooling
+  claim given(offers, among(rest, rival), board) * prospect.best_buy.cost
+    <= cost_of(offers, among(rest, rival)) * prospect.best_buy.cooling
+
+  picks = among(rest, rival)
+  Price { cost, cooling } = prospect.best_buy
+  sum_le(picks, at => cooling_at(offers, at, board) * cost, at => cost_at(offers, at) * cooling)
+  sum_scaled(
+    picks,
+    cost,
+    at => cooling_at(offers, at, board),
+    at => cooling_at(offers, at, board) * cost,
+  )
+  sum_scaled(picks, cooling, at => cost_at(offers, at), at => cost_at(offers, at) * cooling)
+}
+
+proof fn out_of_reach(
+  prospect: Prospect,
+  offers: [Offer],
+  rest: [Int],
+  rival: [Int],
+  board: Int,
+  need: Int,
+  budget: Int,
+) {
+  require is_prospect(prospect, offers, rest, board)
+  require need > prospect.cooling
+    or need * prospect.best_buy.cost > budget * prospect.best_buy.cooling
+  claim given(offers, among(rest, rival), board) < need
+    or cost_of(offers, among(rest, rival)) > budget
+
+  within_prospect(prospect, offers, rest, rival, board)
+}
+
+// A set either has the first offer or it doesn't.
+proof fn first_offer(offers: [Offer], rest: [Int], rival: [Int]) {
+  require rest.size > 0
+  claim cost_of(offers, among(rest, rival))
+    == cost_of(offers, among(rest[1..], rival))
+      + if rival.has(rest[0]) { cost_at(offers, rest[0]) } else { 0 }
+  claim every board: Int {
+    given(offers, among(rest, rival), board)
+      == given(offers, among(rest[1..], rival), board)
+        + if rival.has(rest[0]) { cooling_at(offers, rest[0], board) } else { 0 }
+  }
+
+  prove rest == [rest[0]] + rest[1..]
+
+  filter_join([rest[0]], rest[1..], at => rival.has(at))
+}
+
+proof fn fewer_needs_fewer_helpful(offers: [Offer], picks: [Int], fewer: [Int], needs: [Int]) {
+  require fewer.size == needs.size, every board, need in fewer { need <= 0 or needs[board] > 0 }
+  claim picks.filter(at => helps(offers, at, fewer)).size
+    <= picks.filter(at => helps(offers, at, needs)).size
+}
+
+// A set loses no cooling that's needed, and costs no more, if it's cut down to the search's order.
+proof fn only_the_order_matters(offers: [Offer], order: [Int], needs: [Int], rival: [Int]) {
+  require is_permutation(order, helpful(offers, needs))
+  claim cost_of(offers, among(order, rival))
+    <= cost_of(offers, among(range_list(0, offers.size), rival))
+  claim every board, need in needs {
+    need <= 0
+      or given(offers, among(order, rival), board)
+        == given(offers, among(range_list(0, offers.size), rival), board)
+  }
+
+  all = range_list(0, offers.size)
+  kept = among(all, rival).filter(at => helps(offers, at, needs))
+  permutation_filter(order, helpful(offers, needs), at => rival.has(at))
+  filters_commute(all, at => helps(offers, at, needs), at => rival.has(at))
+  prove is_permutation(among(order, rival), kept)
+  prove cost_of(offers, among(order, rival)) == cost_of(offers, kept)
+  prove every board, need in needs {
+    need <= 0
+      or given(offers, among(order, rival), board) == given(offers, among(all, rival), board)
+  } by {
+    only_helpful_count(offers, among(all, rival), needs, board)
+    prove given(offers, among(order, rival), board) == given(offers, kept, board)
+  }
+}
+
+proof fn filters_commute(picks: [Int], one: fn(Int) -> Bool, other: fn(Int) -> Bool) {
+  claim picks.filter(one).filter(other) == picks.filter(other).filter(one)
 }
