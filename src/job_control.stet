@@ -133,6 +133,13 @@ fn JobControl.note_change(edit self) {
 }
 
 fn JobControl.replan(edit self, readings: [Reading]) {
+  // What's carried out is the planner's answer for these readings.
+  claim before JobControl.carry_out(_, plan) {
+    any planner.plan(_, situation) returned chosen {
+      chosen == plan and situation.readings == readings
+    }
+  }
+
   claim before commands.resume(of, name) { of == old @shelf and (old self).may_resume(name) }
   claim before commands.pause(job, _) { may_pause(old @shelf, job) }
 
@@ -186,7 +193,7 @@ fn JobControl.doubt_pauses(edit self, running: [Job]) {
 }
 
 fn JobControl.situation(self, readings: [Reading], running: [Job]) -> Situation {
-  claim every heater in result.running { running.has(heater.job) }
+  claim result.readings == readings and every heater in result.running { running.has(heater.job) }
 
   now = Clock.monotonic()
   is_urgent = readings.any(reading => reading.is_critical())

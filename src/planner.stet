@@ -1,4 +1,6 @@
 // Decides which jobs to pause and which to resume.
+part proofs/planner
+
 import ./config { Config, Job }
 import ./cover { Offer }
 import ./fan { Reading }
@@ -27,10 +29,67 @@ pub data Situation {
 // The resume depends on the pauses, which make room for it.
 pub data Plan { pause: List<Job> = [], resume: Job? = none }
 
+spec fn Situation.candidates(self) -> [Heater] {
+  @running.filter(heater => not heater.job.essential)
+}
+
+// How much pausing these jobs would cool a board, by the estimates.
+spec fn cooling(heaters: [Heater], jobs: [Job], board: Int) -> Int {
+  heaters.sum(heater => if jobs.has(heater.job) { heater.warms.get(board) else 0 } else { 0 })
+}
+
+spec fn over_target(reading: Reading) -> Int {
+  if reading.now is some(now) { now - reading.board.target * 1000 } else { 0 }
+}
+
+// Pausing these jobs brings each board down to its target, or as near as pausing them all would.
+spec fn Situation.is_relieved_by(self, jobs: [Job]) -> Bool {
+  every board, reading in @readings {
+    most = @candidates().sum(heater => heater.warms.get(board) else 0)
+    cooling(@candidates(), jobs, board) >= min(over_target(reading), most)
+  }
+}
+
+spec fn Situation.is_helped_by(self, heater: Heater) -> Bool {
+  any board, reading in @readings {
+    over_target(reading) > 0 and (heater.warms.get(board) else 0) > 0
+  }
+}
+
+spec fn makes_room(heaters: [Heater], jobs: [Job], resumed: Heater, readings: [Reading]) -> Bool {
+  every board, reading in readings {
+    added = resumed.warms.get(board) else 0
+    reading.now is none
+      or added == 0
+      or over_target(reading) + added <= cooling(heaters, jobs, board)
+  }
+}
+
 pub fn plan(shelf: Config, situation: Situation) -> Plan {
   // It pauses only jobs that are running, and never an essential one.
   claim every job in result.pause {
     not job.essential and any heater in situation.running { heater.job == job }
+  }
+
+  // The pauses give the cooling that's needed.
+  claim situation.is_relieved_by(result.pause)
+
+  // Unless they make room for a job's turn, no other jobs would give it for less.
+  claim every rivals: List<Job> {
+    candidates = situation.candidates()
+    is_searched_in_full = candidates.count(heater => situation.is_helped_by(heater)) <= 20
+    if result.resume is none and is_searched_in_full and situation.is_relieved_by(rivals) {
+      result.pause.sum(job => job.cost)
+        <= candidates.sum(heater => if rivals.has(heater.job) { heater.job.cost } else { 0 })
+    }
+  }
+
+  // Jobs that are paused for another's turn keep each board that it warms at its target or below.
+  claim if result.resume is some(job) and not result.pause.is_empty() {
+    any waiter in situation.waiting {
+      waiter.heater.job == job
+        and makes_room(situation.candidates(), result.pause, waiter.heater, situation.readings)
+    }
   }
 
   // Nothing resumes while a board is critical.
@@ -44,6 +103,29 @@ pub fn plan(shelf: Config, situation: Situation) -> Plan {
   candidates = situation.running.filter(heater => not heater.job.essential)
   excesses = readings.map(reading => reading.now.map(now => reading.board.excess(now)) else 0)
   relief = cheapest_jobs(candidates, excesses)
+  prove candidates == situation.candidates()
+  prove every board, reading in readings { excesses[board] == over_target(reading) }
+  prove every jobs: List<Job> {
+    situation.is_relieved_by(jobs) == gives(candidates, jobs, excesses)
+  }
+
+  prove candidates.count(heater => situation.is_helped_by(heater))
+      == candidates.count(heater => helps(heater, excesses)) by {
+    count_same(
+      candidates,
+      heater => situation.is_helped_by(heater),
+      heater => helps(heater, excesses),
+    )
+  }
+
+  prove if relief.is_empty() {
+    every jobs: List<Job> { gives(candidates, jobs, excesses) }
+  } by {
+    prove every jobs: List<Job> { gives(candidates, jobs, excesses) } by {
+      nothing_needed(candidates, relief, jobs, excesses)
+    }
+  }
+
   if not relief.is_empty() { return Plan { pause: relief } }
   if readings.any(reading => reading.is_critical()) { return Plan {} }
 
@@ -58,11 +140,37 @@ pub fn plan(shelf: Config, situation: Situation) -> Plan {
 }
 
 fn offers(heaters: [Heater]) -> List<Offer> {
+  claim are_offers_of(result, heaters)
+
   heaters.map(heater => Offer { cost: heater.job.cost, cooling: heater.warms })
 }
 
 fn cheapest_jobs(heaters: [Heater], needs: [Int]) -> List<Job> {
-  cover.cheapest(offers(heaters), needs).map(at => copy heaters[at].job)
+  claim every job in result {
+    any heater in heaters { heater.job == job }
+  }
+
+  claim gives(heaters, result, needs)
+  claim every rivals: List<Job> {
+    if heaters.count(heater => helps(heater, needs)) <= 20 and gives(heaters, rivals, needs) {
+      result.sum(job => job.cost) <= cost_of(heaters, rivals)
+    }
+  }
+
+  offered = offers(heaters)
+  picks = cover.cheapest(offered, needs)
+  jobs = picks.map(at => copy heaters[at].job)
+  proof picks_as_jobs(heaters, offered, picks, jobs, needs)
+  proof same_helpers(heaters, offered, needs)
+  prove every rivals: List<Job> {
+    if heaters.count(heater => helps(heater, needs)) <= 20 and gives(heaters, rivals, needs) {
+      jobs.sum(job => job.cost) <= cost_of(heaters, rivals)
+    }
+  } by {
+    jobs_as_picks(heaters, offered, rivals, needs)
+  }
+
+  jobs
 }
 
 // The cheapest job waits a whole turn, and one that costs three times as much waits a third of it.
@@ -79,9 +187,19 @@ fn room_for(
   readings: [Reading],
   candidates: [Heater],
 ) -> List<Job>? {
+  claim if result is some(jobs) and not jobs.is_empty() {
+    makes_room(candidates, jobs, waiter.heater, readings)
+  }
+
   Heater { job, warms } = waiter.heater
   var needs = List.filled(readings.size, 0), fits = true, is_safe = true
   for at, Reading { board, now } in readings {
+    invariant needs.size == readings.size
+    invariant every done, reading in readings[..at] {
+      added = warms.get(done) else 0
+      reading.now is none or added == 0 or needs[done] == over_target(reading) + added
+    }
+
     if now is none and board.name == job.board { return none }
 
     // A neighbor that's unknown may be gone for good, so it doesn't hold the job back.
@@ -95,7 +213,16 @@ fn room_for(
 
   if fits { return List<Job>() }
   if not has_turn { return none }
-  if cover.is_possible(offers(candidates), needs) { return cheapest_jobs(candidates, needs) }
+  offered = offers(candidates)
+  if cover.is_possible(offered, needs) {
+    prove every board, need in needs {
+      need <= candidates.sum(heater => heater.warms.get(board) else 0)
+    } by {
+      same_cooling(candidates, offered, [], board)
+    }
+
+    return cheapest_jobs(candidates, needs)
+  }
 
   // Nothing can stand in for it, so it runs over the target until the next plan pauses it again.
   if is_safe or waiter.waited >= longest_wait_on_an_estimate { List<Job>() } else { none }
