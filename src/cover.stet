@@ -83,7 +83,8 @@ pub fn cheapest(offers: [Offer], needs: [Int]) -> List<Int> {
   var search = Search.new(offers, order, reachable)
   search.explore(0, 0)
   proof fewer_needs_fewer_helpful(offers, range_list(0, offers.size), reachable, needs)
-  prove order.size <= helpful(offers, needs).size
+
+  // 20 offers take under 2^21 steps, so that search is complete.
   prove order.size > 20 or search.steps_left > 0
   prove every rival: List<Int> {
     picks = among(range_list(0, offers.size), rival)
@@ -92,15 +93,12 @@ pub fn cheapest(offers: [Offer], needs: [Int]) -> List<Int> {
     }
   } by {
     only_the_order_matters(offers, order, reachable, rival)
-    prove order[0..] == order
     prove meets(offers, among(order, rival), reachable)
   }
 
   spec found = search.best
   best = search.best.sorted()
   proof selection_reordered(best, found, offers.size)
-  prove every board in 0..needs.size { given(offers, best, board) == given(offers, found, board) }
-  prove cost_of(offers, best) == cost_of(offers, found)
   best
 }
 
@@ -113,24 +111,11 @@ fn search_order(offers: [Offer], needs: [Int]) -> List<Int> {
   }
 
   useful = positions(offers.size).filter(at => usefulness(offers[at], needs) > 0)
-  prove useful == helpful(offers, needs) by {
-    filter_same(
-      range_list(0, offers.size),
-      at => usefulness(offers[at], needs) > 0,
-      at => helps(offers, at, needs),
-    )
-  }
+  prove useful == helpful(offers, needs)
 
   order = useful.sorted_by(at => -F64(usefulness(offers[at], needs)) / F64(offers[at].cost))
   proof helpful_is_selection(offers, needs)
   proof selection_reordered(order, helpful(offers, needs), offers.size)
-  prove every board, need in needs {
-    need <= 0 or given(offers, order, board) == given(offers, range_list(0, offers.size), board)
-  } by {
-    only_helpful_count(offers, range_list(0, offers.size), needs, board)
-    prove given(offers, order, board) == given(offers, helpful(offers, needs), board)
-  }
-
   order
 }
 
@@ -185,23 +170,14 @@ fn list_prospects(offers: [Offer], order: [Int], boards: Size) -> List<List<Pros
 
   var prospects = List.filled(order.size + 1, List.filled(boards, Prospect {}))
   for at, pick in reverse order {
-    invariant prospects.size == order.size + 1
     invariant every later in at..=order.size {
       is_row_of_prospects(prospects[later], offers, order[later..], boards)
     }
 
     Offer { cost, cooling } = offers[pick]
-    after = prospects[at + 1]
-    row = List.filled_by(boards, board => after[board].plus(Price {
-      cost,
-      cooling: cooling[board],
-    }))
-
-    prove every board in 0..boards { is_prospect(row[board], offers, order[at..], board) } by {
-      one_more_offer(after[board], row[board], offers, order[at..], board)
-    }
-
-    prospects[at] = row
+    prospects[at] = List.filled_by(boards, board => {
+      prospects[at + 1][board].plus(Price { cost, cooling: cooling[board] })
+    })
   }
 
   prospects
@@ -316,18 +292,17 @@ fn Search.explore(edit self, at: Int, spent: Int) {
   if usefulness(@offers[pick], @unmet) > 0 {
     spec before = self
     @add(pick)
-    proof adding_an_offer(before, self, at)
     @explore(at + 1, spent + @offers[pick].cost)
     @put_back(pick)
     prove @taken == before.taken and @unmet == before.unmet
   }
 
-  spec midway = self
   @explore(at + 1, spent)
+
+  // A rival set either has this offer or it doesn't, and both kinds have now been tried.
   prove if @steps_left > 0 { @beats_all_from(at, spent, @unmet) } by {
     prove every rival: List<Int> { @beats(among(@order[at..], rival), spent, @unmet) } by {
       first_offer(@offers, @order[at..], rival)
-      prove @order[at..][1..] == @order[at + 1..]
       prove @beats(among(@order[at + 1..], rival), spent, @unmet)
     }
   }

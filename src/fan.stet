@@ -41,8 +41,6 @@ spec fn is_in_span(at: TimeOfDay, start: TimeOfDay, end: TimeOfDay) -> Bool {
 fn is_quiet(hours: Hours?, start: TimeOfDay, end: TimeOfDay) -> Bool {
   claim result == any at: TimeOfDay { is_in_span(at, start, end) and is_in_hours(hours, at) }
 
-  prove is_in_span(start, start, end) and is_in_span(end, start, end)
-  prove if hours is some(quiet) { is_in_hours(hours, quiet.from) }
   quiet = hours else return true
   is_between(start, quiet.from, quiet.until)
     or is_between(end, quiet.from, quiet.until)
@@ -86,7 +84,6 @@ fn is_quiet_by_clock(hours: Hours?, offset: OffsetSeconds, start: SafeInt, end: 
 
   first = TimeOfDay.from_ms_since_midnight(start + offset * 1000)
   last = TimeOfDay.from_ms_since_midnight(end + offset * 1000)
-  prove is_in_hours(hours, first) == is_in_hours(hours, clock_time(start, offset))
   prove every ms in start..=end {
     end - start >= ms_per_day or is_in_span(clock_time(ms, offset), first, last)
   }
@@ -100,7 +97,6 @@ fn is_quiet_by_clock(hours: Hours?, offset: OffsetSeconds, start: SafeInt, end: 
     prove ms <= end and clock_time(ms, offset) == at
   }
 
-  prove if hours is some(quiet) { is_in_hours(hours, quiet.from) }
   end - start >= ms_per_day or is_quiet(hours, first, last)
 }
 

@@ -1,13 +1,13 @@
 // Runs the governor's tasks side by side, and tidies up after them.
 import tasks
 import zone { Zone }
+import ./commands
 import ./config { Config }
 import ./fan_control { FanRecord, FanState }
 import ./job_control { JobControl }
 import ./pauses { Pauses }
 import ./sensors { LatestSamples, Samples }
 import ./store { Store, time_to_save_on_exit }
-import ./commands
 
 // How long `govern` may need after it's canceled: for a pause that's under way, and then for each
 // try at resuming and saving.

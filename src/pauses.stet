@@ -233,7 +233,6 @@ pub fn Pauses.resume_all(edit self, shelf: Config) -> Bool {
 
   names = @holds.keys()
   for at, name in names {
-    invariant every held: Text { @holds.has(held) == (old @holds).has(held) }
     invariant every done in names[..at] { @holds[done] is not :kept(_) }
 
     @end(name)

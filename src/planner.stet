@@ -118,12 +118,11 @@ pub fn plan(shelf: Config, situation: Situation) -> Plan {
     )
   }
 
-  prove if relief.is_empty() {
-    every jobs: List<Job> { gives(candidates, jobs, excesses) }
+  // If no pause is needed, then whatever a turn pauses is enough too.
+  prove every jobs: List<Job> {
+    if relief.is_empty() { gives(candidates, jobs, excesses) }
   } by {
-    prove every jobs: List<Job> { gives(candidates, jobs, excesses) } by {
-      nothing_needed(candidates, relief, jobs, excesses)
-    }
+    nothing_needed(candidates, relief, jobs, excesses)
   }
 
   if not relief.is_empty() { return Plan { pause: relief } }
@@ -194,12 +193,6 @@ fn room_for(
   Heater { job, warms } = waiter.heater
   var needs = List.filled(readings.size, 0), fits = true, is_safe = true
   for at, Reading { board, now } in readings {
-    invariant needs.size == readings.size
-    invariant every done, reading in readings[..at] {
-      added = warms.get(done) else 0
-      reading.now is none or added == 0 or needs[done] == over_target(reading) + added
-    }
-
     if now is none and board.name == job.board { return none }
 
     // A neighbor that's unknown may be gone for good, so it doesn't hold the job back.
@@ -217,8 +210,6 @@ fn room_for(
   if cover.is_possible(offered, needs) {
     prove every board, need in needs {
       need <= candidates.sum(heater => heater.warms.get(board) else 0)
-    } by {
-      same_cooling(candidates, offered, [], board)
     }
 
     return cheapest_jobs(candidates, needs)

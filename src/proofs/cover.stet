@@ -21,22 +21,9 @@ spec fn Search.is_solution(self, picks: [Int]) -> Bool {
     and every board, need in @needs { given(@offers, picks, board) >= need }
 }
 
-proof fn adding_an_offer(before: Search, after: Search, at: Int) {
-  require before.is_set_up(), before.has_reached(at), at < before.order.size
-  require after.offers == before.offers, after.order == before.order, after.needs == before.needs
-  require after.taken == before.taken + [before.order[at]], after.unmet.size == before.unmet.size
-  require every board, need in after.unmet {
-    need == before.unmet[board] - cooling_at(before.offers, before.order[at], board)
-  }
-
-  claim after.has_reached(at + 1)
-}
-
 proof fn selection_reordered(picks: [Int], original: [Int], count: Int) {
   require is_permutation(picks, original), is_selection(original, count)
   claim is_selection(picks, count)
-
-  permutation_distinct(picks, original, at => at)
 }
 
 proof fn helpful_is_selection(offers: [Offer], needs: [Int]) {
@@ -82,30 +69,6 @@ spec fn are_prospects(rows: [List<Prospect>], offers: [Offer], order: [Int], boa
     and every at, row in rows { is_row_of_prospects(row, offers, order[at..], boards) }
 }
 
-proof fn one_more_offer(later: Prospect, now: Prospect, offers: [Offer], picks: [Int], board: Int) {
-  require picks.size > 0, is_prospect(later, offers, picks[1..], board)
-  require now.cooling == later.cooling + cooling_at(offers, picks[0], board)
-  require now.best_buy.cost * later.best_buy.cooling <= later.best_buy.cost * now.best_buy.cooling
-  require cooling_at(offers, picks[0], board) * now.best_buy.cost
-    <= cost_at(offers, picks[0]) * now.best_buy.cooling
-  claim is_prospect(now, offers, picks, board)
-
-  prove every at in picks[1..] {
-    cooling_at(offers, at, board) * now.best_buy.cost <= cost_at(offers, at) * now.best_buy.cooling
-  } by {
-    lower_price(cost_at(offers, at), cooling_at(offers, at, board), later.best_buy, now.best_buy)
-  }
-}
-
-proof fn lower_price(cost: Int, cooling: Int, low: Price, lower: Price) {
-  require cost >= 0, cooling * low.cost <= cost * low.cooling
-  require lower.cost * low.cooling <= low.cost * lower.cooling
-  claim cooling * lower.cost <= cost * lower.cooling
-
-  prove cooling * low.cost * lower.cost <= cost * low.cooling * lower.cost
-  prove cost * (lower.cost * low.cooling) <= cost * (low.cost * lower.cooling)
-}
-
 // No set gives more than all of the offers do, or cools at a lower price than the best buy.
 proof fn within_prospect(
   prospect: Prospect,
@@ -122,13 +85,6 @@ proof fn within_prospect(
   picks = among(rest, rival)
   Price { cost, cooling } = prospect.best_buy
   sum_le(picks, at => cooling_at(offers, at, board) * cost, at => cost_at(offers, at) * cooling)
-  sum_scaled(
-    picks,
-    cost,
-    at => cooling_at(offers, at, board),
-    at => cooling_at(offers, at, board) * cost,
-  )
-  sum_scaled(picks, cooling, at => cost_at(offers, at), at => cost_at(offers, at) * cooling)
 }
 
 proof fn out_of_reach(
@@ -160,10 +116,6 @@ proof fn first_offer(offers: [Offer], rest: [Int], rival: [Int]) {
       == given(offers, among(rest[1..], rival), board)
         + if rival.has(rest[0]) { cooling_at(offers, rest[0], board) } else { 0 }
   }
-
-  prove rest == [rest[0]] + rest[1..]
-
-  filter_join([rest[0]], rest[1..], at => rival.has(at))
 }
 
 proof fn fewer_needs_fewer_helpful(offers: [Offer], picks: [Int], fewer: [Int], needs: [Int]) {
@@ -185,16 +137,13 @@ proof fn only_the_order_matters(offers: [Offer], order: [Int], needs: [Int], riv
 
   all = range_list(0, offers.size)
   kept = among(all, rival).filter(at => helps(offers, at, needs))
-  permutation_filter(order, helpful(offers, needs), at => rival.has(at))
   filters_commute(all, at => helps(offers, at, needs), at => rival.has(at))
-  prove is_permutation(among(order, rival), kept)
   prove cost_of(offers, among(order, rival)) == cost_of(offers, kept)
   prove every board, need in needs {
     need <= 0
       or given(offers, among(order, rival), board) == given(offers, among(all, rival), board)
   } by {
     only_helpful_count(offers, among(all, rival), needs, board)
-    prove given(offers, among(order, rival), board) == given(offers, kept, board)
   }
 }
 

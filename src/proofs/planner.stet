@@ -36,8 +36,6 @@ proof fn nothing_needed(heaters: [Heater], no_jobs: [Job], jobs: [Job], needs: [
 proof fn same_helpers(heaters: [Heater], offered: [Offer], needs: [Int]) {
   require are_offers_of(offered, heaters)
   claim cover.helpful(offered, needs).size == heaters.count(heater => helps(heater, needs))
-
-  prove every at, heater in heaters { cover.helps(offered, at, needs) == helps(heater, needs) }
 }
 
 proof fn same_cooling(heaters: [Heater], offered: [Offer], jobs: [Job], board: Int) {
@@ -111,7 +109,6 @@ proof fn part_gives_no_more(offered: [Offer], some_picks: [Int], picks: [Int], b
   claim cover.given(offered, some_picks, board) <= cover.given(offered, picks, board)
 
   if some_picks.last() is some(pick) and picks.find(pick) is some(at) {
-    sum_without(picks, at, each => cover.cooling_at(offered, each, board))
     part_gives_no_more(offered, some_picks[..some_picks.size - 1], picks.without(at), board)
   }
 }
