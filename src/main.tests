@@ -443,7 +443,7 @@ test "a disk that stalls doesn't hold up the fan" with scenarios {
 }
 
 test "a disk that stalls on exit doesn't stop a resume from being retried" with scenarios {
-  is_mended = each(true, false)
+  (is_mended, signal) = (each(true, false), each(unix.SignalKind.term, :int))
   with_shelf(() => {
     process = start_on_a_hot_night()
     expect has_stopped(80s, "fold")
@@ -452,12 +452,23 @@ test "a disk that stalls on exit doesn't stop a resume from being retried" with 
     wait(1s)
     set_disk_fault(:stalled("state"))
     Shelf.break_line("resume fold", :refused)
-    process.signal(:term)
+    process.signal(signal)
     expect has_stopped(1s, "fold")
     if is_mended { Shelf.mend_line("resume fold") }
     expect process.wait_for_exit(5m) == 1
     expect Shelf.stopped() == if is_mended { "" } else { "fold" }
     expect process.stderr().contains(`"fold" may still be paused`) != is_mended
+  })
+}
+
+test "Ctrl-C resumes the jobs even while a save is stuck" with scenarios {
+  with_shelf(() => {
+    process = start_on_a_hot_night()
+    expect has_stopped(80s, "fold")
+    set_disk_fault(:stalled("state"))
+    wait(3m)
+    process.signal(:int)
+    expect has_stopped(1s, "") and process.wait_for_exit(1m) == 1
   })
 }
 
