@@ -104,6 +104,9 @@ pub fn plan(shelf: Config, situation: Situation) -> Plan {
   excesses = readings.map(reading => reading.now.map(now => reading.board.excess(now)) else 0)
   relief = cheapest_jobs(candidates, excesses)
   prove candidates == situation.candidates()
+
+  // This makes the first claim much quicker to prove.
+  prove every heater in candidates { not heater.job.essential and situation.running.has(heater) }
   prove every board, reading in readings { excesses[board] == over_target(reading) }
   prove every jobs: List<Job> {
     situation.is_relieved_by(jobs) == gives(candidates, jobs, excesses)
@@ -186,6 +189,12 @@ fn room_for(
   readings: [Reading],
   candidates: [Heater],
 ) -> List<Job>? {
+  claim if result is some(jobs) {
+    every job in jobs {
+      any heater in candidates { heater.job == job }
+    }
+  }
+
   claim if result is some(jobs) and not jobs.is_empty() {
     makes_room(candidates, jobs, waiter.heater, readings)
   }
