@@ -22,7 +22,8 @@
 **The fan**
 - It rises from `min_speed` to its limit over the last 10 °C below a board's target, and ignores a
   drop of under 5 points. It stays at its limit while a job is waiting or a change is being measured.
-- It's lowered ahead of quiet hours, by one poll and two timeouts.
+- It's lowered ahead of quiet hours, by one poll and two timeouts. If the clocks change in that time,
+  either of them can make it quiet.
 - At the start it's left alone until every board has answered or timed out, or one is critical.
 - A temperature is unknown if the board has given no reading yet, or none for twice the sum of the
   poll and the timeout. So one missed poll doesn't count. A reading outside -55 to 150 °C is a miss.
@@ -60,5 +61,7 @@
   1 °C counts as nothing, but a job always counts for 1 °C on its own board.
 - Estimates come from each job's last 8 changes or more. A change isn't used if the fan's speed or
   another job changed too, except that a resume which makes a board critical is.
+- The estimates are fitted at the start and after each measured change. The fan goes on meanwhile,
+  but new pauses wait for the fit, even for a critical board.
 - Lost time is counted only while the governor runs, and the report may be about a minute behind.
 - A damaged state file stops each command that needs it, and is left as it is.
