@@ -8,7 +8,7 @@ cat > shelf.json << END
   "boards": [{ "name": "top", "read": "echo 90", "target": 65, "critical": 80 }],
   "jobs": [{ "name": "fold", "board": "top", "commands": {
     "is_running": "test ! -e paused", "pause": "touch paused",
-    "resume": "sleep 1 && rm -f paused" } }]
+    "resume": "echo resuming >&2 && sleep 1 && rm -f paused" } }]
 }
 END
 
@@ -46,7 +46,8 @@ start
 interrupt
 wait $reader
 
-# After `2>&1 | tee log`, Ctrl-C ends the reader too, so the governor has nowhere to write.
+# After `2>&1 | tee log`, Ctrl-C ends the reader too, so the governor and its lines have nowhere
+# to write.
 start
 kill $reader
 wait $reader || true
