@@ -14,7 +14,13 @@ Failed is Shown {
 const max_output_bytes = 4096
 
 // Returns what the line wrote to `output`, and fails unless it exits with 0 in time.
-fn run(line: Str, timeout: Duration, output: exec.Stdio, env: [exec.Variable] = []) -> List<u8> {
+fn run(
+  line: Str,
+  timeout: Duration,
+  output: exec.Stdio,
+  env: [exec.Variable] = [],
+  error: exec.Stdio = :inherit,
+) -> List<u8> {
   claim before exec.run(command, options, limit, _, _, _) {
     identical(command, exec.any_program("sh", ["-c", line]))
       and options.env == env
@@ -25,7 +31,7 @@ fn run(line: Str, timeout: Duration, output: exec.Stdio, env: [exec.Variable] = 
 
   // A line may leave a process behind on purpose, as ssh does to share its connection. But if the
   // line is cut short, all that it started is killed, so that none of it takes effect later.
-  options = exec.Start { output, env, error: :inherit, group: :tree_until_exit }
+  options = exec.Start { output, env, error, group: :tree_until_exit }
   command = exec.any_program("sh", ["-c", line])
   result = exec.run(command, options, timeout, max_output_bytes) catch e {
     fail Failed { reason: "{e}" }
@@ -34,8 +40,20 @@ fn run(line: Str, timeout: Duration, output: exec.Stdio, env: [exec.Variable] = 
   copy (result.output_if_ok() else fail Failed { reason: "it exited with {result.code()}" })
 }
 
+// A line shares the governor's log, and may fail just because that has gone, as when Ctrl-C also
+// ends `tee` or the terminal is closed. So a line that's safe to repeat gets the rest of its time
+// for a second try without the log.
+fn run_despite_lost_log(line: Str, timeout: Duration, env: [exec.Variable] = []) {
+  deadline = Clock.monotonic() + timeout
+  _ = run(line, timeout, :discard, env) catch e {
+    time_left = deadline - Clock.monotonic()
+    if time_left <= 0s or tasks.is_canceled() { fail e }
+    run(line, time_left, :discard, env, error: :discard)
+  }
+}
+
 pub fn read_temperature(board: Board, timeout: Duration) -> Temperature {
-  claim before run(line, _, _, _) { line == board.read }
+  claim before run(line, _, _, _, _) { line == board.read }
   claim if succeeds {
     last run returned output and temperature.parse(output.utf8_lossy()) == result
   }
@@ -46,18 +64,18 @@ pub fn read_temperature(board: Board, timeout: Duration) -> Temperature {
 
 // The fan's line finds the speed in $SPEED.
 pub fn set_fan(fan: Fan, speed: Percent, timeout: Duration) {
-  claim before run(line, _, _, env) {
+  claim before run(line, _, _, env, _) {
     line == fan.set and env.size == 1 and env[0].name == "SPEED" and env[0].value == "{speed}"
   }
 
   claim run called and succeeds == (run returned _)
 
-  _ = run(fan.set, timeout, :discard, [exec.Variable { name: "SPEED", value: "{speed}" }])
+  run_despite_lost_log(fan.set, timeout, [exec.Variable { name: "SPEED", value: "{speed}" }])
 }
 
 // Fails unless the job says that it's running.
 fn expect_running(job: Job, timeout: Duration) {
-  claim before run(line, _, _, _) { job.commands is some(lines) and line == lines.is_running }
+  claim before run(line, _, _, _, _) { job.commands is some(lines) and line == lines.is_running }
   claim succeeds == (run returned _)
 
   lines = job.commands else panic("a job that isn't essential has commands")
@@ -80,7 +98,7 @@ pub fn running_jobs(shelf: Config) -> List<Job> {
 pub fn pause(job: Job, timeout: Duration) {
   // A job that's marked essential is never paused.
   proved require not job.essential
-  claim before run(line, _, _, _) { job.commands is some(lines) and line == lines.pause }
+  claim before run(line, _, _, _, _) { job.commands is some(lines) and line == lines.pause }
   claim succeeds == (run returned _)
 
   lines = job.commands else panic("a job that isn't essential has commands")
@@ -89,7 +107,7 @@ pub fn pause(job: Job, timeout: Duration) {
 
 // This goes by name, since the job may have been paused by an earlier run, with another config.
 pub fn resume(shelf: Config, name: Str) {
-  claim before run(line, _, _, _) {
+  claim before run(line, _, _, _, _) {
     any job in shelf.jobs {
       job.name == name and job.commands is some(lines) and line == lines.resume
     }
@@ -100,5 +118,5 @@ pub fn resume(shelf: Config, name: Str) {
 
   lines = shelf.jobs.first_where(job => job.name == name)?.commands
     else fail Failed { reason: "the config has no commands for it any more" }
-  _ = run(lines.resume, shelf.timeout, :discard)
+  run_despite_lost_log(lines.resume, shelf.timeout)
 }
