@@ -211,6 +211,22 @@ test "a damaged record is reported, and left as it is" with scenarios {
   })
 }
 
+test "a run that can't start still resumes what the last one left paused" with scenarios {
+  (file, setting, reason) = each(
+    ("lessons.json", "", "lessons.json is damaged"),
+    ("lost.json", "", "lost.json is damaged"),
+    ("unused.json", "TZ=Nowhere ", "no such time zone"),
+  )
+  with_shelf(() => {
+    for job in ["fold", "sync"] { Shelf.set_running(job, false) }
+    write_file(paused_file, `{"paused":["fold"]}`)
+    write_file("state/shelf-governor/{file}", `{"l`)
+    result = run_command("{setting}run shelf.json")
+    expect result.exit_code == 2 and result.stderr.contains(reason)
+    expect Shelf.stopped() == "sync" and read_file("state/shelf-governor/{file}") == `{"l`
+  })
+}
+
 test "only one governor uses a state folder at a time" with scenarios {
   second = each("run", "resume")
   with_shelf(() => {
