@@ -103,6 +103,9 @@ fn until_stopped<E>(shelf: Config, work: fn() -> Bool fails E) -> Bool {
 }
 
 fn run(shelf: Config, state: Store) -> u8 {
+  // Whatever else is wrong, it looks for jobs that were left paused. `main` says what follows.
+  claim not lock returned _ or Pauses.load called
+
   _lock = lock(state)
   local = zone.local(system.time_zone())
 
@@ -162,7 +165,7 @@ fn main() -> u8 {
   // resume tried. Exit code 0 means that they all worked.
   claim after pauses.try_pause(job, _) returned _ { pauses.is_dealt_with(job.name, result == 0) }
   claim after Pauses.load returned left {
-    result == 2 or every name, _ in left.holds { pauses.is_dealt_with(name, result == 0) }
+    every name, _ in left.holds { pauses.is_dealt_with(name, result == 0) }
   }
 
   options = cli.read<Options>("governor") catch e { return cli.report(e) }
