@@ -31,7 +31,7 @@ pub fn govern(shelf: Config, local: Zone, state: Store) -> Bool {
 
   claim if succeeds { Pauses.load returned _ }
   claim after Pauses.load returned left {
-    fails or every name, _ in left.holds { pauses.is_dealt_with(name, result) }
+    succeeds and every name, _ in left.holds { pauses.is_dealt_with(name, result) }
   }
 
   var jobs = JobControl.load(shelf, local, state)

@@ -56,9 +56,10 @@ pub fn JobControl.load(shelf: Config, local: Zone, state: Store) -> JobControl {
     shelf,
     local,
     store: state,
-    pauses: Pauses.load(state),
     meter: Meter.load(state, local),
     history: History.load(state),
+    // This is last, so that no failure can drop the jobs that it finds.
+    pauses: Pauses.load(state),
   }
 }
 

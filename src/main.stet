@@ -107,19 +107,26 @@ fn run(shelf: Config, state: Store) -> u8 {
   claim not lock returned _ or Pauses.load called
 
   _lock = lock(state)
-  local = zone.local(system.time_zone())
+  is_tidy = {
+    local = zone.local(system.time_zone())
+    until_stopped(shelf, () => governor.govern(shelf, local, state))
+  } catch couldnt_start {
+    _ = resume_left_paused(shelf, state)
+    fail couldnt_start
+  }
 
   // A signal is the usual way to stop, so the exit code only says whether the tidying up worked.
-  is_tidy = until_stopped(shelf, () => governor.govern(shelf, local, state))
   if is_tidy { 0 } else { 1 }
 }
 
 fn resume(shelf: Config, state: Store) -> u8 {
   _lock = lock(state)
+  if resume_left_paused(shelf, state) { 0 } else { 1 }
+}
+
+fn resume_left_paused(shelf: Config, state: Store) -> Bool {
   var left_paused = Pauses.load(state)
-  is_tidy =
-    until_stopped(shelf, () => tasks.uncanceled(forever, () => left_paused.resume_all(shelf)))
-  if is_tidy { 0 } else { 1 }
+  until_stopped(shelf, () => tasks.uncanceled(forever, () => left_paused.resume_all(shelf)))
 }
 
 fn check(shelf: Config) -> u8 {
