@@ -304,6 +304,34 @@ test "no job is paused for a critical board until the fan is asked for 100%" wit
   })
 }
 
+test "no job is resumed if a board went critical while the plan was being made" with scenarios {
+  with_shelf(() => {
+    set_poll_seconds(2)
+    process = start_on_a_hot_night()
+    expect has_stopped(80s, "fold")
+    Shelf.break_line("probe video", :hangs)
+    Shelf.set_base("top", 50)
+    wait(63s)
+    Shelf.set_base("low", 120)
+    wait(30s)
+    expect Shelf.job_history() == ["pause fold", "pause sync"] and stop(process) == 0
+  })
+}
+
+test "a turn is put off if a board goes critical while its stand-in is pausing" with scenarios {
+  with_shelf(() => {
+    set_poll_seconds(2)
+    Shelf.set_running("sync", false)
+    Shelf.set_base("top", 76)
+    Shelf.break_line("pause video", :slow)
+    process = start_at("23:00")
+    expect becomes_true(10m, () => read_file(paused_file)?.contains("video") == true)
+    Shelf.set_base("low", 120)
+    wait(30s)
+    expect Shelf.job_history() == ["pause fold", "pause video"] and stop(process) == 0
+  })
+}
+
 test "by day the fan is enough, and no job loses time" with scenarios {
   with_shelf(() => {
     Shelf.set_base("top", 73)
