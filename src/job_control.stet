@@ -134,11 +134,16 @@ fn JobControl.note_change(edit self) {
 }
 
 fn JobControl.replan(edit self, readings: [Reading]) {
-  // What's carried out is the planner's answer for these readings.
+  // What's carried out is the planner's answer for the latest readings, which are looked up after
+  // the jobs have answered and any lesson has been learned.
   claim before JobControl.carry_out(_, plan) {
-    any planner.plan(_, situation) returned chosen {
-      chosen == plan and situation.readings == readings
-    }
+    last sensors.readings(of) returned latest
+      and of == old @shelf
+      and after commands.running_jobs returned _ { sensors.readings called }
+      and after JobControl.learn returned _ { sensors.readings called }
+      and any planner.plan(_, situation) returned chosen {
+        chosen == plan and situation.readings == latest
+      }
   }
 
   claim before commands.resume(of, name) { of == old @shelf and (old self).may_resume(name) }
@@ -234,6 +239,16 @@ fn JobControl.carry_out(edit self, plan: Plan) {
       and identical(local, old @local)
       and last FanState.hold_at_limit(holds) returned _
       and holds
+  }
+
+  // No job's wait ends while a board is critical, however long the plan and its pauses took.
+  claim before Pauses.end(_, _) {
+    last sensors.readings(of) returned latest
+      and of == old @shelf
+      and after Pauses.pause returned _ { sensors.readings called }
+      and every reading in latest {
+        if reading.now is some(now) { now < reading.board.critical * 1000 }
+      }
   }
 
   if not plan.pause.is_empty() {

@@ -36,6 +36,7 @@ claim never uses Samples.record except [sensors.poll]
 claim never uses commands.pause except [pauses.try_pause]
 claim never uses pauses.try_pause except [Pauses.pause]
 claim never uses Pauses.pause except [JobControl.carry_out]
+claim never uses Pauses.end except [JobControl.carry_out, Pauses.resume_all]
 claim never uses JobControl.carry_out except [governor.govern]
 claim never uses pauses.record except [Pauses.pause, Pauses.resume_due]
 
