@@ -63,9 +63,11 @@ pub fn JobControl.load(shelf: Config, local: Zone, state: Store) -> JobControl {
   }
 }
 
+fn has_critical(readings: [Reading]) -> Bool { readings.any(reading => reading.is_critical()) }
+
 // Whether a board is critical, and the fan has already been asked for everything.
 fn is_emergency(readings: [Reading]) -> Bool {
-  readings.any(reading => reading.is_critical()) and FanState.status().asked == 100
+  has_critical(readings) and FanState.status().asked == 100
 }
 
 // Takes a turn at each poll, and as soon as an emergency starts, until the task is canceled.
@@ -133,7 +135,8 @@ fn JobControl.note_change(edit self) {
   @meter.count(@pauses.paused())
 }
 
-fn JobControl.replan(edit self, readings: [Reading]) {
+// `cause` is the readings that call for a plan. They end any trial, before the fan changes them.
+fn JobControl.replan(edit self, cause: [Reading]) {
   // What's carried out is the planner's answer for the latest readings, which are looked up after
   // the jobs have answered and any lesson has been learned.
   claim before JobControl.carry_out(_, plan) {
@@ -155,7 +158,7 @@ fn JobControl.replan(edit self, readings: [Reading]) {
   running = commands.running_jobs(@shelf)
   if tasks.is_canceled() { return }
   snapshot = Snapshot {
-    readings,
+    readings: cause,
     running: Set.of(running.map(job => Text(job.name))),
     fan_steady_since,
   }
@@ -163,15 +166,19 @@ fn JobControl.replan(edit self, readings: [Reading]) {
   if @trial.take()?.lesson(snapshot, @shelf.settle) is some(lesson) { @learn(lesson) }
   @doubt_pauses(running)
 
+  readings = sensors.readings(@shelf)
+  situation = @situation(readings, running)
+
   // The search can be long, and mustn't hold up the fan.
   shelf = @shelf
-  situation = @situation(readings, running)
   plan = cores.compute(() => planner.plan(shelf, situation)) else return
   prove every job in plan.pause { not job.essential and running.has(job) }
   started = Clock.monotonic()
   was_settled = @is_settled()
   @carry_out(plan)
-  if was_settled and @last_change >= started { @trial = Trial { before: snapshot, plan, started } }
+  if was_settled and @last_change >= started {
+    @trial = Trial { before: Snapshot { ..snapshot, readings }, plan, started }
+  }
 }
 
 fn JobControl.learn(edit self, lesson: Lesson) {
@@ -202,8 +209,7 @@ fn JobControl.situation(self, readings: [Reading], running: [Job]) -> Situation 
   claim result.readings == readings and every heater in result.running { running.has(heater.job) }
 
   now = Clock.monotonic()
-  is_urgent = readings.any(reading => reading.is_critical())
-  time_off = if is_urgent { @shelf.settle } else { max(@shelf.turn, @shelf.settle) }
+  time_off = if has_critical(readings) { @shelf.settle } else { max(@shelf.turn, @shelf.settle) }
   available = running.filter(job => {
     has_just_refused = @refusals.get(job.name) is some(refused) and now - refused < time_off
     not has_just_refused and not @pauses.holds.has(job.name)
@@ -265,7 +271,7 @@ fn JobControl.carry_out(edit self, plan: Plan) {
     if not refused.is_empty() { return }
   }
 
-  if plan.resume is some(job) {
+  if plan.resume is some(job) and not has_critical(sensors.readings(@shelf)) {
     @pauses.end(job.name)
     @resume_due()
   }
