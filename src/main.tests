@@ -289,6 +289,18 @@ test "no job is paused if quiet hours ended while the plan was being made" with 
   })
 }
 
+test "the fan gets time to settle even if it sped up while the plan was being made" with scenarios {
+  with_shelf(() => {
+    set_poll_seconds(2)
+    Shelf.break_line("probe video", :hangs)
+    Shelf.set_base("top", 78)
+    process = start_at("06:58:55")
+    expect becomes_true(80s, () => Shelf.fan() == 100)
+    expect consistently(55s, () => Shelf.stopped() == "") and has_stopped(20s, "fold")
+    expect stop(process) == 0
+  })
+}
+
 test "no job is paused for a critical board until the fan is asked for 100%" with scenarios {
   with_shelf(() => {
     set_poll_seconds(2)
