@@ -149,6 +149,18 @@ fn JobControl.replan(edit self, cause: [Reading]) {
       }
   }
 
+  // The shelf is found to have settled once those readings are in. Only pauses for a critical
+  // board don't wait for that.
+  claim before JobControl.carry_out(_, plan) {
+    is_urgent = any reading in cause {
+      reading.now is some(now) and now >= reading.board.critical * 1000
+    }
+
+    (is_urgent and plan.resume is none)
+      or (last JobControl.is_settled returned true
+        and after sensors.readings returned _ { JobControl.is_settled called })
+  }
+
   claim before commands.resume(of, name) { of == old @shelf and (old self).may_resume(name) }
   claim before commands.pause(job, _) { may_pause(old @shelf, job) }
 
