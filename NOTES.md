@@ -32,7 +32,8 @@
 - Jobs are paused or resumed only after the fan has been at its limit, and the jobs unchanged, for
   `settle_seconds`. That time starts again when quiet hours end. A critical board doesn't wait, and
   gets more jobs paused at each poll.
-- A plan is dropped if, once it's made, the fan hasn't been asked for all that it may give by then.
+- A plan is dropped if, once it's made, the fan hasn't been asked for all that it may give by then,
+  or its time to settle has started again.
 - If pauses can't give all the cooling needed, every job that helps is paused. No job is paused for
   a board that's unknown.
 - When over 20 jobs could help, the search may stop early, with a set that cools enough but may not

@@ -152,11 +152,11 @@ fn JobControl.replan(edit self, cause: [Reading]) {
   // The shelf is found to have settled once those readings are in. Only pauses for a critical
   // board don't wait for that.
   claim before JobControl.carry_out(_, plan) {
-    is_urgent = any reading in cause {
+    was_critical = any reading in cause {
       reading.now is some(now) and now >= reading.board.critical * 1000
     }
 
-    (is_urgent and plan.resume is none)
+    (was_critical and plan.resume is none)
       or (last JobControl.is_settled returned true
         and after sensors.readings returned _ { JobControl.is_settled called })
   }
@@ -187,6 +187,8 @@ fn JobControl.replan(edit self, cause: [Reading]) {
   prove every job in plan.pause { not job.essential and running.has(job) }
   started = Clock.monotonic()
   was_settled = @is_settled()
+  is_urgent = has_critical(cause) and plan.resume is none
+  if not was_settled and not is_urgent { return }
   @carry_out(plan)
   if was_settled and @last_change >= started {
     @trial = Trial { before: Snapshot { ..snapshot, readings }, plan, started }
