@@ -373,6 +373,26 @@ test "a job that its owner stopped is neither paused nor resumed" with scenarios
   })
 }
 
+test "a job that its owner stops while a plan is held up is left alone too" with scenarios {
+  is_disk_stalled = each(true, false)
+  with_shelf(() => {
+    process = start_on_a_hot_night()
+    wait(30s)
+    if is_disk_stalled {
+      set_disk_fault(:stalled("state"))
+    } else {
+      Shelf.break_line("probe sync", :hangs)
+    }
+
+    wait(35s)
+    Shelf.set_running("fold", false)
+    if is_disk_stalled { set_disk_fault(:ok) }
+    wait(30s)
+    expect read_file(paused_file)?.contains("fold") != true
+    expect stop(process) == 0 and Shelf.stopped() == "fold" and Shelf.job_history().is_empty()
+  })
+}
+
 test "jobs take turns, and resume once the shelf is cool" with scenarios {
   with_shelf(() => {
     Shelf.set_running("sync", false)
