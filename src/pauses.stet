@@ -99,6 +99,11 @@ pub fn Pauses.pause(edit self, jobs: [Job], timeout: Duration) -> List<Text> {
       and every name, _ in old @holds { names.has(name) }
   }
 
+  // It has said that it's running since that save, so its owner hadn't stopped it by then.
+  claim before commands.pause(job, _) {
+    after record returned _ { commands.expect_running(job, _) returned _ }
+  }
+
   // Exactly these jobs join those that are owed a resume, whether or not their pauses worked.
   claim if fails {
     commands.pause never called and identical(@holds, old @holds)
