@@ -38,7 +38,8 @@
   a board that's unknown.
 - When over 20 jobs could help, the search may stop early, with a set that cools enough but may not
   be the cheapest.
-- If the list of paused jobs can't be saved, no job is paused.
+- If the list of paused jobs can't be saved, no job is paused. If that's slow, the pauses wait for it.
+- A job is asked again just before its pause, and is left alone unless it's still running.
 - A pause that fails may still have worked, so the job is resumed. So is a paused job that says it's
   running. Either is then left alone for a turn, or for `settle_seconds` while a board is critical.
 

@@ -74,7 +74,7 @@ pub fn set_fan(fan: Fan, speed: Percent, timeout: Duration) {
 }
 
 // Fails unless the job says that it's running.
-fn expect_running(job: Job, timeout: Duration) {
+pub fn expect_running(job: Job, timeout: Duration) {
   claim before run(line, _, _, _, _) { job.commands is some(lines) and line == lines.is_running }
   claim succeeds == (run returned _)
 

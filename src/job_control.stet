@@ -281,8 +281,9 @@ fn JobControl.carry_out(edit self, plan: Plan) {
     }
 
     for name in refused { @refusals[name] = Clock.monotonic() }
-    if refused.size < plan.pause.size { @note_change() }
-    if not refused.is_empty() { return }
+    paused = plan.pause.count(job => @pauses.holds.get(job.name) is some(:kept(_)))
+    if paused > 0 { @note_change() }
+    if paused < plan.pause.size { return }
   }
 
   if plan.resume is some(job) and not has_critical(sensors.readings(@shelf)) {

@@ -34,7 +34,8 @@ claim never uses commands.set_fan except [fan_control.keep_driving, fan_control.
 claim never uses FanState.note_asked except [fan_control.keep_driving]
 claim never uses Samples.record except [sensors.poll]
 claim never uses commands.pause except [pauses.try_pause]
-claim never uses pauses.try_pause except [Pauses.pause]
+claim never uses pauses.try_pause except [pauses.pause_if_running]
+claim never uses pauses.pause_if_running except [Pauses.pause]
 claim never uses Pauses.pause except [JobControl.carry_out]
 claim never uses Pauses.end except [JobControl.carry_out, Pauses.resume_all]
 claim never uses JobControl.carry_out except [governor.govern]

@@ -87,8 +87,21 @@ fn try_pause(job: Job, timeout: Duration) -> Bool {
   true
 }
 
-// Pauses the jobs, all at once, and returns the names of those that wouldn't pause. If it can't
-// write their names down first, it fails and pauses none.
+type Outcome = paused | refused | not_running
+
+// The job is asked again, since its owner may have stopped it while the plan was being made.
+fn pause_if_running(job: Job, timeout: Duration) -> Outcome {
+  require not job.essential
+  claim before try_pause(paused, _) { paused == job and commands.expect_running(job, _) returned _ }
+
+  commands.expect_running(job, timeout) catch _ { return :not_running }
+
+  // A pause that was cut short might take effect after the resume that's meant to undo it.
+  if tasks.uncanceled(forever, () => try_pause(job, timeout)) { :paused } else { :refused }
+}
+
+// Pauses the jobs that are still running, all at once, and returns the names of those that wouldn't
+// pause. If it can't write their names down first, it fails and pauses none.
 pub fn Pauses.pause(edit self, jobs: [Job], timeout: Duration) -> List<Text> {
   proved require every job in jobs { not job.essential }
 
@@ -99,22 +112,22 @@ pub fn Pauses.pause(edit self, jobs: [Job], timeout: Duration) -> List<Text> {
       and every name, _ in old @holds { names.has(name) }
   }
 
-  // It has said that it's running since that save, so its owner hadn't stopped it by then.
-  claim before commands.pause(job, _) {
-    after record returned _ { commands.expect_running(job, _) returned _ }
-  }
+  // It's asked whether it's running only after that save, which may be long.
+  claim before pause_if_running(_, _) { last record returned _ }
 
-  // Exactly these jobs join those that are owed a resume, whether or not their pauses worked.
   claim if fails {
     commands.pause never called and identical(@holds, old @holds)
   }
 
+  // Each of these jobs is tried, unless it no longer says that it's running.
   claim if succeeds {
-    every name: Text {
-      @holds.has(name) == ((old @holds).has(name) or any job in jobs { job.name == name })
+    every job in jobs {
+      try_pause(job, _) returned _ or commands.expect_running(job, _) failed _
     }
   }
 
+  // Exactly those that are tried join those that are owed a resume, even if their pauses failed.
+  claim every name, _ in old @holds { @holds.has(name) }
   claim before try_pause(job, _) { jobs.has(job) }
   claim every try_pause(job, _) returned _ { @holds.has(job.name) }
   claim every name, _ in @holds { (old @holds).has(name) or is_ours(name) }
@@ -124,15 +137,31 @@ pub fn Pauses.pause(edit self, jobs: [Job], timeout: Duration) -> List<Text> {
   record(@store, @holds.keys() + jobs.map(job => copy job.name))
   @is_file_stale = false
 
-  // A pause that was cut short might take effect after the resume that's meant to undo it.
-  worked = tasks.uncanceled(forever, () => tasks.map(jobs, job => try_pause(job, timeout)))
-  prove every try_pause(job, _) returned _ { jobs.has(job) }
-  prove every at in 0..worked.size { try_pause(jobs[at], _) returned _ }
-  prove every job in jobs { is_ours(job.name) }
+  outcomes = tasks.map(jobs, job => pause_if_running(job, timeout))
+  prove every try_pause(job, _) returned _ {
+    any at, outcome in outcomes { jobs[at] == job and outcome is not :not_running }
+  }
+
+  prove every at, outcome in outcomes {
+    outcome is :not_running or try_pause(jobs[at], _) returned _
+  }
+
   var refused = List<Text>()
   for at, job in jobs {
-    @holds[job.name] = if worked[at] { :kept(Clock.monotonic()) } else { :unsure }
-    if not worked[at] { refused.push(job.name) }
+    invariant every name, _ in old @holds { @holds.has(name) }
+    invariant every name, _ in @holds { (old @holds).has(name) or is_ours(name) }
+    invariant every done in 0..at {
+      outcomes[done] is :not_running or @holds.has(jobs[done].name)
+    }
+
+    match outcomes[at] {
+      :paused => @holds[job.name] = :kept(Clock.monotonic())
+      :refused => {
+        @holds[job.name] = :unsure
+        refused.push(job.name)
+      }
+      :not_running => @is_file_stale = true
+    }
   }
 
   refused
