@@ -646,6 +646,21 @@ test "lost time is saved each minute, and a jump in the date adds none" with sce
   })
 }
 
+test "a job that's running again loses no time while the disk stalls" with scenarios {
+  with_shelf(() => {
+    process = start_on_a_hot_night()
+    expect has_stopped(80s, "fold")
+    wait(75s)
+    Shelf.set_base("top", 50)
+    set_disk_fault(:stalled("state"))
+    expect has_stopped(20s, "")
+    wait(10m)
+    set_disk_fault(:ok)
+    expect stop(process) == 0
+    expect run_command("report shelf.json").stdout.contains("total       0:01:30")
+  })
+}
+
 test "the report keeps a job that has left the config" with scenarios {
   with_shelf(() => {
     write_file("state/shelf-governor/lost.json", `{"lost_ms":{"2027-03-01":{"old":90061000}}}`)
