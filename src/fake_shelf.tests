@@ -19,6 +19,7 @@ pub shared port Shelf = FakeShelf {
   set_running,
   stopped,
   job_history,
+  time_paused,
 }
 
 pub type FakeShelf {
@@ -31,6 +32,8 @@ pub type FakeShelf {
   fan_speeds: List<Int> = [0],
   stopped_jobs: Set<Text> = Set(),
   job_lines: List<Text> = [],
+  paused_since: Map<Text, MonotonicTime> = Map(),
+  ended_pauses: Map<Text, Duration> = Map(),
   physics: Physics? = none,
 }
 
@@ -51,6 +54,11 @@ fn FakeShelf.stopped(self) -> Text { @stopped_jobs.keys().sorted().join(" ") }
 
 // Every pause and resume that reached a job.
 fn FakeShelf.job_history(self) -> List<Text> { @job_lines }
+
+// How long a job has really been paused by its pause line.
+fn FakeShelf.time_paused(self, job: Str, now: MonotonicTime) -> Duration {
+  (@ended_pauses.get(job) else 0s) + (now - (@paused_since.get(job) else now))
+}
 
 fn FakeShelf.set_running(edit self, job: Str, is_running: Bool) {
   if is_running { @stopped_jobs.swap_remove(job) } else { @stopped_jobs.add(job) }
@@ -109,6 +117,13 @@ fn FakeShelf.perform(edit self, line: Str, speed: Text?, now: MonotonicTime) -> 
       expect line != "pause dns"  // It's essential.
       @set_running(job, line.starts_with("resume"))
       @job_lines.push(line)
+      @ended_pauses[job] = @time_paused(job, now)
+      if line.starts_with("pause") {
+        @paused_since[job] = now
+      } else {
+        @paused_since.swap_remove(job)
+      }
+
       (0, "")
     }
     else => panic("the shelf has no such command")

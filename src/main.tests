@@ -1,4 +1,5 @@
 // These tests run the real main on a simulated machine, beside a simulated shelf.
+import random
 import time
 import unix
 import server/scenarios {
@@ -658,6 +659,54 @@ test "a job that's running again loses no time while the disk stalls" with scena
     set_disk_fault(:ok)
     expect stop(process) == 0
     expect run_command("report shelf.json").stdout.contains("total       0:01:30")
+  })
+}
+
+fn reported_losses() -> List<Duration> {
+  printed = run_command("report shelf.json").stdout
+  printed.words().list().last_items(3).map(total => {
+    var seconds = 0
+    if total != "-" {
+      for part in total.split(':') {
+        seconds = seconds * 60 + (part.to_int() else panic("it's a time"))
+      }
+    }
+
+    1s * seconds
+  })
+}
+
+// A pause may be counted a timeout late, and a resume a timeout early.
+test "whatever holds the governor up, the report is close to the truth and never over it"
+    with scenarios {
+  set_time_limit(120s)
+  seed = each(0..8)
+  with_shelf(() => {
+    var rng = random.new(seed)
+    jobs: [Str] = ["fold", "video", "sync"]
+    Shelf.set_base("top", 120)
+    process = start_at("01:00")
+    for _ in 0..12 {
+      wait(1s * (10 + rng.below(80)))
+      line = "resume {jobs[rng.below(3)]}"
+      match rng.below(7) {
+        0 => Shelf.set_base("top", 120)
+        1 | 2 => Shelf.set_base("top", 50)
+        3 => Shelf.break_line(line, if rng.below(2) == 0 { :hangs } else { :slow })
+        4 => Shelf.mend_line(line)
+        5 => set_disk_fault(:stalled("state"), optional: true)
+        else => set_disk_fault(:ok)
+      }
+    }
+
+    set_disk_fault(:ok)
+    expect stop(process) is not none
+    now = Clock.monotonic()
+    for at, reported in reported_losses() {
+      truth = Shelf.time_paused(jobs[at], now)
+      pauses = Shelf.job_history().count(line => line == "pause {jobs[at]}")
+      expect truth - 20s * pauses <= reported <= truth + 500ms
+    }
   })
 }
 
