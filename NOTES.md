@@ -66,5 +66,7 @@
 - The estimates are fitted at the start and after each measured change. The fan goes on meanwhile,
   but new pauses wait for the fit, even for a critical board.
 - Lost time is counted only while the governor runs, and the report may be about a minute behind.
+  It runs from a pause that's known to have worked until the start of the resume that works, or on
+  exit until the first try.
 - A damaged state file stops each command that needs it, and is left as it is. Unless it's the list
   of paused jobs, `run` still resumes those before it exits.

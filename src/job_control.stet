@@ -87,7 +87,7 @@ pub fn JobControl.keep_governing(edit self) {
     was_emergency = is_emergency(readings)
     if was_emergency or (@has_work(readings) and @is_settled()) { @replan(readings) }
     FanState.hold_at_limit(@needs_fan_at_limit())
-    @meter.count(@pauses.paused())
+    @count_lost_time()
     if not tasks.is_canceled() { @meter.save_if_due() }
 
     _ = sensors.news.wait_until(@shelf.poll, () => {
@@ -100,8 +100,9 @@ pub fn JobControl.keep_governing(edit self) {
 pub fn JobControl.finish(edit self) -> Bool {
   claim every name, _ in (old @pauses).holds { pauses.is_dealt_with(name, result) }
 
+  @count_lost_time()
   are_resumed = @pauses.resume_all(@shelf)
-  @meter.count([])
+  @count_lost_time()
   tasks.limit_waits(time_to_save_on_exit, () => @meter.save()) and are_resumed
 }
 
@@ -125,14 +126,17 @@ fn JobControl.is_settled(self) -> Bool {
 }
 
 fn JobControl.resume_due(edit self) {
+  @count_lost_time()
   paused_before = @pauses.paused().size
   @pauses.resume_due(@shelf)
   if @pauses.paused().size != paused_before { @note_change() }
 }
 
+fn JobControl.count_lost_time(edit self) { @meter.count(@pauses.paused()) }
+
 fn JobControl.note_change(edit self) {
   @last_change = Clock.monotonic()
-  @meter.count(@pauses.paused())
+  @count_lost_time()
 }
 
 // `cause` is the readings that call for a plan. They end any trial, before the fan changes them.

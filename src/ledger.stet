@@ -51,11 +51,12 @@ pub fn Meter.lost_today(self, job: Str) -> Duration {
   @ledger.lost(@local.to_local(Clock.now()).date, job)
 }
 
-// Charges the jobs that were paused at the last call, and notes which are paused now.
+// Charges the jobs that have stayed paused since the last call, and notes which are paused now. One
+// that has resumed may have been running for most of that time, so call this before a resume too.
 pub fn Meter.count(edit self, take paused_now: List<Text>) {
   now = Clock.monotonic()
   end = Clock.now()
-  for job in @paused {
+  for job in @paused.filter(job => paused_now.has(job)) {
     @ledger.charge(job, end - (now - @counted_until), end, @local)
     @is_saved = false
   }
