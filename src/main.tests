@@ -613,6 +613,24 @@ test "a job that drives its board to critical isn't resumed into that again" wit
   })
 }
 
+test "a board that stays hot doesn't keep a harmless neighbor's job paused for good"
+    with scenarios {
+  set_time_limit(120s)
+  with_shelf(() => {
+    slow_shelf = shelf_json.replace(`"poll_seconds": 10`, `"poll_seconds": 590`)
+    write_file("shelf.json", slow_shelf.replace(`"settle_seconds": 60`, `"settle_seconds": 1200`))
+
+    // With every job paused and the whole fan, the top board is still a degree over its target.
+    Shelf.set_heat("sync", 0, 6)
+    Shelf.set_base("top", 92)
+    process = start_at("08:00")
+    wait(23h)
+    expect Shelf.stopped() == "fold sync video"
+    wait(5h)
+    expect Shelf.stopped() == "fold video" and stop(process) == 0
+  })
+}
+
 test "the report shows what each job lost each day, over several runs" with scenarios {
   with_shelf(() => {
     Shelf.set_base("top", 73)
