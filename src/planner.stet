@@ -65,6 +65,17 @@ spec fn makes_room(heaters: [Heater], jobs: [Job], resumed: Heater, readings: [R
   }
 }
 
+// No board is critical, and the job's own board isn't unknown.
+spec fn is_safe_to_try(job: Job, readings: [Reading]) -> Bool {
+  every reading in readings {
+    if reading.now is some(now) {
+      now < reading.board.critical * 1000
+    } else {
+      reading.board.name != job.board
+    }
+  }
+}
+
 pub fn plan(shelf: Config, situation: Situation) -> Plan {
   // It pauses only jobs that are running, and never an essential one.
   claim every job in result.pause {
@@ -96,6 +107,14 @@ pub fn plan(shelf: Config, situation: Situation) -> Plan {
   claim if result.resume is not none {
     every reading in situation.readings {
       if reading.now is some(now) { now < reading.board.critical * 1000 }
+    }
+  }
+
+  // No estimate keeps the jobs waiting for more than a day, or a turn if that's longer.
+  claim every waiter in situation.waiting {
+    is_overdue = waiter.waited >= 24h and is_due(shelf, waiter)
+    if is_overdue and is_safe_to_try(waiter.heater.job, situation.readings) {
+      result.resume is not none or not result.pause.is_empty()
     }
   }
 
@@ -197,6 +216,10 @@ fn room_for(
 
   claim if result is some(jobs) and not jobs.is_empty() {
     makes_room(candidates, jobs, waiter.heater, readings)
+  }
+
+  claim if has_turn and waiter.waited >= 24h and is_safe_to_try(waiter.heater.job, readings) {
+    result is not none
   }
 
   Heater { job, warms } = waiter.heater
