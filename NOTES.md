@@ -49,8 +49,9 @@
 - A job's turn comes after `turn_seconds`, or sooner in proportion to its cost. The cheapest other
   jobs are then paused in its place. If they can't make room, it runs over the target for one
   `settle_seconds`, provided that should stay 5 °C under critical, or it has waited a whole day.
-- A job goes on waiting while any board is critical, a board that it warms is over its target, or
-  its own board is unknown. If a board goes critical while a plan is under way, its resume is dropped.
+- A job goes on waiting while any board is critical or its own is unknown, and for up to a day while
+  a board that it warms is over its target. If a board goes critical while a plan is under way, its
+  resume is dropped.
 - A resume that fails is tried again at each poll, and three times on exit. On exit a save gets 10
   seconds, so a disk that stalls only delays those tries.
 - Another Ctrl-C, SIGTERM or SIGHUP doesn't cut those tries short, in `run` or in `resume`. Ctrl-\

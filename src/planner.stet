@@ -223,6 +223,7 @@ fn room_for(
   }
 
   Heater { job, warms } = waiter.heater
+  is_overdue = has_turn and waiter.waited >= longest_wait_on_an_estimate
   var needs = List.filled(readings.size, 0), fits = true, is_safe = true
   for at, Reading { board, now } in readings {
     if now is none and board.name == job.board { return none }
@@ -230,7 +231,7 @@ fn room_for(
     // A neighbor that's unknown may be gone for good, so it doesn't hold the job back.
     known = now else continue
     if warms[at] == 0 { continue }
-    if board.is_hot(known) { return none }
+    if board.is_hot(known) and not is_overdue { return none }
     needs[at] = board.excess(known) + warms[at]
     fits = fits and needs[at] <= -resume_margin
     is_safe = is_safe and known + warms[at] <= board.critical * degree - critical_margin
@@ -248,5 +249,5 @@ fn room_for(
   }
 
   // Nothing can stand in for it, so it runs over the target until the next plan pauses it again.
-  if is_safe or waiter.waited >= longest_wait_on_an_estimate { List<Job>() } else { none }
+  if is_safe or is_overdue { List<Job>() } else { none }
 }

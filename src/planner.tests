@@ -65,10 +65,15 @@ test "with no stand-in, a job gets its turn unless that would be close to critic
   expect planned(60, 50, [heater("b", 1, 1)], [waiter(minutes, heater("a", 1, warmth))]) == expected
 }
 
-test "a job waits while a board that it warms is hot, or its own is unknown, or any is critical" {
+test "a job waits up to a day while a board that it warms is hot" {
+  (minutes, expected) = each((1439, ""), (1440, "+a"))
+  expect planned(40, 66, [], [waiter(minutes, heater("a", 1, 5, low: 1))]) == expected
+  expect planned(40, 66, [], [waiter(1, heater("a", 1, 5))]) == "+a"
+}
+
+test "a job waits while its own board is unknown, or any is critical" {
   overdue: List<Waiter> = [waiter(9999, heater("a", 1, 5, low: 1))]
-  expect planned(40, 66, [], overdue) == "" and planned(none, 40, [], overdue) == ""
-  expect planned(40, none, [], overdue) == "+a"
+  expect planned(none, 40, [], overdue) == "" and planned(40, none, [], overdue) == "+a"
 
   unrelated: List<Waiter> = [waiter(9999, heater("a", 1, 5))]
   expect planned(40, 66, [], unrelated) == "+a" and planned(40, 80, [], unrelated) == ""
