@@ -1,6 +1,6 @@
 #!/bin/sh
-# Gives the built program, $PROGRAM, a history that takes minutes to fit, and checks that a critical
-# board doesn't wait for that.
+# Gives the built program, $PROGRAM, a history that takes minutes to fit, and checks that neither
+# the fan, a critical board nor an exit waits for that, whenever the fit is under way.
 set -eu
 
 # The first three boards read their files, and each has one job that may be paused.
@@ -39,6 +39,7 @@ awk 'BEGIN {
 }' > state/lessons.json
 
 put() { echo "$2" > "$1.new" && mv "$1.new" "$1"; }
+fan_is() { [ "$(tail -n 1 speeds)" = "$1" ]; }
 
 eventually() {
   for _ in $(seq 150); do
@@ -71,4 +72,28 @@ touch on0
 put b0 90
 start
 eventually test -e paused0
+stop
+
+# The fan follows a board that warms up during the fit, and then its job is paused.
+put b0 50
+start
+eventually fan_is 0
+put b0 79
+eventually fan_is 40
+put b0 90
+eventually test -e paused0
+
+# A second board goes critical while the first still is.
+touch on1
+put b1 90
+eventually test -e paused1
+
+# A third does once they've cooled, when the fit can begin again.
+put b0 50
+put b1 50
+eventually fan_is 40
+sleep 3
+touch on2
+put b2 90
+eventually test -e paused2
 stop
