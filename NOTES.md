@@ -65,7 +65,7 @@
 - Estimates come from each job's last 8 changes or more. A change isn't used if the fan's speed or
   another job changed too, except that a resume which makes a board critical is.
 - The estimates are fitted at the start and after each measured change. The fan goes on meanwhile,
-  but new pauses wait for the fit, even for a critical board.
+  but jobs wait for the fit. A critical board waits only a second, and then gets the older estimates.
 - Lost time is counted only while the governor runs, and the report may be about a minute behind.
   It runs from a pause that's known to have worked until the start of the resume that works, or on
   exit until the first try.

@@ -15,6 +15,9 @@ import ./temperature { Warmth }
 import ./trial { Snapshot, Trial }
 import ./warmth { History, Lesson }
 
+// That's ample on an ordinary shelf. If it isn't, a critical board gets the older estimates.
+const time_to_fit_in_emergency = 1s
+
 pub type JobControl {
   pub readonly shelf: Config,
   local: Zone,
@@ -22,8 +25,9 @@ pub type JobControl {
   pub readonly pauses: Pauses,
   meter: Meter,
   history: History,
-  // This is empty until `keep_governing` has made the first fit.
-  estimates: Map<Text, List<Warmth>> = Map(),
+  // These are only guesses until the first fit.
+  estimates: Map<Text, List<Warmth>>,
+  is_fit_due: Bool = true,
   // The latest plan, until its result has been seen.
   trial: Trial? = none,
   last_change: MonotonicTime = MonotonicTime.distant_past(),
@@ -58,6 +62,7 @@ pub fn JobControl.load(shelf: Config, local: Zone, state: Store) -> JobControl {
     store: state,
     meter: Meter.load(state, local),
     history: History.load(state),
+    estimates: History {}.estimates(shelf),
     // This is last, so that no failure can drop the jobs that it finds.
     pauses: Pauses.load(state),
   }
@@ -76,13 +81,13 @@ pub fn JobControl.keep_governing(edit self) {
   claim before commands.resume(of, name) { of == old @shelf and (old self).may_resume(name) }
   claim keeps_track(old self, self)
 
-  @resume_due()  // What the last run left paused shouldn't wait for the fit.
-  @refit()
+  @resume_due()  // What the last run left paused shouldn't wait for the first poll.
   _ = sensors.news.wait_until(forever, () => fan_control.has_started())
   while not tasks.is_canceled() {
     invariant keeps_track(old self, self)
 
     @resume_due()
+    if @is_fit_due { @refit() }
     readings = sensors.readings(@shelf)
     was_emergency = is_emergency(readings)
     if was_emergency or (@has_work(readings) and @is_settled()) { @replan(readings) }
@@ -205,10 +210,20 @@ fn JobControl.learn(edit self, lesson: Lesson) {
   @refit()
 }
 
-// On a large shelf the fit takes seconds, and meanwhile the fan and the readings have to go on.
+// On a large shelf the fit can take minutes. Meanwhile the fan and the readings go on, and it gives
+// way to an emergency.
 fn JobControl.refit(edit self) {
   (shelf, history) = (@shelf, @history)
-  @estimates = cores.compute(() => history.estimates(shelf)) else return
+  fitted = tasks.cancel_when(
+    () => cores.compute(() => history.estimates(shelf)),
+    () => {
+      _ = sensors.news.wait_until(forever, () => is_emergency(sensors.readings(shelf)))
+      _ = tasks.sleep(time_to_fit_in_emergency)
+    },
+  )
+
+  @is_fit_due = fitted is none
+  @estimates = fitted else return
 }
 
 fn JobControl.doubt_pauses(edit self, running: [Job]) {

@@ -6,7 +6,7 @@ set -eu
 # The first three boards read their files, and each has one job that may be paused.
 awk 'BEGIN {
   printf "{ \"fan\": { \"set\": \"echo $SPEED >> speeds\", \"quiet_limit\": 40 },"
-  printf "\"poll_seconds\": 0.5, \"boards\": ["
+  printf "\"poll_seconds\": 1, \"boards\": ["
   for (board = 0; board < 50; board++) {
     printf "%s{ \"name\": \"b%d\", \"read\": \"%s\", \"target\": 79, \"critical\": 80 }",
       board ? "," : "", board, board < 3 ? "cat b" board : "echo 50"
@@ -42,7 +42,7 @@ put() { echo "$2" > "$1.new" && mv "$1.new" "$1"; }
 fan_is() { [ "$(tail -n 1 speeds)" = "$1" ]; }
 
 eventually() {
-  for _ in $(seq 150); do
+  for _ in $(seq 300); do
     if "$@"; then return; fi
     sleep 0.1
   done
