@@ -84,6 +84,8 @@ fn is_quiet_by_clock(hours: Hours?, offset: OffsetSeconds, start: SafeInt, end: 
 
   first = TimeOfDay.from_ms_since_midnight(start + offset * 1000)
   last = TimeOfDay.from_ms_since_midnight(end + offset * 1000)
+
+  // Each moment's time of day is in the span, and each time in the span is some moment's.
   prove every ms in start..=end {
     end - start >= ms_per_day or is_in_span(clock_time(ms, offset), first, last)
   }

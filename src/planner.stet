@@ -132,13 +132,7 @@ pub fn plan(shelf: Config, situation: Situation) -> Plan {
   }
 
   prove candidates.count(heater => situation.is_helped_by(heater))
-      == candidates.count(heater => helps(heater, excesses)) by {
-    count_same(
-      candidates,
-      heater => situation.is_helped_by(heater),
-      heater => helps(heater, excesses),
-    )
-  }
+    == candidates.count(heater => helps(heater, excesses))
 
   // If no pause is needed, then whatever a turn pauses is enough too.
   prove every jobs: List<Job> {

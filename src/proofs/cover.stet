@@ -136,17 +136,10 @@ proof fn only_the_order_matters(offers: [Offer], order: [Int], needs: [Int], riv
   }
 
   all = range_list(0, offers.size)
-  kept = among(all, rival).filter(at => helps(offers, at, needs))
-  filters_commute(all, at => helps(offers, at, needs), at => rival.has(at))
-  prove cost_of(offers, among(order, rival)) == cost_of(offers, kept)
   prove every board, need in needs {
     need <= 0
       or given(offers, among(order, rival), board) == given(offers, among(all, rival), board)
   } by {
     only_helpful_count(offers, among(all, rival), needs, board)
   }
-}
-
-proof fn filters_commute(picks: [Int], one: fn(Int) -> Bool, other: fn(Int) -> Bool) {
-  claim picks.filter(one).filter(other) == picks.filter(other).filter(one)
 }
