@@ -6,6 +6,19 @@
   fan may reach 100% at other times. A config with no `quiet_hours` keeps the limit all day.
 - **What should the fan do once the governor has exited?** It's left at the quiet limit, which is
   the most that's allowed at every hour, or at 100% if a board was critical or unknown just then.
+- **How often should jobs get turns on a board that stays over its target with all of them paused?**
+  Here each runs once a day, for `settle_seconds`. They could have their usual turns, at the cost of
+  a hotter board.
+- **Should a board that's hot in bursts have its jobs paused?** Here it doesn't, short of critical,
+  if each dip lets the fan slow before `settle_seconds` is up. The fan could be held at its limit
+  through the dips instead, which is louder.
+- **Should a damaged lessons.json or lost.json stop `run`?** It does, so nothing drives the fan
+  until the file is mended or removed. It could be set aside instead, losing what it held.
+- **May log lines be dropped?** None is, so a log that nobody reads (Ctrl-S, or a full pipe to
+  `less`) stops the whole governor at its next message, fan included, until it's read or a signal
+  comes.
+- **Will more than about 40 jobs share a shelf?** The search for the cheapest stops early on a large
+  one. On made-up shelves it paused no needless job with 40, but about seven a plan with 200.
 
 ## Rules that must always hold
 1. A job that I marked essential is never paused.
@@ -21,9 +34,10 @@
 ## Other rules that you may notice
 **The fan**
 - It rises from `min_speed` to its limit over the last 10 °C below a board's target, and ignores a
-  drop of under 5 points. It stays at its limit while a job is waiting or a change is being measured.
-- It's lowered ahead of quiet hours, by one poll and two timeouts. If the clocks change in that time,
-  either of them can make it quiet.
+  drop of under 5 points. It stays at its limit while a job is waiting or a change is being
+  measured.
+- It's lowered ahead of quiet hours, by one poll and two timeouts. If the clocks change in that
+  time, either of them can make it quiet.
 - At the start it's left alone until every board has answered or timed out, or one is critical.
 - A temperature is unknown if the board has given no reading yet, or none for twice the sum of the
   poll and the timeout. So one missed poll doesn't count. A reading outside -55 to 150 °C is a miss.
@@ -38,22 +52,25 @@
   a board that's unknown.
 - When over 20 jobs could help, the search may stop early, with a set that cools enough but may not
   be the cheapest.
-- If the list of paused jobs can't be saved, no job is paused. If that's slow, the pauses wait for it.
-- A job is asked again just before its pause, and is left alone unless it's still running.
+- If the list of paused jobs can't be saved, no job is paused. A slow save delays the pauses.
+- A job is asked again just before its pause, and is left alone unless it's still running. One that
+  doesn't answer counts as not running, in `check` too.
 - A pause that fails may still have worked, so the job is resumed. So is a paused job that says it's
   running. Either is then left alone for a turn, or for `settle_seconds` while a board is critical.
 
 **Resuming**
-- Jobs resume one at a time, longest wait first, when that should leave 2 °C under the target of each
-  board that they warm.
+- Jobs resume one at a time, longest wait first, when that should leave 2 °C under the target of
+  each board that they warm.
 - A job's turn comes after `turn_seconds`, or sooner in proportion to its cost. The cheapest other
   jobs are then paused in its place. If they can't make room, it runs over the target for one
   `settle_seconds`, provided that should stay 5 °C under critical, or it has waited a whole day.
 - A job goes on waiting while any board is critical or its own is unknown, and for up to a day while
   a board that it warms is over its target. If a board goes critical while a plan is under way, its
   resume is dropped.
-- A resume that fails is tried again at each poll, and three times on exit. On exit a save gets 10
-  seconds, so a disk that stalls only delays those tries.
+- A resume that fails is tried again at each poll, and three times on exit. The job isn't paused
+  again until one has worked.
+- A disk that stalls holds up turns and resumes, as well as pauses. On exit a save gets 10 seconds,
+  so it only delays the tries.
 - Another Ctrl-C, SIGTERM or SIGHUP doesn't cut those tries short, in `run` or in `resume`. Ctrl-\
   and SIGKILL do, and count as a crash.
 - A new run first resumes whatever the last one left paused. If such a job has lost its commands in
@@ -65,7 +82,7 @@
 - Estimates come from each job's last 8 changes or more. A change isn't used if the fan's speed or
   another job changed too, except that a resume which makes a board critical is.
 - The estimates are fitted at the start and after each measured change. The fan goes on meanwhile,
-  but jobs wait for the fit. A critical board waits only a second, and then gets the older estimates.
+  but jobs wait for the fit. A critical board waits only a second, and then gets the old ones.
 - Lost time is counted only while the governor runs, and the report may be about a minute behind.
   It runs from a pause that's known to have worked until the start of the resume that works, or on
   exit until the first try.
