@@ -1,14 +1,6 @@
 # Notes
 
 ## Open questions about the spec
-- **Does the quiet limit hold outside quiet hours?** The spec says both "as far as quiet hours
-  allow" and "exceeds its quiet limit only when…". Here the limit holds during quiet hours, and the
-  fan may reach 100% at other times. A config with no `quiet_hours` keeps the limit all day.
-- **What should the fan do once the governor has exited?** It's left at the quiet limit, which is
-  the most that's allowed at every hour, or at 100% if a board was critical or unknown just then.
-- **How often should jobs get turns on a board that stays over its target with all of them paused?**
-  Here each runs once a day, for `settle_seconds`. They could have their usual turns, at the cost of
-  a hotter board.
 - **Should a board that's hot in bursts have its jobs paused?** Here it doesn't, short of critical,
   if each dip lets the fan slow before `settle_seconds` is up. The fan could be held at its limit
   through the dips instead, which is louder.
@@ -17,8 +9,6 @@
 - **May log lines be dropped?** None is, so a log that nobody reads (Ctrl-S, or a full pipe to
   `less`) stops the whole governor at its next message, fan included, until it's read or a signal
   comes.
-- **Will more than about 40 jobs share a shelf?** The search for the cheapest stops early on a large
-  one. On made-up shelves it paused no needless job with 40, but about seven a plan with 200.
 
 ## Rules that must always hold
 1. A job that I marked essential is never paused.
@@ -33,6 +23,9 @@
 
 ## Other rules that you may notice
 **The fan**
+- The quiet limit holds in quiet hours, or all day if none are set. At other times it may reach
+  100%.
+- On exit it's left at the quiet limit, or at 100% if a board is critical or unknown just then.
 - It rises from `min_speed` to its limit over the last 10 °C below a board's target, and ignores a
   drop of under 5 points. It stays at its limit while a job is waiting or a change is being
   measured.
@@ -67,8 +60,9 @@
 - A job goes on waiting while any board is critical or its own is unknown, and for up to a day while
   a board that it warms is over its target. If a board goes critical while a plan is under way, its
   resume is dropped.
-- A resume that fails is tried again at each poll, and three times on exit. The job isn't paused
-  again until one has worked.
+- So a board that stays hot gives each of its jobs one turn a day, of `settle_seconds`.
+- A resume that fails is tried again at each poll, even while a board is critical, and three times
+  on exit. The job isn't paused again until one has worked.
 - A disk that stalls holds up turns and resumes, as well as pauses. On exit a save gets 10 seconds,
   so it only delays the tries.
 - Another Ctrl-C, SIGTERM or SIGHUP doesn't cut those tries short, in `run` or in `resume`. Ctrl-\
