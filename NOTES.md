@@ -6,9 +6,6 @@
   through the dips instead, which is louder.
 - **Should a damaged lessons.json or lost.json stop `run`?** It does, so nothing drives the fan
   until the file is mended or removed. It could be set aside instead, losing what it held.
-- **May log lines be dropped?** None is, so a log that nobody reads (Ctrl-S, or a full pipe to
-  `less`) stops the whole governor at its next message, fan included, until it's read or a signal
-  comes.
 
 ## Rules that must always hold
 1. A job that I marked essential is never paused.
@@ -20,6 +17,7 @@
 5. No job is paused until the fan has been asked for all that it's allowed to give.
 6. The jobs that are paused are the cheapest ones that give the cooling needed.
 7. A board or a job that doesn't answer never holds up the fan, or the other boards' readings.
+8. Whether anyone reads the log never changes what happens to the fan or the jobs.
 
 ## Other rules that you may notice
 **The fan**
@@ -82,3 +80,13 @@
   exit until the first try.
 - A damaged state file stops each command that needs it, and is left as it is. Unless it's the list
   of paused jobs, `run` still resumes those before it exits.
+
+**The log**
+- When the backlog is full, its older half is dropped, and one line in that place says so. First the
+  reader gets 0.1 seconds to catch up, during which a line that prints over 64 KB may have to wait.
+- A log that's closed, as when `less` is quit, or on a full disk, counts as unread.
+- On exit the rest is written for as long as it's being read. It's dropped once nothing has been
+  read for half a second, or at another signal.
+- If a line has left a process behind, a `cat` stays after the exit to pass on what it prints, and
+  ends when it does. After a crash there's none, so that process finds its standard error closed.
+- `check`, `report` and `learned` write straight to standard error, and wait for its reader.

@@ -5,7 +5,7 @@ limits src/main.stet
   may read args, /etc/localtime, /usr/share/zoneinfo
   may edit $--state, $XDG_STATE_HOME/shelf-governor, $HOME/.local/state/shelf-governor
   may run sh -c *
-  only src/commands may use programs
+  only src/commands, src/log_relay may use programs
   only src/commands may use exec.any_program
   only src/pauses may use src/commands.pause, src/commands.resume
   only src/fan_control may use src/commands.set_fan

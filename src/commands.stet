@@ -1,5 +1,6 @@
 // Runs the owner's shell lines, which are the governor's only way to reach the shelf.
 import exec
+import net
 import tasks
 import ./config { Board, Config, Fan, Job, Percent }
 import ./temperature { Temperature }
@@ -13,14 +14,21 @@ Failed is Shown {
 // A sensor prints one short line, so a command that prints more than this is the wrong one.
 const max_output_bytes = 4096
 
+// The pipe that takes the lines' standard error. With none, they share the governor's own.
+pub port Warnings {
+  destination() readonly -> net.ConnId?
+}
+
+pub data WarningsTo { pipe: net.ConnId? }
+
+pub WarningsTo is Warnings {
+  fn destination(self) -> net.ConnId? { @pipe }
+}
+
+default Warnings = WarningsTo { pipe: none }
+
 // Returns what the line wrote to `output`, and fails unless it exits with 0 in time.
-fn run(
-  line: Str,
-  timeout: Duration,
-  output: exec.Stdio,
-  env: [exec.Variable] = [],
-  error: exec.Stdio = :inherit,
-) -> List<u8> {
+fn run(line: Str, timeout: Duration, output: exec.Stdio, env: [exec.Variable] = []) -> List<u8> {
   claim before exec.run(command, options, limit, _, _, _) {
     identical(command, exec.any_program("sh", ["-c", line]))
       and options.env == env
@@ -28,6 +36,8 @@ fn run(
   }
 
   claim if succeeds { last exec.run returned ended and ended.status is :exited(0) }
+
+  error: exec.Stdio = if Warnings.destination() is some(pipe) { :conn(pipe) } else { :inherit }
 
   // A line may leave a process behind on purpose, as ssh does to share its connection. But if the
   // line is cut short, all that it started is killed, so that none of it takes effect later.
@@ -40,20 +50,25 @@ fn run(
   copy (result.output_if_ok() else fail Failed { reason: "it exited with {result.code()}" })
 }
 
-// A line shares the governor's log, and may fail just because that has gone, as when Ctrl-C also
-// ends `tee` or the terminal is closed. So a line that's safe to repeat gets the rest of its time
-// for a second try without the log.
-fn run_despite_lost_log(line: Str, timeout: Duration, env: [exec.Variable] = []) {
+// A process that a line left behind would be killed if it wrote to a pipe with no reader. This
+// starts one, which passes it all on to the log, and ends when the last such process does.
+pub fn keep_reading_after_exit(pipe: net.ConnId) {
+  options = exec.Start { input: :conn(pipe), error: :inherit, group: :new_session }
+  _ = exec.start_detached(exec.any_program("sh", ["-c", "cat >&2 || cat > /dev/null"]), options)
+}
+
+// A line that's safe to repeat gets the rest of its time for a second try.
+fn run_with_second_try(line: Str, timeout: Duration, env: [exec.Variable] = []) {
   deadline = Clock.monotonic() + timeout
   _ = run(line, timeout, :discard, env) catch e {
     time_left = deadline - Clock.monotonic()
     if time_left <= 0s or tasks.is_canceled() { fail e }
-    run(line, time_left, :discard, env, error: :discard)
+    run(line, time_left, :discard, env)
   }
 }
 
 pub fn read_temperature(board: Board, timeout: Duration) -> Temperature {
-  claim before run(line, _, _, _, _) { line == board.read }
+  claim before run(line, _, _, _) { line == board.read }
   claim if succeeds {
     last run returned output and temperature.parse(output.utf8_lossy()) == result
   }
@@ -64,18 +79,18 @@ pub fn read_temperature(board: Board, timeout: Duration) -> Temperature {
 
 // The fan's line finds the speed in $SPEED.
 pub fn set_fan(fan: Fan, speed: Percent, timeout: Duration) {
-  claim before run(line, _, _, env, _) {
+  claim before run(line, _, _, env) {
     line == fan.set and env.size == 1 and env[0].name == "SPEED" and env[0].value == "{speed}"
   }
 
   claim run called and succeeds == (run returned _)
 
-  run_despite_lost_log(fan.set, timeout, [exec.Variable { name: "SPEED", value: "{speed}" }])
+  run_with_second_try(fan.set, timeout, [exec.Variable { name: "SPEED", value: "{speed}" }])
 }
 
 // Fails unless the job says that it's running.
 pub fn expect_running(job: Job, timeout: Duration) {
-  claim before run(line, _, _, _, _) { job.commands is some(lines) and line == lines.is_running }
+  claim before run(line, _, _, _) { job.commands is some(lines) and line == lines.is_running }
   claim succeeds == (run returned _)
 
   lines = job.commands else panic("a job that isn't essential has commands")
@@ -98,7 +113,7 @@ pub fn running_jobs(shelf: Config) -> List<Job> {
 pub fn pause(job: Job, timeout: Duration) {
   // A job that's marked essential is never paused.
   proved require not job.essential
-  claim before run(line, _, _, _, _) { job.commands is some(lines) and line == lines.pause }
+  claim before run(line, _, _, _) { job.commands is some(lines) and line == lines.pause }
   claim succeeds == (run returned _)
 
   lines = job.commands else panic("a job that isn't essential has commands")
@@ -107,7 +122,7 @@ pub fn pause(job: Job, timeout: Duration) {
 
 // This goes by name, since the job may have been paused by an earlier run, with another config.
 pub fn resume(shelf: Config, name: Str) {
-  claim before run(line, _, _, _, _) {
+  claim before run(line, _, _, _) {
     any job in shelf.jobs {
       job.name == name and job.commands is some(lines) and line == lines.resume
     }
@@ -118,5 +133,5 @@ pub fn resume(shelf: Config, name: Str) {
 
   lines = shelf.jobs.first_where(job => job.name == name)?.commands
     else fail Failed { reason: "the config has no commands for it any more" }
-  run_despite_lost_log(lines.resume, shelf.timeout)
+  run_with_second_try(lines.resume, shelf.timeout)
 }

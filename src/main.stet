@@ -8,13 +8,15 @@ import sockets
 import system
 import tasks
 import zone
-import ./commands
+import ./backlog { Backlog, QueuedLog, Unwritten }
+import ./commands { Warnings }
 import ./config { Config }
 import ./fan { Reading }
 import ./fan_control { FanState }
 import ./governor
 import ./job_control { JobControl }
 import ./ledger { Ledger }
+import ./log_relay { Relay }
 import ./pauses { Pauses }
 import ./sensors { Samples }
 import ./store { Store }
@@ -28,6 +30,8 @@ claim never uses programs except [
   commands.expect_running,
   commands.pause,
   commands.resume,
+  Relay.open,
+  commands.keep_reading_after_exit,
 ]
 
 claim never uses commands.set_fan except [fan_control.keep_driving, fan_control.park]
@@ -169,6 +173,18 @@ fn perform(options: Options) -> u8 {
   }
 }
 
+fn perform_and_report(options: Options) -> u8 {
+  perform(options) catch e { io.report(2, "governor: {e}") }
+}
+
+// What happens to the fan and the jobs mustn't depend on whether anyone reads the log.
+fn perform_with_backlog(options: Options) -> u8 {
+  relay = Relay.open() else return perform_and_report(options)
+  with Unwritten = Backlog.new(), Log = QueuedLog {}, Warnings = relay.warnings() {
+    relay.run_beside(() => perform_and_report(options))
+  }
+}
+
 fn main() -> u8 {
   // However it ends, short of a crash, each job that it paused or found on record has had its
   // resume tried. Exit code 0 means that they all worked.
@@ -178,5 +194,8 @@ fn main() -> u8 {
   }
 
   options = cli.read<Options>("governor") catch e { return cli.report(e) }
-  perform(options) catch e { io.report(2, "governor: {e}") }
+  match options.command {
+    :run(_) | :resume(_) => perform_with_backlog(options)
+    :check(_) | :report(_, _) | :learned(_) => perform_and_report(options)
+  }
 }

@@ -55,7 +55,7 @@ for loss in closed full unwritable; do
     check eventually fan_is 40
     close_log
     rm speed
-    kill -$ending $governor 2> /dev/null || true  # A closed log may have stopped it already.
+    kill -$ending $governor
     check wait $governor
     check test ! -e paused
     check fan_is 40
