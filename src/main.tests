@@ -345,6 +345,23 @@ test "a turn is put off if a board goes critical while its stand-in is pausing" 
   })
 }
 
+// At the fan's quiet limit, the top board is 7 degrees over its target and then 11 under it.
+fn burst(hot_for: Duration, cool_for: Duration) {
+  Shelf.set_base("top", 76)
+  wait(hot_for)
+  Shelf.set_base("top", 58)
+  wait(cool_for)
+}
+
+test "a board that's hot in bursts has a job paused" with scenarios {
+  with_shelf(() => {
+    write_file("shelf.json", shelf_json.replace(`"settle_seconds": 60`, `"settle_seconds": 180`))
+    process = start_at("23:00")
+    for _ in 0..2 { burst(150s, 30s) }
+    expect Shelf.job_history().has("pause fold") and stop(process) == 0
+  })
+}
+
 test "by day the fan is enough, and no job loses time" with scenarios {
   with_shelf(() => {
     Shelf.set_base("top", 73)
