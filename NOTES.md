@@ -1,9 +1,6 @@
 # Notes
 
 ## Open questions about the spec
-- **Should a board that's hot in bursts have its jobs paused?** Here it doesn't, short of critical,
-  if each dip lets the fan slow before `settle_seconds` is up. The fan could be held at its limit
-  through the dips instead, which is louder.
 - **Should a damaged lessons.json or lost.json stop `run`?** It does, so nothing drives the fan
   until the file is mended or removed. It could be set aside instead, losing what it held.
 
@@ -18,6 +15,7 @@
 6. The jobs that are paused are the cheapest ones that give the cooling needed.
 7. A board or a job that doesn't answer never holds up the fan, or the other boards' readings.
 8. Whether anyone reads the log never changes what happens to the fan or the jobs.
+9. Holding the fan through a dip never takes it over the quiet limit in quiet hours.
 
 ## Other rules that you may notice
 **The fan**
@@ -27,6 +25,8 @@
 - It rises from `min_speed` to its limit over the last 10 °C below a board's target, and ignores a
   drop of under 5 points. It stays at its limit while a job is waiting or a change is being
   measured.
+- After any board has been over its target, it stays at the hour's limit until none has been for
+  `settle_seconds`. That's counted from the first reading that's no longer over.
 - It's lowered ahead of quiet hours, by one poll and two timeouts. If the clocks change in that
   time, either of them can make it quiet.
 - At the start it's left alone until every board has answered or timed out, or one is critical.
@@ -37,6 +37,9 @@
 - Jobs are paused or resumed only after the fan has been at its limit, and the jobs unchanged, for
   `settle_seconds`. That time starts again when quiet hours end. A critical board doesn't wait, and
   gets more jobs paused at each poll.
+- So shorter dips don't restart the wait, and jobs are paused at the first hot reading after it.
+  Shorter bursts with longer dips pause nothing, unless the fan stays at its limit through those
+  dips anyway, as it does if `min_speed` is the limit.
 - A plan is dropped if, once it's made, the fan hasn't been asked for all that it may give by then,
   or its time to settle has started again.
 - If pauses can't give all the cooling needed, every job that helps is paused. No job is paused for

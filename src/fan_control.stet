@@ -4,7 +4,7 @@ import zone { Zone }
 import ./commands
 import ./config { Config, Percent }
 import ./fan { Conditions, Reading }
-import ./sensors
+import ./sensors { Samples }
 
 // What this task and the one for jobs tell each other.
 pub shared port FanState = FanRecord { status, note_asked, note_change, hold_at_limit }
@@ -136,20 +136,30 @@ spec fn suits(
   if is_held or is_hot or is_critical_or_unknown(readings) { speed == most } else { speed <= most }
 }
 
-// Sets the fan at each poll, and as soon as an alarm starts or ends, until the task is canceled. An
-// unchanged speed is sent again, since the board that drives the fan may have restarted.
+// Sets the fan at each poll, and as soon as an alarm starts or ends or a hold runs out, until the
+// task is canceled. An unchanged speed is sent again, since the board that drives the fan may have
+// restarted.
 pub fn keep_driving(shelf: Config, local: Zone) {
   claim before commands.set_fan(_, sent, _) { last fan.speed returned chosen and sent == chosen }
 
   // This shelf's fan never gets more than the latest readings and the present hour allow. It gets
-  // all of that for a board that's hot, critical or unknown, and while the jobs' task asks for it.
+  // all of that for a board that's hot, critical or unknown, until no board has been hot for the
+  // time to settle, and while the jobs' task asks for it.
   claim before commands.set_fan(target, sent, _) {
     target == shelf.fan
       and last sensors.readings(of) returned readings
       and of == shelf
       and last Clock.now returned now
       and last FanState.status returned status
-      and suits(shelf, sent, readings, is_quiet_from(shelf, local, now), status.holds_at_limit)
+      and last Samples.last_hot returned last_hot
+      and last Clock.monotonic returned instant
+      and suits(
+        shelf,
+        sent,
+        readings,
+        is_quiet_from(shelf, local, now),
+        status.holds_at_limit or instant < last_hot + shelf.settle,
+      )
   }
 
   // The readings and the hour are looked up again after every wait.
@@ -177,24 +187,30 @@ pub fn keep_driving(shelf: Config, local: Zone) {
     if has_alarm(readings) != is_alarmed { log_alarm(readings) }
     is_alarmed = has_alarm(readings)
 
+    // If the fan followed a short dip, its time to settle would start again.
+    (now, hold_end) = (Clock.monotonic(), Samples.last_hot() + shelf.settle)
+    was_hot_lately = now < hold_end
+
     status = FanState.status()
     conditions = Conditions {
       readings,
       is_quiet: is_quiet(shelf, local),
-      holds_at_limit: status.holds_at_limit,
+      holds_at_limit: status.holds_at_limit or was_hot_lately,
       previous_speed: status.asked,
     }
 
     speed = fan.speed(shelf.fan, conditions)
-    FanState.note_asked(speed, fan.limit(shelf.fan, conditions.is_quiet), Clock.monotonic())
+    FanState.note_asked(speed, fan.limit(shelf.fan, conditions.is_quiet), now)
     is_working = set(shelf, speed, is_working)
 
-    wait_for_next_speed(shelf, is_alarmed)
+    // The hold has to end on time, or the next burst could be taken for part of the last.
+    hold_left = if was_hot_lately { hold_end - Clock.monotonic() } else { forever }
+    wait_for_next_speed(shelf, min(shelf.poll, hold_left), is_alarmed)
   }
 }
 
-fn wait_for_next_speed(shelf: Config, is_alarmed: Bool) {
-  _ = sensors.news.wait_until(shelf.poll, () => has_alarm(sensors.readings(shelf)) != is_alarmed)
+fn wait_for_next_speed(shelf: Config, longest: Duration, is_alarmed: Bool) {
+  _ = sensors.news.wait_until(longest, () => has_alarm(sensors.readings(shelf)) != is_alarmed)
 }
 
 // Leaves the fan at a speed that suits every hour, since nothing will change it from here on.

@@ -68,6 +68,7 @@ pub fn JobControl.load(shelf: Config, local: Zone, state: Store) -> JobControl {
   }
 }
 
+fn has_hot(readings: [Reading]) -> Bool { readings.any(reading => reading.is_hot()) }
 fn has_critical(readings: [Reading]) -> Bool { readings.any(reading => reading.is_critical()) }
 
 // Whether a board is critical, and the fan has already been asked for everything.
@@ -75,7 +76,8 @@ fn is_emergency(readings: [Reading]) -> Bool {
   has_critical(readings) and FanState.status().asked == 100
 }
 
-// Takes a turn at each poll, and as soon as an emergency starts, until the task is canceled.
+// Takes a turn at each poll, and as soon as an emergency starts or a settled shelf turns hot, until
+// the task is canceled.
 pub fn JobControl.keep_governing(edit self) {
   claim before commands.pause(job, _) { may_pause(old @shelf, job) }
   claim before commands.resume(of, name) { of == old @shelf and (old self).may_resume(name) }
@@ -96,7 +98,9 @@ pub fn JobControl.keep_governing(edit self) {
     if not tasks.is_canceled() { @meter.save_if_due() }
 
     _ = sensors.news.wait_until(@shelf.poll, () => {
-      not was_emergency and is_emergency(sensors.readings(@shelf))
+      latest = sensors.readings(@shelf)
+      (not was_emergency and is_emergency(latest))
+        or (not has_hot(readings) and has_hot(latest) and @is_settled())
     })
   }
 }
@@ -113,9 +117,7 @@ pub fn JobControl.finish(edit self) -> Bool {
 
 fn JobControl.is_busy(self) -> Bool { @pauses.has_waiting_jobs() or @trial is not none }
 
-fn JobControl.has_work(self, readings: [Reading]) -> Bool {
-  @is_busy() or readings.any(reading => reading.is_hot())
-}
+fn JobControl.has_work(self, readings: [Reading]) -> Bool { @is_busy() or has_hot(readings) }
 
 // A pause that failed may still have cooled the shelf for a moment. If the fan followed that dip,
 // the next job would have to wait for it to settle again.

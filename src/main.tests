@@ -267,14 +267,14 @@ fn set_poll_seconds(seconds: Int) {
   write_file("shelf.json", shelf_json.replace(`"poll_seconds": 10`, "\"poll_seconds\": {seconds}"))
 }
 
-test "no job is paused if the fan slowed down while the plan was being made" with scenarios {
+test "no job is paused if the board cooled while the plan was being made" with scenarios {
   with_shelf(() => {
     set_poll_seconds(2)
     Shelf.break_line("probe video", :hangs)
     process = start_on_a_hot_night()
     wait(63s)
     Shelf.set_base("top", 50)
-    wait(1m)
+    wait(65s)
     expect Shelf.job_history().is_empty() and Shelf.fan() == 0 and stop(process) == 0
   })
 }
@@ -401,6 +401,17 @@ test "in any pattern of bursts, the fan is held and a job is paused as the spell
   })
 }
 
+test "on a settled shelf, a hot reading doesn't wait for the next poll" with scenarios {
+  with_shelf(() => {
+    Shelf.break_line("read top", :slow)  // Its readings come at 8, 26, 44, 62 and 80 seconds.
+    process = start_at("23:00")
+    burst(50s, 20s)
+    Shelf.set_base("top", 73)
+    expect consistently(9s, () => Shelf.stopped() == "") and has_stopped(2s, "fold")
+    expect stop(process) == 0
+  })
+}
+
 test "short bursts with longer dips between them pause nothing" with scenarios {
   (hot_for, cool_for) = (each(10s, 50s), each(70s, 2m))
   with_shelf(() => {
@@ -419,7 +430,7 @@ test "a fan that's held through a dip still comes down for quiet hours" with sce
     wait(39s)
     expect Shelf.fan() == 40
     wait(20s)
-    expect Shelf.fan_history() == [0, 100, 40, 12] and stop(process) == 0
+    expect Shelf.fan_history() == [0, 100, 40, 0] and stop(process) == 0
   })
 }
 

@@ -8,26 +8,43 @@ import ./temperature { Temperature }
 // This is woken after each attempt to read a board, and whenever the fan is asked for a speed.
 pub const news = tasks.Notify.new()
 
-pub shared port Samples = LatestSamples { record, get, note_polled, count_polled }
+pub shared port Samples = LatestSamples { record, get, last_hot, note_polled, count_polled }
 
 data Sample { value: Temperature, taken: MonotonicTime }
 
 pub type LatestSamples {
   by_board: Map<Text, Sample>,
   polled: Set<Text> = Set(),  // the boards that have answered or failed to
+  hot_until: MonotonicTime = MonotonicTime.distant_past(),
 }
 
 pub fn LatestSamples.new() -> LatestSamples { LatestSamples { by_board: Map() } }
 fn LatestSamples.note_polled(edit self, board: Str) { @polled.add(board) }
 fn LatestSamples.count_polled(self) -> Int { @polled.size }
 
-fn LatestSamples.record(edit self, board: Str, value: Temperature, taken: MonotonicTime) {
-  claim @by_board.get(board) == Sample { value, taken }
+fn LatestSamples.record(edit self, board: Board, value: Temperature, taken: MonotonicTime) {
+  claim @by_board.get(board.name) == Sample { value, taken }
   claim every other: Text {
-    other == board or @by_board.get(other) == (old @by_board).get(other)
+    other == board.name or @by_board.get(other) == (old @by_board).get(other)
   }
 
-  @by_board[board] = Sample { value, taken }
+  // A board counts as hot from a reading that's over its target until one that isn't.
+  claim {
+    is_or_was_hot = value > board.target * 1000
+      or ((old @by_board).get(board.name) is some(last) and last.value > board.target * 1000)
+    @hot_until == if is_or_was_hot { taken } else { old @hot_until }
+  }
+
+  was_hot = @by_board.get(board.name) is some(previous) and board.is_hot(previous.value)
+  if was_hot or board.is_hot(value) { @hot_until = taken }
+  @by_board[board.name] = Sample { value, taken }
+}
+
+// The latest time at which any board counted as hot.
+fn LatestSamples.last_hot(self) -> MonotonicTime {
+  claim result == @hot_until
+
+  @hot_until
 }
 
 fn LatestSamples.get(self, board: Str, not_before: MonotonicTime) -> Temperature? {
@@ -61,8 +78,8 @@ pub fn readings(shelf: Config) -> List<Reading> {
 // Returns whether the board answered. Only a change in that is logged.
 fn poll(board: Board, timeout: Duration, was_answering: Bool) -> Bool {
   // What the board has just answered is recorded, under its own name and the present time.
-  claim before Samples.record(name, value, taken) {
-    name == board.name
+  claim before Samples.record(of, value, taken) {
+    of == board
       and last commands.read_temperature(board, _) returned answer
       and value == answer
       and last Clock.monotonic returned now
@@ -77,7 +94,7 @@ fn poll(board: Board, timeout: Duration, was_answering: Bool) -> Bool {
   }
 
   if not was_answering { Log.line("{board.name} answers again") }
-  Samples.record(board.name, value, Clock.monotonic())
+  Samples.record(board, value, Clock.monotonic())
   true
 }
 
