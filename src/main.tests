@@ -228,6 +228,22 @@ test "a run that can't start still resumes what the last one left paused" with s
   })
 }
 
+test "run sets damaged files aside, and governs" with scenarios {
+  with_shelf(() => {
+    write_file("state/shelf-governor/lessons.json", `{"les`)
+    write_file("state/shelf-governor/lessons.json.damaged", "older")
+    write_file("state/shelf-governor/lost.json", "")
+    Shelf.set_base("top", 120)
+    process = start_at("23:00")
+    expect has_stopped(1s, "fold sync video") and Shelf.fan() == 100
+    expect stop(process) == 0 and Shelf.stopped() == ""
+    expect process.stderr().contains("lessons.json.damaged.2")
+    expect read_file("state/shelf-governor/lessons.json.damaged") == "older"
+    expect read_file("state/shelf-governor/lessons.json.damaged.2") == `{"les`
+    expect read_file("state/shelf-governor/lost.json.damaged") == ""
+  })
+}
+
 test "only one governor uses a state folder at a time" with scenarios {
   second = each("run", "resume")
   with_shelf(() => {
