@@ -1,8 +1,7 @@
 # Notes
 
 ## Open questions about the spec
-- **Should a damaged lessons.json or lost.json stop `run`?** It does, so nothing drives the fan
-  until the file is mended or removed. It could be set aside instead, losing what it held.
+None.
 
 ## Rules that must always hold
 1. A job that I marked essential is never paused.
@@ -16,6 +15,7 @@
 7. A board or a job that doesn't answer never holds up the fan, or the other boards' readings.
 8. Whether anyone reads the log never changes what happens to the fan or the jobs.
 9. Holding the fan through a dip never takes it over the quiet limit in quiet hours.
+10. A damaged state file is never overwritten or deleted.
 
 ## Other rules that you may notice
 **The fan**
@@ -81,8 +81,13 @@
 - Lost time is counted only while the governor runs, and the report may be about a minute behind.
   It runs from a pause that's known to have worked until the start of the resume that works, or on
   exit until the first try.
-- A damaged state file stops each command that needs it, and is left as it is. Unless it's the list
-  of paused jobs, `run` still resumes those before it exits.
+
+**Damaged state**
+- A file is damaged if it isn't JSON of the shape that this version saves.
+- A `run` that can't start still resumes what the last one left paused, if it can read that list.
+- Each save first reads the file that it would replace. If that has been damaged since the start,
+  `run` renames it as it does at the start, even paused.json, and saves what it knows. If the file
+  can't be read or renamed, or the command is `resume`, the save fails.
 
 **The log**
 - When the backlog is full, its older half is dropped, and one line in that place says so. First the

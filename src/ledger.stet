@@ -13,7 +13,9 @@ pub data Ledger { lost_ms: Map<Date, Map<Text, time.Milliseconds>> = Map() }
 
 pub Ledger is Json { is_saved = true }
 
-pub fn Ledger.load(state: Store) -> Ledger { state.load<Ledger>(file_name) else Ledger {} }
+pub fn Ledger.load(state: Store) -> Ledger {
+  state.load_or_set_aside<Ledger>(file_name) else Ledger {}
+}
 
 pub fn Ledger.lost(self, day: Date, job: Str) -> Duration { @lost_ms.get(day)?.get(job) else 0s }
 

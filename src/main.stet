@@ -45,6 +45,9 @@ claim never uses Pauses.end except [JobControl.carry_out, Pauses.resume_all]
 claim never uses JobControl.carry_out except [governor.govern]
 claim never uses pauses.record except [Pauses.pause, Pauses.resume_due]
 
+// Only these change a state file, so none is removed, and a rename never replaces one.
+claim never uses files except [files.read, Store.lock, Store.save, Store.rename_damaged, programs]
+
 // Only a job that the governor paused is resumed.
 claim before commands.resume(_, name) { pauses.is_ours(name) }
 
@@ -87,7 +90,7 @@ fn open_store(options: Options) -> Store {
     else settings.path("XDG_STATE_HOME/shelf-governor")
     else settings.path("HOME/.local/state/shelf-governor")
     else fail settings.invalid("HOME", "it isn't set, so pass --state")
-  Store.new(folder)
+  Store.new(folder, may_set_aside: options.command is :run(_))
 }
 
 fn lock(state: Store) -> io.Lock {

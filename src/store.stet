@@ -13,9 +13,10 @@ Damaged is Shown {
   fn text(self) -> LogLine { "the state file {@name} is damaged: {@reason}" }
 }
 
-pub type Store { folder: Path }
+pub type Store { folder: Path, may_set_aside: Bool }
 
-pub fn Store.new(folder: Path) -> Store { Store { folder } }
+// Without `may_set_aside`, a damaged file is never renamed, and whatever needs it fails.
+pub fn Store.new(folder: Path, may_set_aside: Bool) -> Store { Store { folder, may_set_aside } }
 
 // Keeps any other governor out of the folder, until the result is dropped.
 pub fn Store.lock(self) -> io.Lock {
@@ -29,11 +30,54 @@ pub fn Store.load<T: Json + Owned>(self, name: Str) -> T? {
   json.decode_saved<T>(contents) catch reason { fail Damaged { name, reason } }
 }
 
+// Like `load`, for a file that the governor can do without.
+pub fn Store.load_or_set_aside<T: Json + Owned>(self, name: Str) -> T? {
+  @load<T>(name) catch Damaged(damage) {
+    @set_aside(damage)
+    none
+  }
+}
+
+// Fails with `damage` if the file stays where it is.
+fn Store.set_aside(self, damage: Damaged) {
+  if not @may_set_aside { fail damage }
+  new_name = cores.without_blocking(() => @rename_damaged(damage.name)) catch e {
+    Log.line("can't rename {damage.name}: {e}")
+    fail damage
+  }
+
+  Log.line("{damage}, so it's renamed to {new_name}")
+}
+
+// Returns the file's new name, which is the first that's free.
+fn Store.rename_damaged(self, name: Str) -> Text {
+  var number = 1
+  loop {
+    new_name = if number == 1 { "{name}.damaged" } else { "{name}.damaged.{number}" }
+    io.rename_new(
+      "{@folder}/{name}",
+      "{@folder}/{new_name}",
+    ) catch io.Error { reason: :exists, .. } {
+      number += 1
+      continue
+    }
+
+    return new_name
+  }
+}
+
 // A disk that stalls holds up only the task that saves, and not the fan.
-pub fn Store.save<T: Json>(self, name: Str, value: T) {
+pub fn Store.save<T: Json + Owned>(self, name: Str, value: T) {
   claim if succeeds {
     any io.save(_, _, durable) returned _ { durable }
   }
+
+  // A damaged file is never saved over, even if it was sound at the start.
+  claim before io.save(_, _, _) {
+    Store.load<T>(_, name) returned _ or io.rename_new returned _
+  }
+
+  cores.without_blocking(() => { _ = @load<T>(name) }) catch Damaged(damage) { @set_aside(damage) }
 
   file: Path = "{@folder}/{name}"
   contents = json.encode(value) + "\n"

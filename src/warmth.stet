@@ -29,7 +29,10 @@ pub data History { lessons: List<Lesson> = [] }
 
 pub History is Json { is_saved = true }
 
-pub fn History.load(state: Store) -> History { state.load<History>(file_name) else History {} }
+pub fn History.load(state: Store) -> History {
+  state.load_or_set_aside<History>(file_name) else History {}
+}
+
 pub fn History.save(self, state: Store) { state.save(file_name, self) }
 
 pub fn Lesson.is_about(self, job: Text) -> Bool { @paused.has(job) or @resumed.has(job) }
