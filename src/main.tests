@@ -74,6 +74,26 @@ test "check says which board can't be read" with scenarios {
   })
 }
 
+test "check tells a job that doesn't answer from one that isn't running" with scenarios {
+  with_shelf(() => {
+    Shelf.break_line("probe fold", :hangs)
+    Shelf.set_running("video", false)
+    stdout = """
+      board    °C  state
+      top    42.0  ok
+      low    50.0  ok
+
+      job    board  state
+      dns    top    essential
+      fold   top    no answer
+      video  top    not running
+      sync   low    running
+
+      """
+    expect run_command("check shelf.json") == CommandResult { exit_code: 1, stdout }
+  })
+}
+
 test "a config that's missing or wrong is reported" with scenarios {
   with_shelf(() => {
     expect run_command("check other.json").exit_code == 2
