@@ -94,6 +94,23 @@ test "check tells a job that doesn't answer from one that isn't running" with sc
   })
 }
 
+test "check fails for a job just when its line runs out of time" with scenarios {
+  job = each("fold", "sync")
+  (fault, state) = each(
+    (fake_shelf.Fault.hangs, "no answer"),
+    (:refused, "not running"),
+    (:lost, "not running"),
+    (:slow, "running"),
+  )
+  with_shelf(() => {
+    Shelf.break_line("probe {job}", fault)
+    Shelf.break_line("probe dns", :hangs)  // It's essential, so it isn't asked.
+    result = run_command("check shelf.json")
+    expect result.exit_code == if fault is :hangs { 1 } else { 0 }
+    expect result.stdout.lines().any(row => row.starts_with(job) and row.ends_with("  {state}"))
+  })
+}
+
 test "a config that's missing or wrong is reported" with scenarios {
   with_shelf(() => {
     expect run_command("check other.json").exit_code == 2
