@@ -5,7 +5,7 @@ import tasks
 import ./config { Board, Config, Fan, Job, Percent }
 import ./temperature { Temperature }
 
-pub data Failed { reason: LogLine }
+pub data Failed { reason: LogLine, is_timeout: Bool = false }
 
 Failed is Shown {
   fn text(self) -> LogLine { @reason }
@@ -44,7 +44,7 @@ fn run(line: Str, timeout: Duration, output: exec.Stdio, env: [exec.Variable] = 
   options = exec.Start { output, env, error, group: :tree_until_exit }
   command = exec.any_program("sh", ["-c", line])
   result = exec.run(command, options, timeout, max_output_bytes) catch e {
-    fail Failed { reason: "{e}" }
+    fail Failed { reason: "{e}", is_timeout: e.reason is :timed_out }
   }
 
   copy (result.output_if_ok() else fail Failed { reason: "it exited with {result.code()}" })
@@ -95,6 +95,25 @@ pub fn expect_running(job: Job, timeout: Duration) {
 
   lines = job.commands else panic("a job that isn't essential has commands")
   _ = run(lines.is_running, timeout, :discard)
+}
+
+pub table Activity | label: Str {
+  essential        | "essential"
+  running          | "running"
+  not_running      | "not running"
+  no_answer        | "no answer"
+}
+
+// A job that's essential isn't asked.
+pub fn activity(job: Job, timeout: Duration) -> Activity {
+  claim (result is :no_answer) == (exec.run failed exec.RunError { reason: :timed_out, .. })
+
+  if job.essential { return :essential }
+  expect_running(job, timeout) catch e {
+    return if e.is_timeout { :no_answer } else { :not_running }
+  }
+
+  :running
 }
 
 // Asks all the jobs that aren't essential at once, and returns those that say they're running.

@@ -139,6 +139,11 @@ fn resume_left_paused(shelf: Config, state: Store) -> Bool {
 }
 
 fn check(shelf: Config) -> u8 {
+  // A config doesn't pass if a board can't be read, or a job's line runs out of time.
+  claim if succeeds and result == 0 {
+    commands.read_temperature never failed _ and commands.activity never returned :no_answer
+  }
+
   readings = tasks.map(shelf.boards, board => {
     now = some(commands.read_temperature(board, shelf.timeout)) catch e {
       Log.line("can't read {board.name}: {e}")
@@ -148,8 +153,11 @@ fn check(shelf: Config) -> u8 {
     Reading { board, now }
   })
 
-  io.write_stdout(tables.boards(readings) + "\n" + tables.jobs(shelf, commands.running_jobs(shelf)))
-  if readings.any(reading => reading.now is none) { 1 } else { 0 }
+  prove commands.read_temperature never failed _ or any reading in readings { reading.now is none }
+  activities = tasks.map(shelf.jobs, job => commands.activity(job, shelf.timeout))
+  prove every commands.activity returned found { activities.has(found) }
+  io.write_stdout(tables.boards(readings) + "\n" + tables.jobs(shelf, activities))
+  if readings.any(reading => reading.now is none) or activities.has(:no_answer) { 1 } else { 0 }
 }
 
 fn report(shelf: Config, state: Store, days: Days) -> u8 {

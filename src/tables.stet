@@ -1,7 +1,8 @@
 // The tables that the commands print.
 import time { Date }
 import unicode
-import ./config { Config, Job }
+import ./commands { Activity }
+import ./config { Config }
 import ./fan { Reading }
 import ./ledger { Ledger }
 import ./temperature
@@ -27,14 +28,10 @@ pub fn boards(readings: [Reading]) -> Text {
   unicode.format_table(rows, [:left, :right])
 }
 
-// `running` has only the jobs that may be paused.
-pub fn jobs(shelf: Config, running: [Job]) -> Text {
+// `activities` is in the config's order of jobs.
+pub fn jobs(shelf: Config, activities: [Activity]) -> Text {
   var rows: List<List<Text>> = [["job", "board", "state"]]
-  for job in shelf.jobs {
-    activity = if running.has(job) { "running" } else { "not running" }
-    rows.push([job.name, job.board, if job.essential { "essential" } else { activity }])
-  }
-
+  for at, job in shelf.jobs { rows.push([job.name, job.board, activities[at].label]) }
   unicode.format_table(rows, [])
 }
 
