@@ -218,6 +218,7 @@ pub fn Pauses.resume_due(edit self, shelf: Config, time_to_save: Duration = fore
 
   due = @holds.keys().filter(name => @holds[name] is not :kept(_))
   worked = tasks.map(due, name => try_resume(shelf, name))
+  prove every at, name in due { not worked[at] or commands.resume(_, name) returned _ }
   prove every name, hold in @holds { hold is :kept(_) or due.has(name) }
   prove every name, hold in @holds { hold is :kept(_) or commands.resume(_, name) called }
   prove commands.resume failed _ or every has_worked in worked { has_worked }
@@ -230,6 +231,7 @@ pub fn Pauses.resume_due(edit self, shelf: Config, time_to_save: Duration = fore
     }
 
     if worked[at] {
+      prove commands.resume(_, name) returned _
       @holds.swap_remove(name)
       @is_file_stale = true
     }
