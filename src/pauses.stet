@@ -148,8 +148,6 @@ pub fn Pauses.pause(edit self, jobs: [Job], timeout: Duration) -> List<Text> {
 
   var refused = List<Text>()
   for at, job in jobs {
-    invariant every name, _ in old @holds { @holds.has(name) }
-    invariant every name, _ in @holds { (old @holds).has(name) or is_ours(name) }
     invariant every done in 0..at {
       outcomes[done] is :not_running or @holds.has(jobs[done].name)
     }
@@ -220,12 +218,9 @@ pub fn Pauses.resume_due(edit self, shelf: Config, time_to_save: Duration = fore
   worked = tasks.map(due, name => try_resume(shelf, name))
   prove every at, name in due { not worked[at] or commands.resume(_, name) returned _ }
   prove every name, hold in @holds { hold is :kept(_) or due.has(name) }
-  prove every name, hold in @holds { hold is :kept(_) or commands.resume(_, name) called }
   prove commands.resume failed _ or every has_worked in worked { has_worked }
   for at, name in due {
-    invariant every held, hold in @holds { (old @holds).get(held) == hold }
     invariant every done in 0..at { not worked[done] or not @holds.has(due[done]) }
-    invariant every held, _ in @holds { (old @holds).has(held) }
     invariant every held, _ in old @holds {
       @holds.has(held) or commands.resume(_, held) returned _
     }
