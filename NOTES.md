@@ -37,9 +37,9 @@ None.
 - Jobs are paused or resumed only after the fan has been at its limit, and the jobs unchanged, for
   `settle_seconds`. That time starts again when quiet hours end. A critical board doesn't wait, and
   gets more jobs paused at each poll.
-- So shorter dips don't restart the wait, and jobs are paused at the first hot reading after it.
-  Shorter bursts with longer dips pause nothing, unless the fan stays at its limit through those
-  dips anyway, as it does if `min_speed` is the limit.
+- A dip that's shorter than `settle_seconds` doesn't restart that wait, and jobs are paused at the
+  first hot reading after it. Shorter bursts with longer dips pause nothing, unless the fan stays
+  at its limit through those dips anyway, as it does if `min_speed` is the limit.
 - A plan is dropped if, once it's made, the fan hasn't been asked for all that it may give by then,
   or its time to settle has started again.
 - If pauses can't give all the cooling needed, every job that helps is paused. No job is paused for

@@ -45,7 +45,7 @@ claim never uses Pauses.end except [JobControl.carry_out, Pauses.resume_all]
 claim never uses JobControl.carry_out except [governor.govern]
 claim never uses pauses.record except [Pauses.pause, Pauses.resume_due]
 
-// Only these change a state file, so none is removed, and a rename never replaces one.
+// Nothing gets around the check that a save makes for a damaged file.
 claim never uses files except [files.read, Store.lock, Store.save, Store.rename_damaged, programs]
 
 // Only a job that the governor paused is resumed.

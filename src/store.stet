@@ -54,10 +54,8 @@ fn Store.rename_damaged(self, name: Str) -> Text {
   var number = 1
   loop {
     new_name = if number == 1 { "{name}.damaged" } else { "{name}.damaged.{number}" }
-    io.rename_new(
-      "{@folder}/{name}",
-      "{@folder}/{new_name}",
-    ) catch io.Error { reason: :exists, .. } {
+    (from, to): (Path, Path) = ("{@folder}/{name}", "{@folder}/{new_name}")
+    io.rename_new(from, to) catch io.Error { reason: :exists, .. } {
       number += 1
       continue
     }

@@ -25,7 +25,7 @@ mkfifo pipe
 put() { echo "$1" > top.new && mv top.new top; }
 fan_is() { [ "$(tail -n 1 speeds)" = "$1" ]; }
 has_exited() { ! grep -qs '^State:.[^Z]' "/proc/$governor/status"; }
-check() { "$@" || { echo "with a $log log and $WARNING bytes a line, this is false: $*"; exit 1; }; }
+check() { "$@" || { echo "with a $log log and $WARNING bytes each, this is false: $*"; exit 1; }; }
 
 eventually() {
   for _ in $(seq 100); do
@@ -72,7 +72,8 @@ for log in working stalled closed full; do
     check eventually fan_is 40
     kill -TERM $governor
     expect_clean_exit
-    check test "$(uniq speeds | paste -s -d " "), $(paste -s -d " " jobs)" = "0 100 40, pause resume"
+    check test "$(uniq speeds | paste -s -d ,)" = 0,100,40
+    check test "$(paste -s -d , jobs)" = pause,resume
 
     touch paused
     echo '{ "paused": ["fold"] }' > state/paused.json
