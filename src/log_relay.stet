@@ -45,6 +45,9 @@ pub fn Relay.run_beside(self, work: fn() -> u8) -> u8 {
   })
 
   if is_pipe_in_use { commands.keep_reading_after_exit(@read_end.id()) }
+
+  // Otherwise the exit would wait to write any warning of the runtime's own.
+  Net.close(@log)
   exit_code
 }
 

@@ -21,6 +21,7 @@ END
 governor=
 trap 'kill -KILL $governor 2> /dev/null || true' EXIT
 mkfifo pipe
+mkdir -m 755 state  # The runtime warns of a folder that isn't private, without the backlog.
 
 put() { echo "$1" > top.new && mv top.new top; }
 fan_is() { [ "$(tail -n 1 speeds)" = "$1" ]; }
