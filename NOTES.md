@@ -1,7 +1,12 @@
 # Notes
 
 ## Open questions about the spec
-None.
+- Should a job that isn't spent go ahead of spent ones once it has waited a whole day? As asked, it
+  doesn't. So while spent jobs have a turn due at every `settle_seconds`, as two costly ones that
+  share a ceiling can, no other job resumes, even on a cool board.
+- Should a spent job get a short turn over a `ceiling` that you've set low? As asked, it gets one
+  only after a whole day, though a job that isn't spent gets one at each turn if that should stay
+  5 °C under critical.
 
 ## Rules that must always hold
 1. A job that I marked essential is never paused.
@@ -11,11 +16,15 @@ None.
    resume, I'm told.
 4. A crash or a power cut never makes the governor forget a job that it paused.
 5. No job is paused until the fan has been asked for all that it's allowed to give.
-6. The jobs that are paused are the cheapest ones that give the cooling needed.
+6. The jobs that are paused are the cheapest ones that give the cooling needed: first those that
+   aren't spent, down to each target, and then spent ones, down to each ceiling.
 7. A board or a job that doesn't answer never holds up the fan, or the other boards' readings.
 8. Whether anyone reads the log never changes what happens to the fan or the jobs.
 9. Holding the fan through a dip never takes it over the quiet limit in quiet hours.
 10. A damaged state file is never overwritten or deleted.
+11. A spent job is paused only to keep a board that it warms from being over its ceiling, and only
+    if the jobs that aren't spent can't do that.
+12. An allowance never delays the pauses that a critical board needs to get down to its ceiling.
 
 ## Other rules that you may notice
 **The fan**
@@ -42,10 +51,10 @@ None.
   at its limit through those dips anyway, as it does if `min_speed` is the limit.
 - A plan is dropped if, once it's made, the fan hasn't been asked for all that it may give by then,
   or its time to settle has started again.
-- If pauses can't give all the cooling needed, every job that helps is paused. No job is paused for
-  a board that's unknown.
+- If pauses can't give all the cooling needed, every job that helps is paused, but a spent one only
+  for a ceiling. No job is paused for a board that's unknown.
 - When over 20 jobs could help, the search may stop early, with a set that cools enough but may not
-  be the cheapest.
+  be the cheapest. Spent jobs and the others are counted apart.
 - If the list of paused jobs can't be saved, no job is paused. A slow save delays the pauses.
 - A job is asked again just before its pause, and is left alone unless it's still running. One that
   doesn't answer in time is left alone too, and `check` shows it as `no answer`.
@@ -53,15 +62,18 @@ None.
   running. Either is then left alone for a turn, or for `settle_seconds` while a board is critical.
 
 **Resuming**
-- Jobs resume one at a time, longest wait first, when that should leave 2 °C under the target of
-  each board that they warm.
-- A job's turn comes after `turn_seconds`, or sooner in proportion to its cost. The cheapest other
-  jobs are then paused in its place. If they can't make room, it runs over the target for one
-  `settle_seconds`, provided that should stay 5 °C under critical, or it has waited a whole day.
-- A job goes on waiting while any board is critical or its own is unknown, and for up to a day while
-  a board that it warms is over its target. If a board goes critical while a plan is under way, its
-  resume is dropped.
-- So a board that stays hot gives each of its jobs one turn a day, of `settle_seconds`.
+- Jobs resume one at a time, on a settled shelf, spent ones first and then longest wait first.
+- A job that isn't spent resumes when that should leave 2 °C under the target of each board that it
+  warms.
+- A job's turn comes after `turn_seconds`, or sooner in proportion to its cost. If it isn't spent,
+  the cheapest others that aren't spent are then paused in its place. If they can't make room, it
+  runs over the target for one `settle_seconds`, provided that should stay 5 °C under critical, or
+  it has waited a whole day.
+- A job goes on waiting while any board is critical or its own is unknown. If a board goes critical
+  while a plan is under way, its resume is dropped.
+- A job that isn't spent waits up to a day while a board that it warms is over its target, even if
+  a spent job is what keeps it there. So a board that stays hot gives each such job one turn a day,
+  of `settle_seconds`.
 - A resume that fails is tried again at each poll, even while a board is critical, and three times
   on exit. The job isn't paused again until one has worked.
 - A disk that stalls holds up turns and resumes, as well as pauses. On exit a save gets 10 seconds,
@@ -70,6 +82,22 @@ None.
   and SIGKILL do, and count as a crash.
 - A new run first resumes whatever the last one left paused. If such a job has lost its commands in
   the config, it's reported until they're put back.
+
+**Spent jobs**
+- A job is spent once today's lost time, before it's rounded, reaches its allowance. Time that a
+  crash or a damaged lost.json drops from the report is given back.
+- A spent job doesn't wait for its turn, or for a board to get down to its target. The cheapest jobs
+  that aren't spent are paused in its place, to keep each board that it warms at its target or as
+  near as they can. It resumes if those boards should then be at or below their ceilings.
+- Otherwise, at its turn, the cheapest spent jobs stand in too, if that keeps those ceilings.
+- If it still can't resume, it holds up no other job. After a whole day's wait it gets a turn
+  anyway, and only jobs that aren't spent stand in for that.
+- Any other pauses that the shelf needs are chosen and made together with its stand-ins.
+- A job that's being left alone, or doesn't answer, counts as unable to cool a board. So a spent job
+  may be paused for a ceiling meanwhile. One may also be paused if a board is still critical a poll
+  after the other jobs were.
+- `has used its allowance` is logged within about a poll, once a day. It isn't logged for an
+  allowance of 0, or for a job that was already spent at the start.
 
 **Learning and the report**
 - Until it's measured, a job is taken to add 5 °C to its own board and 1 °C to the others. Under
