@@ -15,6 +15,9 @@ type Interval = time.Seconds where it > 0s, "must be more than 0"
 // What a minute of one job's time is worth, compared with the other jobs'.
 pub type Cost = Int where 1 <= it <= 1_000_000
 
+// The running time that a job may lose in a day.
+type Allowance = time.Seconds where 0s <= it <= 24h, "must be 0 to 86400"
+
 pub data Config {
   fan: Fan,
   boards: List<Board>,
@@ -51,16 +54,32 @@ pub data Fan {
 pub data Hours { from: time.TimeOfDay, until: time.TimeOfDay }
   where from != until, "from and until are the same (to be quiet all day, leave out quiet_hours)"
 
-pub data Board { name: Name, read: ShellLine, target: Degrees, critical: Degrees }
-  where target < critical, "target has to be below critical"
+pub data Board {
+  name: Name,
+  read: ShellLine,
+  target: Degrees,
+  critical: Degrees,
+  ceiling: Degrees? = none,  // how warm it may get before a spent job is paused
+}
+  where target < critical, "target has to be below critical",
+    target <= (ceiling else target) < critical,
+    "ceiling has to be at least target and below critical"
+
+// How many degrees below critical a ceiling is, if the config doesn't give it.
+const default_headroom = 5
 
 pub data Job {
   name: Name,
   board: Name,
   essential: Bool = false,
   cost: Cost = 1,
+  allowance: Allowance? = none,
   commands: JobCommands? = none,
-} where essential or commands is not none, "a job needs commands unless it's essential"
+}
+  where essential or commands is not none, "a job needs commands unless it's essential",
+    not essential or allowance is none, "an essential job can't have allowance_seconds"
+
+pub Job is Json { allowance as "allowance_seconds" }
 
 pub data JobCommands { is_running: ShellLine, pause: ShellLine, resume: ShellLine }
 
@@ -69,3 +88,7 @@ pub fn are_distinct(names: [Text]) -> Bool { Set.of(names).size == names.size }
 pub fn Board.excess(self, now: Temperature) -> Int { now - @target * degree }
 pub fn Board.is_hot(self, now: Temperature) -> Bool { @excess(now) > 0 }
 pub fn Board.is_critical(self, now: Temperature) -> Bool { now >= @critical * degree }
+
+pub fn Board.excess_over_ceiling(self, now: Temperature) -> Int {
+  now - (@ceiling else max(@critical - default_headroom, @target)) * degree
+}

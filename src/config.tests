@@ -20,6 +20,24 @@ test "a config is read, with defaults for what it leaves out" {
   expect config.jobs.map(job => (job.essential, Int(job.cost))) == [(true, 1), (false, 2)]
 }
 
+test "an allowance may be anything from nothing to a whole day" {
+  (seconds, allowance) = each(("0", 0s), ("1.5", 1500ms), ("86400", 24h))
+  config =
+    json.decode_strict<Config>(example.replace(`"cost": 2`, "\"allowance_seconds\": {seconds}"))
+  expect config.jobs[0].allowance is none and config.jobs[1].allowance == allowance
+}
+
+test "a ceiling is the config's, or 5 under critical, or the target if that's higher" {
+  (fields, ceiling) = each(
+    (`"target": 65, "ceiling": 65`, 65),
+    (`"target": 65, "ceiling": 79`, 79),
+    (`"target": 65`, 75),
+    (`"target": 77`, 77),
+  )
+  config = json.decode_strict<Config>(example.replace(`"target": 65`, fields))
+  expect config.boards[0].excess_over_ceiling(Temperature(ceiling * degree)) == 0
+}
+
 test "a config that makes no sense is refused, with the reason" {
   (before, after, reason) = each(
     (`"name": "low"`, `"name": "top"`, "two boards"),
@@ -32,6 +50,13 @@ test "a config that makes no sense is refused, with the reason" {
     (`"quiet_limit": 40`, `"quiet_limit": 40, "min_speed": 41`, "above quiet_limit"),
     (`"07:00"`, `"22:00"`, "are the same"),
     (`"cost": 2`, `"cost": 0`, "cost"),
+    (`"cost": 2`, `"allowance_seconds": -1`, "0 to 86400"),
+    (`"cost": 2`, `"allowance_seconds": 86400.5`, "0 to 86400"),
+    (`"cost": 2`, `"allowance_seconds": 1e30`, "allowance_seconds"),
+    (`"essential": true`, `"essential": true, "allowance_seconds": 0`, "an essential job"),
+    (`"target": 65`, `"target": 65, "ceiling": 64`, "ceiling has to be"),
+    (`"target": 65`, `"target": 65, "ceiling": 80`, "ceiling has to be"),
+    (`"target": 65`, `"target": 65, "ceiling": 70.5`, "ceiling"),
     (`"set": "fan"`, `"set": " "`, "blank"),
     ("0.5", "81", "at least 2"),
     ("0.5", "0", "more than 0"),
