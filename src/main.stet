@@ -163,7 +163,7 @@ fn check(shelf: Config) -> u8 {
 fn report(shelf: Config, state: Store, days: Days) -> u8 {
   today = zone.local(system.time_zone()).to_local(Clock.now()).date
   first = today.plus_days(1 - days) else panic("the clock is past the year 100")
-  io.write_stdout(tables.lost_time(shelf, Ledger.load(state), first.through(today)))
+  io.write_stdout(tables.lost_time(shelf, Ledger.load(state), first, today))
   0
 }
 

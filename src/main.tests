@@ -978,3 +978,42 @@ test "a slow and noisy shelf stays quiet at night, and its jobs share the loss" 
     expect "0:40:00" < fold < "0:48:00" and "0:11:00" < video < "0:16:00" and sync < "0:05:00"
   })
 }
+
+// Adds a field to the board or job of this name in the config.
+fn configure(name: Str, field: Str, value: Int) {
+  text = read_file("shelf.json") else panic("the scenario starts with a config")
+  named = "\"name\": \"{name}\","
+  write_file("shelf.json", text.replace(named, "{named} \"{field}\": {value},"))
+}
+
+fn allow(job: Str, allowance: Duration) { configure(job, "allowance_seconds", allowance.seconds()) }
+
+test "an essential job with an allowance is refused" with scenarios {
+  with_shelf(() => {
+    allow("dns", 1m)
+    result = run_command("check shelf.json")
+    expect result.exit_code == 2 and result.stdout == "" and result.stderr.contains("essential")
+  })
+}
+
+test "the report shows each allowance, and what's left of it today" with scenarios {
+  with_shelf(() => {
+    allow("fold", 2h)
+    allow("video", 0s)
+    write_file(state_file("lost.json"), """
+      \{"lost_ms": \{
+        "2027-02-28": \{"fold": 60000, "old": 1000},
+        "2027-03-01": \{"fold": 5399400, "video": 190000, "sync": 14400000}}}
+      """)
+    stdout = """
+      time lost      fold    video     sync      old
+      2027-02-28  0:01:00        -        -  0:00:01
+      2027-03-01  1:29:59  0:03:10  4:00:00        -
+      total       1:30:59  0:03:10  4:00:00  0:00:01
+      allowance   2:00:00  0:00:00     none     none
+      left today  0:30:01  0:00:00     none     none
+
+      """
+    expect run_command("report shelf.json --days 2") == CommandResult { stdout }
+  })
+}

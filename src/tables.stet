@@ -50,14 +50,33 @@ pub fn warmths(shelf: Config, history: History) -> Text {
   format_numbers(rows)
 }
 
-fn hours_minutes_seconds(lost: Duration) -> Text {
-  if lost == 0s { return "-" }
-  seconds = (lost + 500ms).seconds()
+fn hours_minutes_seconds(span: Duration) -> Text {
+  seconds = (span + 500ms).seconds()
   "{seconds / 3600}:{(seconds / 60 % 60).zero_pad(2)}:{(seconds % 60).zero_pad(2)}"
 }
 
+fn time_or_dash(lost: Duration) -> Text {
+  if lost == 0s { "-" } else { hours_minutes_seconds(lost) }
+}
+
+fn allowance_rows(shelf: Config, ledger: Ledger, names: [Text], today: Date) -> List<List<Text>> {
+  var allowed: List<Text> = ["allowance"], left: List<Text> = ["left today"]
+  for name in names {
+    if shelf.jobs.first_where(job => job.name == name)?.allowance is some(allowance) {
+      allowed.push(hours_minutes_seconds(allowance))
+      left.push(hours_minutes_seconds(max(allowance - ledger.lost(today, name), 0s)))
+    } else {
+      allowed.push("none")
+      left.push("none")
+    }
+  }
+
+  [allowed, left]
+}
+
 // Has a column for each job that may be paused, and for any other that lost time on these days.
-pub fn lost_time(shelf: Config, ledger: Ledger, days: [Date]) -> Text {
+pub fn lost_time(shelf: Config, ledger: Ledger, first: Date, today: Date) -> Text {
+  days = first.through(today)
   var names = shelf.jobs.filter(job => not job.essential).map(job => Text(job.name))
   for day in days {
     for job, _ in ledger.lost_ms.get(day) else continue { names.push_unique(job) }
@@ -68,14 +87,19 @@ pub fn lost_time(shelf: Config, ledger: Ledger, days: [Date]) -> Text {
   for day in days {
     var row: List<Text> = ["{day}"]
     for at, job in names {
-      row.push(hours_minutes_seconds(ledger.lost(day, job)))
+      row.push(time_or_dash(ledger.lost(day, job)))
       totals[at] += ledger.lost(day, job)
     }
 
     rows.push(row)
   }
 
-  var last_row: List<Text> = ["total"]
-  last_row.append(totals.map(total => hours_minutes_seconds(total)))
-  format_numbers(rows + [last_row])
+  var total_row: List<Text> = ["total"]
+  total_row.append(totals.map(total => time_or_dash(total)))
+  rows.push(total_row)
+  if shelf.jobs.any(job => job.allowance is not none) {
+    rows.append(allowance_rows(shelf, ledger, names, today))
+  }
+
+  format_numbers(rows)
 }
