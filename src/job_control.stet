@@ -60,7 +60,7 @@ pub fn JobControl.load(shelf: Config, local: Zone, state: Store) -> JobControl {
     shelf,
     local,
     store: state,
-    meter: Meter.load(state, local),
+    meter: Meter.load(state, local, shelf.jobs),
     history: History.load(state),
     estimates: History {}.estimates(shelf),
     // This is last, so that no failure can drop the jobs that it finds.

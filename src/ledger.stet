@@ -2,6 +2,7 @@
 import json { Json }
 import time { Date }
 import zone { Zone }
+import ./config { Job }
 import ./store { Store }
 
 const file_name = "lost.json"
@@ -39,14 +40,25 @@ pub type Meter {
   store: Store,
   local: Zone,
   ledger: Ledger,
+  allowances: Map<Text, Duration>,
   paused: List<Text> = [],
   counted_until: MonotonicTime,
   last_save: MonotonicTime = MonotonicTime.distant_past(),
   is_saved: Bool = true,
 }
 
-pub fn Meter.load(state: Store, local: Zone) -> Meter {
-  Meter { store: state, local, ledger: Ledger.load(state), counted_until: Clock.monotonic() }
+pub fn Meter.load(state: Store, local: Zone, jobs: [Job]) -> Meter {
+  Meter {
+    store: state,
+    local,
+    ledger: Ledger.load(state),
+    allowances: Map.of_pairs(jobs.filter_map(job => (Text(job.name), try job.allowance))),
+    counted_until: Clock.monotonic(),
+  }
+}
+
+fn Meter.is_spent(self, job: Str, day: Date) -> Bool {
+  @allowances.get(job) is some(allowance) and @ledger.lost(day, job) >= allowance
 }
 
 pub fn Meter.lost_today(self, job: Str) -> Duration {
@@ -58,9 +70,12 @@ pub fn Meter.lost_today(self, job: Str) -> Duration {
 pub fn Meter.count(edit self, take paused_now: List<Text>) {
   now = Clock.monotonic()
   end = Clock.now()
+  today = @local.to_local(end).date
   for job in @paused.filter(job => paused_now.has(job)) {
+    was_spent = @is_spent(job, today)
     @ledger.charge(job, end - (now - @counted_until), end, @local)
     @is_saved = false
+    if not was_spent and @is_spent(job, today) { Log.line("{job} has used its allowance") }
   }
 
   @paused = paused_now

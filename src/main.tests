@@ -1017,3 +1017,37 @@ test "the report shows each allowance, and what's left of it today" with scenari
     expect run_command("report shelf.json --days 2") == CommandResult { stdout }
   })
 }
+
+// Even with its jobs paused and the whole fan, the top board is critical.
+fn start_overheated(time_of_day: Str) -> HostProcess {
+  Shelf.set_base("top", 120)
+  start_at(time_of_day)
+}
+
+fn times_spent(process: HostProcess, job: Str) -> Int {
+  process.stderr().count("\"{job}\" has used its allowance\n")
+}
+
+test "the log says once a day that a paused job has become spent" with scenarios {
+  (allowance, by_midnight, in_all) = each((0s, 0, 0), (1s, 1, 2), (1m, 1, 2), (150s, 0, 1))
+  with_shelf(() => {
+    allow("fold", allowance)
+    process = start_overheated("23:57:55")
+    wait(2m)
+    expect times_spent(process, "fold") == by_midnight
+    wait(4m)
+    expect times_spent(process, "fold") == in_all and times_spent(process, "video") == 0
+    expect stop(process) == 0
+  })
+}
+
+test "the time lost in earlier runs counts toward an allowance" with scenarios {
+  with_shelf(() => {
+    allow("fold", 1m)
+    for lines in [0, 1, 0] {
+      process = start_overheated("12:00")
+      wait(45s)
+      expect stop(process) == 0 and times_spent(process, "fold") == lines
+    }
+  })
+}
