@@ -25,7 +25,7 @@ pub fn govern(shelf: Config, local: Zone, state: Store) -> Bool {
   claim before commands.resume(of, name) { of == shelf and pauses.is_ours(name) }
 
   // Every job that this run paused, or that the last one left paused, is resumed on the way out.
-  claim after pauses.try_pause(job, _) returned _ {
+  claim after pauses.try_pause(job, _, _) returned _ {
     succeeds and pauses.is_dealt_with(job.name, result)
   }
 

@@ -261,6 +261,7 @@ fn JobControl.situation(self, readings: [Reading], running: [Job]) -> Situation 
     readings,
     running: available.sorted_by(job => lost[job.name]).map(job => @heater(job)),
     waiting,
+    spent: @meter.spent(),
   }
 }
 
@@ -274,7 +275,7 @@ fn JobControl.carry_out(edit self, plan: Plan) {
   claim before commands.pause(job, _) { plan.pause.has(job) }
 
   // The fan has just been found to be asked for all that it may give, and is held there.
-  claim before Pauses.pause(_, _, _) {
+  claim before Pauses.pause(_, _, _, _) {
     last fan_control.is_asked_for_all(shelf, local) returned true
       and shelf == old @shelf
       and identical(local, old @local)
@@ -296,7 +297,7 @@ fn JobControl.carry_out(edit self, plan: Plan) {
     // While the plan was being made, the fan may have slowed down or been allowed to give more.
     if not fan_control.is_asked_for_all(@shelf, @local) { return }
     FanState.hold_at_limit(true)
-    refused = @pauses.pause(plan.pause, @shelf.timeout) catch e {
+    refused = @pauses.pause(plan.pause, @meter.spent(), @shelf.timeout) catch e {
       if not tasks.is_canceled() { Log.line("can't record a pause, so no job is paused: {e}") }
       return
     }

@@ -65,6 +65,12 @@ pub fn Meter.lost_today(self, job: Str) -> Duration {
   @ledger.lost(@local.to_local(Clock.now()).date, job)
 }
 
+// The jobs that have used today's allowance, as of the last count.
+pub fn Meter.spent(self) -> Set<Text> {
+  today = @local.to_local(Clock.now()).date
+  Set.of(@allowances.keys().filter(job => @is_spent(job, today)))
+}
+
 // Charges the jobs that have stayed paused since the last call, and notes which are paused now. One
 // that has resumed may have been running for most of that time, so call this before a resume too.
 pub fn Meter.count(edit self, take paused_now: List<Text>) {

@@ -199,7 +199,7 @@ fn perform_with_backlog(options: Options) -> u8 {
 fn main() -> u8 {
   // However it ends, short of a crash, each job that it paused or found on record has had its
   // resume tried. Exit code 0 means that they all worked.
-  claim after pauses.try_pause(job, _) returned _ { pauses.is_dealt_with(job.name, result == 0) }
+  claim after pauses.try_pause(job, _, _) returned _ { pauses.is_dealt_with(job.name, result == 0) }
   claim after Pauses.load returned left {
     every name, _ in left.holds { pauses.is_dealt_with(name, result == 0) }
   }

@@ -1051,3 +1051,56 @@ test "the time lost in earlier runs counts toward an allowance" with scenarios {
     }
   })
 }
+
+// Once the fan is at its quiet limit, the top board goes to `degrees` with every job running.
+fn start_and_warm_to(degrees: Int) -> HostProcess {
+  process = start_on_a_hot_night()
+  wait(1s)
+  Shelf.set_base("top", degrees + 4)
+  process
+}
+
+test "a costlier job is paused in place of a spent one" with scenarios {
+  with_shelf(() => {
+    allow("fold", 0s)
+    process = start_and_warm_to(79)
+    expect has_stopped(80s, "sync video")
+      and consistently(5m, () => Shelf.stopped() == "sync video")
+    expect stop(process) == 0
+    expect process.stderr().contains("paused video\n")
+  })
+}
+
+test "the cheapest spent job is paused with the others, if a ceiling calls for it" with scenarios {
+  with_shelf(() => {
+    for job in ["fold", "video"] { allow(job, 0s) }
+    configure("top", "ceiling", 73)
+    process = start_and_warm_to(79)
+    expect consistently(55s, () => Shelf.stopped() == "") and has_stopped(20s, "fold sync")
+    expect stop(process) == 0 and process.stderr().count("despite") == 1
+    expect process.stderr().contains("paused fold despite its allowance\n")
+  })
+}
+
+test "a critical board doesn't wait to have spent jobs paused" with scenarios {
+  with_shelf(() => {
+    for job in ["fold", "video"] { allow(job, 0s) }
+    process = start_overheated("23:00")
+    expect has_stopped(1s, "fold sync video") and stop(process) == 0 and Shelf.stopped() == ""
+  })
+}
+
+test "a job that was spent in an earlier run runs at its ceiling, until local midnight"
+    with scenarios {
+  with_shelf(() => {
+    for job in ["video", "sync"] { Shelf.set_running(job, false) }
+    allow("fold", 1m)
+    write_file(state_file("lost.json"), `{"lost_ms":{"2027-03-01":{"fold":60000}}}`)
+    Shelf.set_base("top", 90)  // That's 75 at the quiet limit, with only fold running.
+    set_clock("11:55")
+    process = start_command("TZ=NZST-12 run shelf.json")
+    wait(295s)
+    expect Shelf.job_history().is_empty() and has_stopped(20s, "fold sync video")
+    expect stop(process) == 0 and not process.stderr().contains("despite")
+  })
+}

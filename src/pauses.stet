@@ -29,7 +29,7 @@ pub type Pauses {
 
 // Each pause so far has been undone since, or its job is still owed a resume.
 pub spec fn are_all_owed(holds: Map<Text, Hold>) -> Bool {
-  after try_pause(job, _) returned _ {
+  after try_pause(job, _, _) returned _ {
     holds.has(job.name) or commands.resume(_, job.name) returned _
   }
 }
@@ -44,7 +44,7 @@ pub spec fn is_dealt_with(name: Text, reports_success: Bool) -> Bool {
 
 // The governor paused this job, in this run or in one that left it on record.
 pub spec fn is_ours(name: Text) -> Bool {
-  (any try_pause(job, _) returned _ { job.name == name })
+  (any try_pause(job, _, _) returned _ { job.name == name })
     or any Pauses.load returned left { left.holds.has(name) }
 }
 
@@ -75,7 +75,7 @@ fn record(state: Store, names: List<Text>) {
   state.save(file_name, Saved { paused: names })
 }
 
-fn try_pause(job: Job, timeout: Duration) -> Bool {
+fn try_pause(job: Job, is_spent: Bool, timeout: Duration) -> Bool {
   proved require not job.essential
 
   commands.pause(job, timeout) catch e {
@@ -83,26 +83,32 @@ fn try_pause(job: Job, timeout: Duration) -> Bool {
     return false
   }
 
-  Log.line("paused {job.name}")
+  Log.line(if is_spent { "paused {job.name} despite its allowance" } else { "paused {job.name}" })
   true
 }
 
 type Outcome = paused | refused | not_running
 
 // The job is asked again, since its owner may have stopped it while the plan was being made.
-fn pause_if_running(job: Job, timeout: Duration) -> Outcome {
+fn pause_if_running(job: Job, is_spent: Bool, timeout: Duration) -> Outcome {
   require not job.essential
-  claim before try_pause(paused, _) { paused == job and commands.expect_running(job, _) returned _ }
+  claim before try_pause(paused, _, _) {
+    paused == job and commands.expect_running(job, _) returned _
+  }
 
   commands.expect_running(job, timeout) catch _ { return :not_running }
 
   // A pause that was cut short might take effect after the resume that's meant to undo it.
-  if tasks.uncanceled(forever, () => try_pause(job, timeout)) { :paused } else { :refused }
+  if tasks.uncanceled(forever, () => try_pause(job, is_spent, timeout)) {
+    :paused
+  } else {
+    :refused
+  }
 }
 
 // Pauses the jobs that are still running, all at once, and returns the names of those that wouldn't
 // pause. If it can't write their names down first, it fails and pauses none.
-pub fn Pauses.pause(edit self, jobs: [Job], timeout: Duration) -> List<Text> {
+pub fn Pauses.pause(edit self, jobs: [Job], spent: Set<Text>, timeout: Duration) -> List<Text> {
   proved require every job in jobs { not job.essential }
 
   // A job is on disk before it's paused, along with all those that were paused before.
@@ -113,7 +119,7 @@ pub fn Pauses.pause(edit self, jobs: [Job], timeout: Duration) -> List<Text> {
   }
 
   // It's asked whether it's running only after that save, which may be long.
-  claim before pause_if_running(_, _) { last record returned _ }
+  claim before pause_if_running(_, _, _) { last record returned _ }
 
   claim if fails {
     commands.pause never called and identical(@holds, old @holds)
@@ -122,14 +128,14 @@ pub fn Pauses.pause(edit self, jobs: [Job], timeout: Duration) -> List<Text> {
   // Each of these jobs is tried, unless it no longer says that it's running.
   claim if succeeds {
     every job in jobs {
-      try_pause(job, _) returned _ or commands.expect_running(job, _) failed _
+      try_pause(job, _, _) returned _ or commands.expect_running(job, _) failed _
     }
   }
 
   // Exactly those that are tried join those that are owed a resume, even if their pauses failed.
   claim every name, _ in old @holds { @holds.has(name) }
-  claim before try_pause(job, _) { jobs.has(job) }
-  claim every try_pause(job, _) returned _ { @holds.has(job.name) }
+  claim before try_pause(job, _, _) { jobs.has(job) }
+  claim every try_pause(job, _, _) returned _ { @holds.has(job.name) }
   claim every name, _ in @holds { (old @holds).has(name) or is_ours(name) }
 
   // A save that fails may still have taken effect.
@@ -137,13 +143,13 @@ pub fn Pauses.pause(edit self, jobs: [Job], timeout: Duration) -> List<Text> {
   record(@store, @holds.keys() + jobs.map(job => copy job.name))
   @is_file_stale = false
 
-  outcomes = tasks.map(jobs, job => pause_if_running(job, timeout))
-  prove every try_pause(job, _) returned _ {
+  outcomes = tasks.map(jobs, job => pause_if_running(job, spent.has(job.name), timeout))
+  prove every try_pause(job, _, _) returned _ {
     any at, outcome in outcomes { jobs[at] == job and outcome is not :not_running }
   }
 
   prove every at, outcome in outcomes {
-    outcome is :not_running or try_pause(jobs[at], _) returned _
+    outcome is :not_running or try_pause(jobs[at], _, _) returned _
   }
 
   var refused = List<Text>()

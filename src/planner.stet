@@ -24,13 +24,15 @@ pub data Situation {
   readings: List<Reading>,
   running: List<Heater>,  // Among like jobs, an earlier one is paused first.
   waiting: List<Waiter>,
+  spent: Set<Text>,  // The jobs that have used their allowances, by name.
 }
 
 // The resume depends on the pauses, which make room for it.
 pub data Plan { pause: List<Job> = [], resume: Job? = none }
 
-spec fn Situation.candidates(self) -> [Heater] {
-  @running.filter(heater => not heater.job.essential)
+// The jobs that could be paused: either the spent ones, or the others.
+spec fn Situation.candidates(self, are_spent: Bool) -> [Heater] {
+  @running.filter(heater => not heater.job.essential and @spent.has(heater.job.name) == are_spent)
 }
 
 // How much pausing these jobs would cool a board, by the estimates.
@@ -38,21 +40,41 @@ spec fn cooling(heaters: [Heater], jobs: [Job], board: Int) -> Int {
   heaters.sum(heater => if jobs.has(heater.job) { heater.warms.get(board) else 0 } else { 0 })
 }
 
+spec fn most_cooling(heaters: [Heater], board: Int) -> Int {
+  heaters.sum(heater => heater.warms.get(board) else 0)
+}
+
 spec fn over_target(reading: Reading) -> Int {
   if reading.now is some(now) { now - reading.board.target * 1000 } else { 0 }
 }
 
-// Pausing these jobs brings each board down to its target, or as near as pausing them all would.
-spec fn Situation.is_relieved_by(self, jobs: [Job]) -> Bool {
-  every board, reading in @readings {
-    most = @candidates().sum(heater => heater.warms.get(board) else 0)
-    cooling(@candidates(), jobs, board) >= min(over_target(reading), most)
+spec fn over_ceiling(reading: Reading) -> Int {
+  ceiling = reading.board.ceiling else max(reading.board.critical - 5, reading.board.target)
+  if reading.now is some(now) { now - ceiling * 1000 } else { 0 }
+}
+
+// The cooling that a board needs from each kind of job. From those that aren't spent it needs to
+// get down to its target. From spent ones it needs only what those can't give to reach its ceiling.
+spec fn Situation.need(self, of_spent: Bool, board: Int) -> Int {
+  reading = @readings.get(board) else return 0
+  if of_spent {
+    over_ceiling(reading) - most_cooling(@candidates(false), board)
+  } else {
+    over_target(reading)
   }
 }
 
-spec fn Situation.is_helped_by(self, heater: Heater) -> Bool {
-  any board, reading in @readings {
-    over_target(reading) > 0 and (heater.warms.get(board) else 0) > 0
+// Among these jobs, those of one kind give each board its need, or as much as that kind can.
+spec fn Situation.is_relieved_by(self, jobs: [Job], are_spent: Bool) -> Bool {
+  every board, _ in @readings {
+    most = most_cooling(@candidates(are_spent), board)
+    cooling(@candidates(are_spent), jobs, board) >= min(@need(are_spent, board), most)
+  }
+}
+
+spec fn Situation.is_helped_by(self, heater: Heater, is_spent: Bool) -> Bool {
+  any board, _ in @readings {
+    @need(is_spent, board) > 0 and (heater.warms.get(board) else 0) > 0
   }
 }
 
@@ -83,14 +105,17 @@ pub fn plan(shelf: Config, situation: Situation) -> Plan {
   }
 
   // The pauses give the cooling that's needed.
-  claim situation.is_relieved_by(result.pause)
+  claim every are_spent: Bool { situation.is_relieved_by(result.pause, are_spent) }
 
-  // Unless they make room for a job's turn, no other jobs would give it for less.
-  claim every rivals: List<Job> {
-    candidates = situation.candidates()
-    is_searched_in_full = candidates.count(heater => situation.is_helped_by(heater)) <= 20
-    if result.resume is none and is_searched_in_full and situation.is_relieved_by(rivals) {
-      result.pause.sum(job => job.cost)
+  // Unless they make room for a job's turn, no other jobs of the same kind would give it for less.
+  claim every are_spent: Bool, rivals: List<Job> {
+    candidates = situation.candidates(are_spent)
+    is_searched_in_full =
+      candidates.count(heater => situation.is_helped_by(heater, are_spent)) <= 20
+    if result.resume is none
+        and is_searched_in_full
+        and situation.is_relieved_by(rivals, are_spent) {
+      result.pause.sum(job => if situation.spent.has(job.name) == are_spent { job.cost } else { 0 })
         <= candidates.sum(heater => if rivals.has(heater.job) { heater.job.cost } else { 0 })
     }
   }
@@ -99,7 +124,7 @@ pub fn plan(shelf: Config, situation: Situation) -> Plan {
   claim if result.resume is some(job) and not result.pause.is_empty() {
     any waiter in situation.waiting {
       waiter.heater.job == job
-        and makes_room(situation.candidates(), result.pause, waiter.heater, situation.readings)
+        and makes_room(situation.candidates(false), result.pause, waiter.heater, situation.readings)
     }
   }
 
@@ -119,39 +144,39 @@ pub fn plan(shelf: Config, situation: Situation) -> Plan {
   }
 
   readings = situation.readings
-  candidates = situation.running.filter(heater => not heater.job.essential)
-  excesses = readings.map(reading => reading.now.map(now => reading.board.excess(now)) else 0)
-  relief = cheapest_jobs(candidates, excesses)
-  prove candidates == situation.candidates()
-
-  // This makes the first claim much quicker to prove.
-  prove every heater in candidates { not heater.job.essential and situation.running.has(heater) }
-  prove every board, reading in readings { excesses[board] == over_target(reading) }
-  prove every jobs: List<Job> {
-    situation.is_relieved_by(jobs) == gives(candidates, jobs, excesses)
-  }
-
-  prove candidates.count(heater => situation.is_helped_by(heater))
-    == candidates.count(heater => helps(heater, excesses))
-
-  // If no pause is needed, then whatever a turn pauses is enough too.
-  prove every jobs: List<Job> {
-    if relief.is_empty() { gives(candidates, jobs, excesses) }
-  } by {
-    nothing_needed(candidates, relief, jobs, excesses)
-  }
-
+  (unspent, spent) = (situation.on_offer(false), situation.on_offer(true))
+  relief = cheapest_jobs(unspent, target_needs(readings))
+    + cheapest_jobs(spent, ceiling_needs(readings, unspent))
   if not relief.is_empty() { return Plan { pause: relief } }
   if readings.any(reading => reading.is_critical()) { return Plan {} }
 
   // Only one job resumes at a time, so that the shelf shows its effect before the next one does.
   for waiter in situation.waiting.sorted_by(waiter => -waiter.waited.ms()) {
-    if room_for(waiter, is_due(shelf, waiter), readings, candidates) is some(stand_ins) {
+    if room_for(waiter, is_due(shelf, waiter), readings, unspent) is some(stand_ins) {
       return Plan { pause: stand_ins, resume: waiter.heater.job }
     }
   }
 
   Plan {}
+}
+
+fn Situation.on_offer(self, are_spent: Bool) -> List<Heater> {
+  @running.filter(heater => not heater.job.essential and @spent.has(heater.job.name) == are_spent)
+}
+
+// How far each board is over its target.
+fn target_needs(readings: [Reading]) -> List<Int> {
+  readings.map(reading => reading.now.map(now => reading.board.excess(now)) else 0)
+}
+
+// How far each board would be over its ceiling with all the jobs that aren't spent paused. If the
+// cheapest of them leave it over its target, then no others would cool it any further.
+fn ceiling_needs(readings: [Reading], unspent: [Heater]) -> List<Int> {
+  List.filled_by(readings.size, at => {
+    Reading { board, now } = readings[at]
+    known = now else return 0
+    board.excess_over_ceiling(known) - unspent.sum(heater => Int(heater.warms[at]))
+  })
 }
 
 fn offers(heaters: [Heater]) -> List<Offer> {

@@ -13,7 +13,7 @@ fn waiter(minutes: Int, paused: Heater) -> Waiter {
   Waiter { heater: paused, waited: 1m * minutes }
 }
 
-// Shows the plan as "-paused +resumed".
+// Shows the plan as "-paused +resumed". The jobs whose names are in capitals are spent.
 fn planned(top: Int?, low: Int?, running: List<Heater>, waiting: List<Waiter> = []) -> Text {
   readings = [("top", top), ("low", low)].map(((name, degrees)) => {
     Reading { board: board(name), now: degrees.map(whole => whole * degree) }
@@ -25,7 +25,8 @@ fn planned(top: Int?, low: Int?, running: List<Heater>, waiting: List<Waiter> = 
     jobs: running.map(each => copy each.job) + waiting.map(each => copy each.heater.job),
   }
 
-  chosen = plan(shelf, Situation { readings, running, waiting })
+  spent = Set.of(shelf.jobs.map(job => Text(job.name)).filter(name => name == name.upper_ascii()))
+  chosen = plan(shelf, Situation { readings, running, waiting, spent })
   var steps = chosen.pause.map(job => "-{job.name}")
   if chosen.resume is some(job) { steps.push("+{job.name}") }
   steps.join(" ")
@@ -77,4 +78,23 @@ test "a job waits while its own board is unknown, or any is critical" {
 
   unrelated: List<Waiter> = [waiter(9999, heater("a", 1, 5))]
   expect planned(40, 66, [], unrelated) == "+a" and planned(40, 80, [], unrelated) == ""
+}
+
+test "spent jobs are paused after the others, whatever they cost, and only for a ceiling" {
+  running: List<Heater> = [heater("A", 2, 6), heater("B", 1, 3), heater("c", 99, 4)]
+  (top, expected) =
+    each((66, "-c"), (79, "-c"), (80, "-c -B"), (83, "-c -A"), (86, "-c -A -B"), (99, "-c -A -B"))
+  expect planned(top, 50, running) == expected
+}
+
+test "a spent job isn't paused for a board that it doesn't warm, or that's unknown" {
+  expect planned(70, 79, [heater("A", 1, 9), heater("B", 5, 9, low: 1)]) == "-B"
+  expect planned(none, 70, [heater("A", 1, 9, low: 9)]) == ""
+}
+
+test "a spent job doesn't stand in for one that isn't" {
+  waiting: List<Waiter> = [waiter(15, heater("a", 1, 8))]
+  expect planned(62, 50, [heater("B", 1, 8), heater("c", 9, 8)], waiting) == "-c +a"
+  expect planned(62, 50, [heater("B", 1, 8)], waiting) == "+a"
+  expect planned(62, 50, [heater("B", 1, 20)], [waiter(15, heater("a", 1, 20))]) == ""
 }

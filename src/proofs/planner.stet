@@ -28,11 +28,6 @@ spec fn positions_of(heaters: [Heater], jobs: [Job]) -> [Int] {
   range_list(0, heaters.size).filter(at => heaters.get(at) is some(heater) and jobs.has(heater.job))
 }
 
-proof fn nothing_needed(heaters: [Heater], no_jobs: [Job], jobs: [Job], needs: [Int]) {
-  require no_jobs.is_empty(), gives(heaters, no_jobs, needs)
-  claim gives(heaters, jobs, needs)
-}
-
 proof fn same_helpers(heaters: [Heater], offered: [Offer], needs: [Int]) {
   require are_offers_of(offered, heaters)
   claim cover.helpful(offered, needs).size == heaters.count(heater => helps(heater, needs))
