@@ -1,5 +1,6 @@
 // Adds up the running time that each job loses, by local date.
 import json { Json }
+import system
 import time { Date }
 import zone { Zone }
 import ./config { Job }
@@ -81,7 +82,10 @@ pub fn Meter.count(edit self, take paused_now: List<Text>) {
     was_spent = @is_spent(job, today)
     @ledger.charge(job, end - (now - @counted_until), end, @local)
     @is_saved = false
-    if not was_spent and @is_spent(job, today) { Log.line("{job} has used its allowance") }
+    if not was_spent and @is_spent(job, today) {
+      // A name that begins a line would otherwise be put in quotes.
+      Log.line("{system.unquoted_line(job)} has used its allowance")
+    }
   }
 
   @paused = paused_now

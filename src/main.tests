@@ -1025,7 +1025,7 @@ fn start_overheated(time_of_day: Str) -> HostProcess {
 }
 
 fn times_spent(process: HostProcess, job: Str) -> Int {
-  process.stderr().count("\"{job}\" has used its allowance\n")
+  process.stderr().lines().count(line => line == "{job} has used its allowance")
 }
 
 test "the log says once a day that a paused job has become spent" with scenarios {
