@@ -188,9 +188,10 @@ fn JobControl.replan(edit self, cause: [Reading]) {
 
   if @trial.take()?.lesson(snapshot, @shelf.settle) is some(lesson) { @learn(lesson) }
   @doubt_pauses(running)
+  @count_lost_time()  // A paused job may have become spent since the last count.
 
   readings = sensors.readings(@shelf)
-  situation = @situation(readings, running)
+  situation = @situation(readings, running, has_critical(cause))
 
   // The search can be long, and mustn't hold up the fan.
   shelf = @shelf
@@ -240,7 +241,12 @@ fn JobControl.doubt_pauses(edit self, running: [Job]) {
   }
 }
 
-fn JobControl.situation(self, readings: [Reading], running: [Job]) -> Situation {
+fn JobControl.situation(
+  self,
+  readings: [Reading],
+  running: [Job],
+  was_critical: Bool,
+) -> Situation {
   claim result.readings == readings and every heater in result.running { running.has(heater.job) }
 
   now = Clock.monotonic()
@@ -250,8 +256,12 @@ fn JobControl.situation(self, readings: [Reading], running: [Job]) -> Situation 
     not has_just_refused and not @pauses.holds.has(job.name)
   })
 
+  spent = @meter.spent()
   waiting = @shelf.jobs.filter_map(job => {
     some(:kept(since)) = @pauses.holds.get(job.name) else return none
+
+    // Its resume would share a plan with the urgent pauses, and make them wait for a settled shelf.
+    if was_critical and spent.has(job.name) { return none }
     Waiter { heater: @heater(job), waited: now - since }
   })
 
@@ -261,7 +271,7 @@ fn JobControl.situation(self, readings: [Reading], running: [Job]) -> Situation 
     readings,
     running: available.sorted_by(job => lost[job.name]).map(job => @heater(job)),
     waiting,
-    spent: @meter.spent(),
+    spent,
   }
 }
 

@@ -1104,3 +1104,75 @@ test "a job that was spent in an earlier run runs at its ceiling, until local mi
     expect stop(process) == 0 and not process.stderr().contains("despite")
   })
 }
+
+test "a job that becomes spent is resumed once the shelf has settled, and keeps running"
+    with scenarios {
+  (allowance, paused_for) = each((1s, 1m), (150s, 150s))
+  with_shelf(() => {
+    for job in ["video", "sync"] { Shelf.set_running(job, false) }
+    allow("fold", allowance)
+    Shelf.set_base("top", 87)  // That's 72 at the quiet limit, and 64 without fold.
+    process = start_at("23:00")
+    wait(15m)
+    expect Shelf.job_history() == ["pause fold", "resume fold"] and stop(process) == 0
+    expect paused_for <= Shelf.time_paused("fold", Clock.monotonic()) <= paused_for + 11s
+  })
+}
+
+test "a job counts as spent if it became so while the jobs were being asked" with scenarios {
+  with_shelf(() => {
+    allow("fold", 65s)
+    process = start_on_a_hot_night()
+    expect has_stopped(80s, "fold")
+    Shelf.break_line("probe sync", :hangs)
+    expect has_stopped(75s, "video") and stop(process) == 0
+  })
+}
+
+test "a costlier job stands in for a spent one, which isn't paused for its turn" with scenarios {
+  with_shelf(() => {
+    Shelf.set_running("sync", false)
+    allow("fold", 1s)
+    Shelf.set_base("top", 76)
+    process = start_at("23:00")
+    wait(15m)
+    expect Shelf.job_history()[..4] == ["pause fold", "pause video", "resume fold", "resume video"]
+    expect not Shelf.job_history()[1..].has("pause fold") and stop(process) == 0
+  })
+}
+
+test "a spent job that would take its board over the ceiling goes on waiting" with scenarios {
+  with_shelf(() => {
+    for job in ["video", "sync"] { Shelf.set_running(job, false) }
+    allow("fold", 0s)
+    process = start_and_warm_to(89)  // That's 78 with only fold running.
+    wait(15m)
+    expect Shelf.job_history() == ["pause fold"] and stop(process) == 0
+  })
+}
+
+test "spent jobs that can't both run under a ceiling take turns" with scenarios {
+  with_shelf(() => {
+    Shelf.set_running("sync", false)
+    for job in ["fold", "video"] { allow(job, 0s) }
+    process = start_and_warm_to(81)  // That's 78 without sync.
+    expect has_stopped(80s, "fold sync") and consistently(5m, () => Shelf.stopped() == "fold sync")
+    expect has_stopped(2m, "sync video") and has_stopped(3m, "fold sync") and stop(process) == 0
+  })
+}
+
+test "a spent job's resume doesn't hold up the pauses for a board that was just critical"
+    with scenarios {
+  with_shelf(() => {
+    set_poll_seconds(2)
+    for job in ["video", "sync"] { Shelf.set_running(job, false) }
+    allow("fold", 0s)
+    process = start_overheated("23:00")
+    expect has_stopped(1s, "fold sync video")
+    Shelf.break_line("probe sync", :hangs)
+    Shelf.set_running("video", true)
+    wait(5s)
+    Shelf.set_base("top", 88)  // That's 73 at the quiet limit, with only video running.
+    expect has_stopped(10s, "fold sync video") and stop(process) == 0
+  })
+}

@@ -120,9 +120,9 @@ pub fn plan(shelf: Config, situation: Situation) -> Plan {
     }
   }
 
-  // Jobs that are paused for another's turn keep each board that it warms at its target or below.
-  claim if result.resume is some(job) and not result.pause.is_empty() {
-    any waiter in situation.waiting {
+  // Stand-ins for a job that isn't spent keep each board that it warms at its target or below.
+  claim if result.resume is some(job) and not situation.spent.has(job.name) {
+    result.pause.is_empty() or any waiter in situation.waiting {
       waiter.heater.job == job
         and makes_room(situation.candidates(false), result.pause, waiter.heater, situation.readings)
     }
@@ -137,21 +137,32 @@ pub fn plan(shelf: Config, situation: Situation) -> Plan {
 
   // No estimate keeps the jobs waiting for more than a day, or a turn if that's longer.
   claim every waiter in situation.waiting {
-    is_overdue = waiter.waited >= 24h and is_due(shelf, waiter)
-    if is_overdue and is_safe_to_try(waiter.heater.job, situation.readings) {
+    has_waited_enough = waiter.waited >= 24h and is_due(shelf, waiter)
+    if has_waited_enough and is_safe_to_try(waiter.heater.job, situation.readings) {
       result.resume is not none or not result.pause.is_empty()
     }
   }
 
   readings = situation.readings
   (unspent, spent) = (situation.on_offer(false), situation.on_offer(true))
-  relief = cheapest_jobs(unspent, target_needs(readings))
-    + cheapest_jobs(spent, ceiling_needs(readings, unspent))
-  if not relief.is_empty() { return Plan { pause: relief } }
-  if readings.any(reading => reading.is_critical()) { return Plan {} }
+  is_critical = readings.any(reading => reading.is_critical())
 
   // Only one job resumes at a time, so that the shelf shows its effect before the next one does.
-  for waiter in situation.waiting.sorted_by(waiter => -waiter.waited.ms()) {
+  queue = if is_critical { [] } else { situation.waiting.sorted_by(waiter => -waiter.waited.ms()) }
+
+  // A spent job doesn't wait for the pauses that the shelf needs, so its plan has those too.
+  for waiter in queue.filter(waiter => situation.spent.has(waiter.heater.job.name)) {
+    if room_for_spent(waiter, is_due(shelf, waiter), readings, unspent, spent) is some(jobs) {
+      return Plan { pause: jobs, resume: waiter.heater.job }
+    }
+  }
+
+  nothing = no_warmth(readings)
+  relief = cheapest_jobs(unspent, target_needs(readings, nothing))
+    + cheapest_jobs(spent, ceiling_needs(readings, nothing, unspent))
+  if not relief.is_empty() { return Plan { pause: relief } }
+
+  for waiter in queue.filter(waiter => not situation.spent.has(waiter.heater.job.name)) {
     if room_for(waiter, is_due(shelf, waiter), readings, unspent) is some(stand_ins) {
       return Plan { pause: stand_ins, resume: waiter.heater.job }
     }
@@ -164,18 +175,28 @@ fn Situation.on_offer(self, are_spent: Bool) -> List<Heater> {
   @running.filter(heater => not heater.job.essential and @spent.has(heater.job.name) == are_spent)
 }
 
-// How far each board is over its target.
-fn target_needs(readings: [Reading]) -> List<Int> {
-  readings.map(reading => reading.now.map(now => reading.board.excess(now)) else 0)
+fn no_warmth(readings: [Reading]) -> List<Warmth> { List.filled(readings.size, 0) }
+
+fn total_warmth(heaters: [Heater], board: Int) -> Int {
+  heaters.sum(heater => Int(heater.warms[board]))
 }
 
-// How far each board would be over its ceiling with all the jobs that aren't spent paused. If the
-// cheapest of them leave it over its target, then no others would cool it any further.
-fn ceiling_needs(readings: [Reading], unspent: [Heater]) -> List<Int> {
+// How far each board would be over its target, with this warmth added.
+fn target_needs(readings: [Reading], added: [Warmth]) -> List<Int> {
   List.filled_by(readings.size, at => {
     Reading { board, now } = readings[at]
     known = now else return 0
-    board.excess_over_ceiling(known) - unspent.sum(heater => Int(heater.warms[at]))
+    board.excess(known) + added[at]
+  })
+}
+
+// How far each would be over its ceiling, even with all the jobs that aren't spent paused. If the
+// cheapest of those leave a board over its target, then the rest wouldn't cool it any further.
+fn ceiling_needs(readings: [Reading], added: [Warmth], unspent: [Heater]) -> List<Int> {
+  List.filled_by(readings.size, at => {
+    Reading { board, now } = readings[at]
+    known = now else return 0
+    board.excess_over_ceiling(known) + added[at] - total_warmth(unspent, at)
   })
 }
 
@@ -220,6 +241,15 @@ fn is_due(shelf: Config, waiter: Waiter) -> Bool {
   waiter.waited * cost >= shelf.turn * (costs.min() else cost)
 }
 
+fn is_overdue(waiter: Waiter, has_turn: Bool) -> Bool {
+  has_turn and waiter.waited >= longest_wait_on_an_estimate
+}
+
+// A neighbor that's unknown may be gone for good, so only a job's own board holds it back.
+fn is_board_unknown(job: Job, readings: [Reading]) -> Bool {
+  readings.any(reading => reading.now is none and reading.board.name == job.board)
+}
+
 // Returns the jobs to pause so that this one can resume, or none if it has to go on waiting.
 fn room_for(
   waiter: Waiter,
@@ -242,15 +272,12 @@ fn room_for(
   }
 
   Heater { job, warms } = waiter.heater
-  is_overdue = has_turn and waiter.waited >= longest_wait_on_an_estimate
+  if is_board_unknown(job, readings) { return none }
   var needs = List.filled(readings.size, 0), fits = true, is_safe = true
   for at, Reading { board, now } in readings {
-    if now is none and board.name == job.board { return none }
-
-    // A neighbor that's unknown may be gone for good, so it doesn't hold the job back.
     known = now else continue
     if warms[at] == 0 { continue }
-    if board.is_hot(known) and not is_overdue { return none }
+    if board.is_hot(known) and not is_overdue(waiter, has_turn) { return none }
     needs[at] = board.excess(known) + warms[at]
     fits = fits and needs[at] <= -resume_margin
     is_safe = is_safe and known + warms[at] <= board.critical * degree - critical_margin
@@ -268,5 +295,32 @@ fn room_for(
   }
 
   // Nothing can stand in for it, so it runs over the target until the next plan pauses it again.
-  if is_safe or is_overdue { List<Job>() } else { none }
+  if is_safe or is_overdue(waiter, has_turn) { List<Job>() } else { none }
+}
+
+// Like `room_for`, for a spent job. The pauses include any that the shelf needs without it.
+fn room_for_spent(
+  waiter: Waiter,
+  has_turn: Bool,
+  readings: [Reading],
+  unspent: [Heater],
+  spent: [Heater],
+) -> List<Job>? {
+  Heater { job, warms } = waiter.heater
+  if is_board_unknown(job, readings) { return none }
+
+  var needs = ceiling_needs(readings, warms, unspent), keeps_ceilings = true
+  for at, need in needs {
+    spent_can_give = if has_turn { total_warmth(spent, at) } else { 0 }
+    if warms[at] > 0 and need > spent_can_give { keeps_ceilings = false }
+  }
+
+  if not keeps_ceilings {
+    if not is_overdue(waiter, has_turn) { return none }
+
+    // It runs over a ceiling until the next plan, and no spent job stands in for that.
+    needs = ceiling_needs(readings, no_warmth(readings), unspent)
+  }
+
+  cheapest_jobs(unspent, target_needs(readings, warms)) + cheapest_jobs(spent, needs)
 }

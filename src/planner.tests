@@ -98,3 +98,57 @@ test "a spent job doesn't stand in for one that isn't" {
   expect planned(62, 50, [heater("B", 1, 8)], waiting) == "+a"
   expect planned(62, 50, [heater("B", 1, 20)], [waiter(15, heater("a", 1, 20))]) == ""
 }
+
+test "a spent job goes first, longest wait first, without its turn or a board at its target" {
+  waiting: List<Waiter> = [
+    waiter(9, heater("a", 1, 1)),
+    waiter(1, heater("B", 1, 3)),
+    waiter(2, heater("C", 1, 8)),
+  ]
+  (top, expected) = each((50, "+C"), (67, "+C"), (68, "+B"), (72, "+B"), (73, ""))
+  expect planned(top, 50, [], waiting) == expected
+}
+
+test "jobs that aren't spent stand in for a spent one, to keep the target or come near it" {
+  running: List<Heater> = [heater("b", 5, 4), heater("c", 2, 2), heater("D", 1, 9)]
+  (top, expected) = each(
+    (57, "+A"),
+    (59, "-c +A"),
+    (61, "-b +A"),
+    (66, "-b -c +A"),
+    (73, "-b -c +A"),
+    (74, "-b -c"),
+  )
+  expect planned(top, 50, running, [waiter(1, heater("A", 1, 8))]) == expected
+}
+
+test "a spent job doesn't wait for the pauses that another board needs" {
+  running: List<Heater> = [heater("b", 1, 0, low: 1), heater("C", 1, 0, low: 5)]
+  (low, expected) = each((66, "-b +A"), (79, "-b -C +A"), (80, "-b -C"))
+  expect planned(50, low, running, [waiter(1, heater("A", 1, 8))]) == expected
+}
+
+test "at its turn the cheapest spent jobs stand in too, if that keeps the ceilings" {
+  running: List<Heater> = [heater("b", 9, 1), heater("C", 3, 6), heater("D", 2, 3)]
+  (warmth, minutes, expected) = each(
+    (14, 14, ""),
+    (14, 15, "-b -D +A"),
+    (15, 15, "-b -C +A"),
+    (20, 15, "-b -C -D +A"),
+    (21, 1439, ""),
+    (21, 1440, "-b +A"),
+  )
+  expect planned(65, 50, running, [waiter(minutes, heater("A", 1, warmth))]) == expected
+}
+
+test "a spent job that can't resume holds up no other, until it has waited a day" {
+  (minutes, other, expected) = each((1439, "b", "+b"), (1439, "B", "+B"), (1440, "B", "+A"))
+  waiting: List<Waiter> = [waiter(1, heater(other, 1, 3)), waiter(minutes, heater("A", 1, 30))]
+  expect planned(50, 50, [], waiting) == expected
+}
+
+test "a spent job waits while its own board is unknown, or any is critical" {
+  overdue: List<Waiter> = [waiter(9999, heater("A", 1, 5, low: 1))]
+  expect planned(none, 40, [], overdue) == "" and planned(40, 80, [], overdue) == ""
+  expect planned(40, none, [], [waiter(1, heater("A", 1, 5, low: 30))]) == "+A"
+}
