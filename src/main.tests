@@ -1176,3 +1176,21 @@ test "a spent job's resume doesn't hold up the pauses for a board that was just 
     expect has_stopped(10s, "fold sync video") and stop(process) == 0
   })
 }
+
+// Without an allowance, fold would lose most of the first night and all of the second.
+test "on a warm night a job loses little more than its allowance" with scenarios {
+  set_time_limit(120s)
+  is_neighbor_hot = each(false, true)
+  with_shelf(() => {
+    allow("fold", 10m)
+    if is_neighbor_hot { Shelf.set_base("low", 76) } else { Shelf.set_base("top", 75) }
+    Shelf.set_heat("fold", 8, 2)
+    Shelf.set_heat("sync", 3, 4)
+    Shelf.add_lag_and_noise(1, Clock.monotonic())
+    process = start_at("01:00")
+    for _ in 0..6 { wait(10m) }
+    expect stop(process) == 0 and Shelf.stopped() == "" and times_spent(process, "fold") == 1
+    expect 10m <= Shelf.time_paused("fold", Clock.monotonic()) <= 11m + 10s
+    expect Shelf.fan_history().all(speed => speed <= 40) and Shelf.peak() <= 75.0
+  })
+}

@@ -1,3 +1,4 @@
+import random
 import ./config { Board, Fan, JobCommands }
 
 fn board(name: Str) -> Board { Board { name, read: "read", target: 65, critical: 80 } }
@@ -151,4 +152,146 @@ test "a spent job waits while its own board is unknown, or any is critical" {
   overdue: List<Waiter> = [waiter(9999, heater("A", 1, 5, low: 1))]
   expect planned(none, 40, [], overdue) == "" and planned(40, 80, [], overdue) == ""
   expect planned(40, none, [], [waiter(1, heater("A", 1, 5, low: 30))]) == "+A"
+}
+
+// The rest is a slow model of the rules, which tries every set of jobs. It works in whole degrees.
+data ModelBoard { target: Int, ceiling: Int, now: Int? }
+data ModelJob { name: Text, home: Int, cost: Int, warms: List<Int>, is_spent: Bool, waited: Int? }
+data Model { boards: List<ModelBoard>, jobs: List<ModelJob> }
+
+const model_critical = 80
+
+// Each set of jobs has a different cost, so there's one right plan.
+fn random_model(edit rng: random.Rng) -> Model {
+  boards = List.filled_by(1 + rng.below(3), _ => {
+    target = 62 + rng.below(6)
+    now = if rng.below(12) == 0 { none } else { some(55 + rng.below(27)) }
+    ModelBoard { target, ceiling: target + rng.below(model_critical - target), now }
+  })
+
+  jobs = List.filled_by(1 + rng.below(7), at => {
+    minutes = [1, 8, 15, 1440][rng.below(4)]
+    ModelJob {
+      name: "{at}",
+      home: rng.below(boards.size),
+      cost: 128 * (1 + rng.below(4)) + (1 << at),
+      warms: boards.map(_ => max(rng.below(16) - 4, 0)),
+      is_spent: rng.below(2) == 0,
+      waited: if rng.below(3) == 0 { some(minutes * 60 + at) } else { none },
+    }
+  })
+
+  Model { boards, jobs }
+}
+
+// By how much each board would be over its target or its ceiling, or 0 if it wouldn't.
+fn Model.over(self, is_ceiling: Bool, paused: [ModelJob], resumed: [ModelJob]) -> List<Int> {
+  List.filled_by(@boards.size, at => {
+    ModelBoard { target, ceiling, now } = @boards[at]
+    known = now else return 0
+    expected = known + resumed.sum(job => job.warms[at]) - paused.sum(job => job.warms[at])
+    max(expected - if is_ceiling { ceiling } else { target }, 0)
+  })
+}
+
+// Adds the cheapest running jobs of one kind that do as much good as all of that kind would.
+fn Model.pause_more(
+  self,
+  are_spent: Bool,
+  paused: [ModelJob],
+  resumed: [ModelJob],
+) -> List<ModelJob> {
+  var sets: List<List<ModelJob>> = [paused]
+  for job in @jobs.filter(job => job.waited is none and job.is_spent == are_spent) {
+    sets = sets + sets.map(set => set + [job])
+  }
+
+  best = @over(are_spent, sets[sets.size - 1], resumed)
+  enough = sets.filter(set => @over(are_spent, set, resumed) == best)
+  enough.min_by(set => set.sum(job => job.cost)) else panic("the last set is enough")
+}
+
+fn Model.holds_limits(self, is_ceiling: Bool, paused: [ModelJob], job: ModelJob) -> Bool {
+  over = @over(is_ceiling, paused, [job])
+  List.filled_by(over.size, at => job.warms[at] == 0 or over[at] == 0).all(holds => holds)
+}
+
+fn Model.stays_under(self, job: ModelJob, most: fn(ModelBoard) -> Int) -> Bool {
+  for at, board in @boards {
+    if board.now is some(now) and job.warms[at] > 0 and now + job.warms[at] > most(board) {
+      return false
+    }
+  }
+
+  true
+}
+
+fn Model.pauses_to_resume(self, job: ModelJob, waited: Int) -> List<ModelJob>? {
+  if @boards[job.home].now is none { return none }
+  has_turn = @jobs.any(other => waited * job.cost >= 900 * other.cost)
+  has_waited_a_day = waited >= 86_400
+  stand_ins = @pause_more(false, [], [job])
+  if job.is_spent {
+    with_spent = @pause_more(true, stand_ins, [job])
+    if @holds_limits(true, stand_ins, job) { return with_spent }
+    if has_turn and @holds_limits(true, with_spent, job) { return with_spent }
+    if not has_waited_a_day { return none }
+    return @pause_more(true, stand_ins, [])
+  }
+
+  over_now = @over(false, [], [])
+  warms_a_hot_board = List.filled_by(over_now.size, at => over_now[at] * job.warms[at]).sum() > 0
+  if warms_a_hot_board and not has_waited_a_day { return none }
+  if @stays_under(job, board => board.target - 2) { return List<ModelJob>() }
+  if not has_turn { return none }
+  if @holds_limits(false, stand_ins, job) { return stand_ins }
+  may_run_warm = has_waited_a_day or @stays_under(job, _ => model_critical - 5)
+  if may_run_warm { List<ModelJob>() } else { none }
+}
+
+fn Model.expected_plan(self) -> (Set<Text>, Text?) {
+  relief = @pause_more(true, @pause_more(false, [], []), [])
+  if not @boards.any(board => board.now is some(now) and now >= model_critical) {
+    for job in @jobs.sorted_by(job => (not job.is_spent, -(job.waited else 0))) {
+      waited = job.waited else continue
+      if not job.is_spent and not relief.is_empty() { break }
+      paused = @pauses_to_resume(job, waited) else continue
+      return (Set.of(paused.map(each => copy each.name)), job.name)
+    }
+  }
+
+  (Set.of(relief.map(job => copy job.name)), none)
+}
+
+fn Model.actual_plan(self) -> (Set<Text>, Text?) {
+  var situation = Situation { readings: [], running: [], waiting: [], spent: Set() }
+  for at, ModelBoard { target, ceiling, now } in @boards {
+    real = Board { name: "{at}", read: "read", target, critical: model_critical, ceiling }
+    situation.readings.push(Reading { board: real, now: now.map(whole => whole * degree) })
+  }
+
+  var jobs = List<Job>()
+  for each in @jobs {
+    job = Job { ..heater(each.name, each.cost, 0).job, board: "{each.home}" }
+    jobs.push(job)
+    real = Heater { job, warms: each.warms.map(whole => Warmth(whole * degree)) }
+    if each.is_spent { situation.spent.add(each.name) }
+    if each.waited is some(seconds) {
+      situation.waiting.push(Waiter { heater: real, waited: 1s * seconds })
+    } else {
+      situation.running.push(real)
+    }
+  }
+
+  boards = situation.readings.map(reading => copy reading.board)
+  chosen = plan(Config { fan: Fan { set: "fan", quiet_limit: 40 }, boards, jobs }, situation)
+  (Set.of(chosen.pause.map(job => Text(job.name))), chosen.resume.map(job => Text(job.name)))
+}
+
+test "every plan is the one that the model gives" (seed: u32) {
+  var rng = random.new(seed)
+  for _ in 0..20 {
+    model = random_model(edit rng)
+    expect model.actual_plan() == model.expected_plan()
+  }
 }
