@@ -54,7 +54,8 @@
 - If pauses can't give all the cooling needed, every job that helps is paused, but a spent one only
   for a ceiling. No job is paused for a board that's unknown.
 - When over 20 jobs could help, the search may stop early, with a set that cools enough but may not
-  be the cheapest. Spent jobs and the others are counted apart.
+  be the cheapest. Spent jobs and the others are counted apart, and even then no spent job is
+  paused that the rest of the set makes needless.
 - If the list of paused jobs can't be saved, no job is paused. A slow save delays the pauses.
 - A job is asked again just before its pause, and is left alone unless it's still running. One that
   doesn't answer in time is left alone too, and `check` shows it as `no answer`.

@@ -102,6 +102,24 @@ pub fn cheapest(offers: [Offer], needs: [Int]) -> List<Int> {
   best
 }
 
+// Drops picks that the rest make needless, which a search that stops early may leave in its answer.
+pub fn trimmed(offers: [Offer], picks: [Int], needs: [Int]) -> List<Int> {
+  var kept = copy picks
+  while kept.find_last_where(pick => not is_needed(offers, kept, pick, needs)) is some(at) {
+    _ = kept.remove(at)
+  }
+
+  kept
+}
+
+// Whether some board that this pick cools would be short of its need without it.
+fn is_needed(offers: [Offer], picks: [Int], pick: Int, needs: [Int]) -> Bool {
+  positions(needs.size).any(board => {
+    own = offers[pick].cooling[board]
+    own > 0 and picks.sum(at => Int(offers[at].cooling[board])) - own < needs[board]
+  })
+}
+
 // The offers that help at all, with the best value first.
 fn search_order(offers: [Offer], needs: [Int]) -> List<Int> {
   proved require every offer in offers { offer.cooling.size == needs.size }

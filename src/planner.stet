@@ -159,7 +159,7 @@ pub fn plan(shelf: Config, situation: Situation) -> Plan {
 
   nothing = no_warmth(readings)
   relief = cheapest_jobs(unspent, target_needs(readings, nothing))
-    + cheapest_jobs(spent, ceiling_needs(readings, nothing, unspent))
+    + cheapest_jobs(spent, ceiling_needs(readings, nothing, unspent), are_spent: true)
   if not relief.is_empty() { return Plan { pause: relief } }
 
   for waiter in queue.filter(waiter => not situation.spent.has(waiter.heater.job.name)) {
@@ -206,7 +206,8 @@ fn offers(heaters: [Heater]) -> List<Offer> {
   heaters.map(heater => Offer { cost: heater.job.cost, cooling: heater.warms })
 }
 
-fn cheapest_jobs(heaters: [Heater], needs: [Int]) -> List<Job> {
+// A spent job mustn't be paused needlessly, even if the search stops early.
+fn cheapest_jobs(heaters: [Heater], needs: [Int], are_spent: Bool = false) -> List<Job> {
   claim every job in result {
     any heater in heaters { heater.job == job }
   }
@@ -219,7 +220,8 @@ fn cheapest_jobs(heaters: [Heater], needs: [Int]) -> List<Job> {
   }
 
   offered = offers(heaters)
-  picks = cover.cheapest(offered, needs)
+  found = cover.cheapest(offered, needs)
+  picks = if are_spent { cover.trimmed(offered, found, needs) } else { found }
   jobs = picks.map(at => copy heaters[at].job)
   proof picks_as_jobs(heaters, offered, picks, jobs, needs)
   proof same_helpers(heaters, offered, needs)
@@ -322,5 +324,6 @@ fn room_for_spent(
     needs = ceiling_needs(readings, no_warmth(readings), unspent)
   }
 
-  cheapest_jobs(unspent, target_needs(readings, warms)) + cheapest_jobs(spent, needs)
+  cheapest_jobs(unspent, target_needs(readings, warms))
+    + cheapest_jobs(spent, needs, are_spent: true)
 }

@@ -154,6 +154,28 @@ test "a spent job waits while its own board is unknown, or any is critical" {
   expect planned(40, none, [], [waiter(1, heater("A", 1, 5, low: 30))]) == "+A"
 }
 
+test "even if the search stops early, no spent job is paused that the others make needless" {
+  var rng = random.new(each(0..4))
+  running = List.filled_by(100, at => {
+    cooling = List.filled_by(8, _ => Warmth(max(rng.below(1200) - 400, 0)))
+    Heater { job: heater("{at}", 1 + rng.below(9), 0).job, warms: cooling }
+  })
+
+  over = List.filled_by(8, _ => 500 + rng.below(15_000))
+  readings = over.map(by => Reading { board: board("top"), now: 75 * degree + by })
+  jobs = running.map(each => copy each.job)
+  shelf = Config { fan: Fan { set: "fan", quiet_limit: 40 }, boards: [board("top")], jobs }
+  spent = Set.of(jobs.map(job => Text(job.name)))
+  chosen = plan(shelf, Situation { readings, running, waiting: [], spent }).pause
+
+  paused = running.filter(each => chosen.has(each.job))
+  spare = List.filled_by(8, at => paused.sum(each => Int(each.warms[at])) - over[at])
+  expect spare.all(degrees => degrees >= 0)
+  for each in paused {
+    expect List.filled_by(8, at => each.warms[at] > spare[at]).has(true)
+  }
+}
+
 // The rest is a slow model of the rules, which tries every set of jobs. It works in whole degrees.
 data ModelBoard { target: Int, ceiling: Int, now: Int? }
 data ModelJob { name: Text, home: Int, cost: Int, warms: List<Int>, is_spent: Bool, waited: Int? }
