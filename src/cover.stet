@@ -62,6 +62,14 @@ pub spec fn helpful(offers: [Offer], needs: [Int]) -> [Int] {
   range_list(0, offers.size).filter(at => helps(offers, at, needs))
 }
 
+// Some board that this pick cools would be short of its need without it.
+pub spec fn falls_short_without(offers: [Offer], picks: [Int], pick: Int, needs: [Int]) -> Bool {
+  any board, need in needs {
+    own = cooling_at(offers, pick, board)
+    own > 0 and given(offers, picks, board) - own < need
+  }
+}
+
 // Returns the positions of the offers to take. They give each board its need, or all that the
 // offers can give it if that's less. Among like offers, an earlier one is preferred.
 pub fn cheapest(offers: [Offer], needs: [Int]) -> List<Int> {
@@ -104,16 +112,25 @@ pub fn cheapest(offers: [Offer], needs: [Int]) -> List<Int> {
 
 // Drops picks that the rest make needless, which a search that stops early may leave in its answer.
 pub fn trimmed(offers: [Offer], picks: [Int], needs: [Int]) -> List<Int> {
+  proved require is_selection(picks, offers.size) and cools_enough(offers, picks, needs)
+  claim is_selection(result, offers.size) and cools_enough(offers, result, needs)
+  claim cost_of(offers, result) <= cost_of(offers, picks)
+  claim every pick in result { falls_short_without(offers, result, pick, needs) }
+
   var kept = copy picks
   while kept.find_last_where(pick => not is_needed(offers, kept, pick, needs)) is some(at) {
+    invariant is_selection(kept, offers.size) and cools_enough(offers, kept, needs)
+    invariant cost_of(offers, kept) <= cost_of(offers, picks)
+
     _ = kept.remove(at)
   }
 
   kept
 }
 
-// Whether some board that this pick cools would be short of its need without it.
 fn is_needed(offers: [Offer], picks: [Int], pick: Int, needs: [Int]) -> Bool {
+  claim result == falls_short_without(offers, picks, pick, needs)
+
   positions(needs.size).any(board => {
     own = offers[pick].cooling[board]
     own > 0 and picks.sum(at => Int(offers[at].cooling[board])) - own < needs[board]

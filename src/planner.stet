@@ -53,14 +53,17 @@ spec fn over_ceiling(reading: Reading) -> Int {
   if reading.now is some(now) { now - ceiling * 1000 } else { 0 }
 }
 
-// The cooling that a board needs from each kind of job. From those that aren't spent it needs to
-// get down to its target. From spent ones it needs only what those can't give to reach its ceiling.
-spec fn Situation.need(self, of_spent: Bool, board: Int) -> Int {
+// The cooling that a board needs from each kind of job, with `added` warming it too. Those that
+// aren't spent should bring it to its target. Spent ones give just what those can't for its
+// ceiling.
+spec fn Situation.need(self, of_spent: Bool, added: [Warmth], board: Int) -> Int {
   reading = @readings.get(board) else return 0
+  if reading.now is none { return 0 }
+  extra = added.get(board) else 0
   if of_spent {
-    over_ceiling(reading) - most_cooling(@candidates(false), board)
+    over_ceiling(reading) + extra - most_cooling(@candidates(false), board)
   } else {
-    over_target(reading)
+    over_target(reading) + extra
   }
 }
 
@@ -68,13 +71,58 @@ spec fn Situation.need(self, of_spent: Bool, board: Int) -> Int {
 spec fn Situation.is_relieved_by(self, jobs: [Job], are_spent: Bool) -> Bool {
   every board, _ in @readings {
     most = most_cooling(@candidates(are_spent), board)
-    cooling(@candidates(are_spent), jobs, board) >= min(@need(are_spent, board), most)
+    cooling(@candidates(are_spent), jobs, board) >= min(@need(are_spent, [], board), most)
   }
 }
 
-spec fn Situation.is_helped_by(self, heater: Heater, is_spent: Bool) -> Bool {
+spec fn Situation.is_helped_by(self, heater: Heater, is_spent: Bool, added: [Warmth]) -> Bool {
   any board, _ in @readings {
-    @need(is_spent, board) > 0 and (heater.warms.get(board) else 0) > 0
+    @need(is_spent, added, board) > 0 and (heater.warms.get(board) else 0) > 0
+  }
+}
+
+spec fn Situation.cost_of_kind(self, jobs: [Job], are_spent: Bool) -> Int {
+  jobs.sum(job => if @spent.has(job.name) == are_spent { job.cost } else { 0 })
+}
+
+// If up to 20 jobs of this kind could help, then no set of them gives that relief for less.
+spec fn Situation.costs_least(self, jobs: [Job], are_spent: Bool) -> Bool {
+  candidates = @candidates(are_spent)
+  is_searched_in_full = candidates.count(heater => @is_helped_by(heater, are_spent, [])) <= 20
+  every rivals: List<Job> {
+    if is_searched_in_full and @is_relieved_by(rivals, are_spent) {
+      @cost_of_kind(jobs, are_spent)
+        <= candidates.sum(heater => if rivals.has(heater.job) { heater.job.cost } else { 0 })
+    }
+  }
+}
+
+// Each of these jobs that's spent warms a board that would be over its ceiling, with `added`, even
+// if every job that isn't spent were paused.
+spec fn Situation.has_cause_to_pause(self, jobs: [Job], added: [Warmth]) -> Bool {
+  every job in jobs {
+    not @spent.has(job.name) or any heater in @candidates(true) {
+      heater.job == job and @is_helped_by(heater, true, added)
+    }
+  }
+}
+
+// With these jobs paused and this one resumed, no board that it warms should be over its ceiling.
+spec fn Situation.keeps_ceilings(self, jobs: [Job], resumed: Heater) -> Bool {
+  every board, reading in @readings {
+    added = resumed.warms.get(board) else 0
+    reading.now is none or added == 0 or over_ceiling(reading) + added <= @cooled(jobs, board)
+  }
+}
+
+spec fn Situation.cooled(self, jobs: [Job], board: Int) -> Int {
+  cooling(@candidates(false), jobs, board) + cooling(@candidates(true), jobs, board)
+}
+
+// The jobs that aren't spent can keep each board that this one warms at its ceiling or below.
+spec fn Situation.has_room_for(self, resumed: Heater) -> Bool {
+  every board, _ in @readings {
+    (resumed.warms.get(board) else 0) == 0 or @need(true, resumed.warms, board) <= 0
   }
 }
 
@@ -105,19 +153,12 @@ pub fn plan(shelf: Config, situation: Situation) -> Plan {
   }
 
   // The pauses give the cooling that's needed.
-  claim every are_spent: Bool { situation.is_relieved_by(result.pause, are_spent) }
+  claim situation.is_relieved_by(result.pause, false)
+  claim situation.is_relieved_by(result.pause, true)
 
   // Unless they make room for a job's turn, no other jobs of the same kind would give it for less.
-  claim every are_spent: Bool, rivals: List<Job> {
-    candidates = situation.candidates(are_spent)
-    is_searched_in_full =
-      candidates.count(heater => situation.is_helped_by(heater, are_spent)) <= 20
-    if result.resume is none
-        and is_searched_in_full
-        and situation.is_relieved_by(rivals, are_spent) {
-      result.pause.sum(job => if situation.spent.has(job.name) == are_spent { job.cost } else { 0 })
-        <= candidates.sum(heater => if rivals.has(heater.job) { heater.job.cost } else { 0 })
-    }
+  claim if result.resume is none {
+    situation.costs_least(result.pause, false) and situation.costs_least(result.pause, true)
   }
 
   // Stand-ins for a job that isn't spent keep each board that it warms at its target or below.
@@ -125,6 +166,36 @@ pub fn plan(shelf: Config, situation: Situation) -> Plan {
     result.pause.is_empty() or any waiter in situation.waiting {
       waiter.heater.job == job
         and makes_room(situation.candidates(false), result.pause, waiter.heater, situation.readings)
+    }
+  }
+
+  // A spent job is paused only for a ceiling, and stands in only for another that's spent.
+  claim situation.has_cause_to_pause(result.pause, []) or any waiter in situation.waiting {
+    result.resume == waiter.heater.job
+      and situation.spent.has(waiter.heater.job.name)
+      and situation.has_cause_to_pause(result.pause, waiter.heater.warms)
+  }
+
+  // Whichever jobs are spent, no board is left over its ceiling while a pause could cool it.
+  claim every board, reading in situation.readings {
+    most = most_cooling(situation.candidates(false), board)
+      + most_cooling(situation.candidates(true), board)
+    situation.cooled(result.pause, board) >= min(over_ceiling(reading), most)
+  }
+
+  // A spent job doesn't resume over a ceiling, until it has waited a day.
+  claim if result.resume is some(job) and situation.spent.has(job.name) {
+    any waiter in situation.waiting {
+      waiter.heater.job == job
+        and (waiter.waited >= 24h or situation.keeps_ceilings(result.pause, waiter.heater))
+    }
+  }
+
+  // If the other jobs can make room for a spent one, then a spent one resumes.
+  claim every waiter in situation.waiting {
+    is_ready = situation.spent.has(waiter.heater.job.name) and situation.has_room_for(waiter.heater)
+    if is_ready and is_safe_to_try(waiter.heater.job, situation.readings) {
+      result.resume is some(job) and situation.spent.has(job.name)
     }
   }
 
@@ -144,7 +215,6 @@ pub fn plan(shelf: Config, situation: Situation) -> Plan {
   }
 
   readings = situation.readings
-  (unspent, spent) = (situation.on_offer(false), situation.on_offer(true))
   is_critical = readings.any(reading => reading.is_critical())
 
   // Only one job resumes at a time, so that the shelf shows its effect before the next one does.
@@ -152,16 +222,19 @@ pub fn plan(shelf: Config, situation: Situation) -> Plan {
 
   // A spent job doesn't wait for the pauses that the shelf needs, so its plan has those too.
   for waiter in queue.filter(waiter => situation.spent.has(waiter.heater.job.name)) {
-    if room_for_spent(waiter, is_due(shelf, waiter), readings, unspent, spent) is some(jobs) {
+    if situation.room_for_spent(waiter, is_due(shelf, waiter)) is some(jobs) {
       return Plan { pause: jobs, resume: waiter.heater.job }
     }
   }
 
   nothing = no_warmth(readings)
-  relief = cheapest_jobs(unspent, target_needs(readings, nothing))
-    + cheapest_jobs(spent, ceiling_needs(readings, nothing, unspent), are_spent: true)
+  (targets, ceilings) = (situation.target_needs(nothing), situation.ceiling_needs(nothing))
+  relief = situation.pauses_for(targets, ceilings)
+  proof as_relief(situation, relief, false, targets)
+  proof as_relief(situation, relief, true, ceilings)
   if not relief.is_empty() { return Plan { pause: relief } }
 
+  unspent = situation.on_offer(false)
   for waiter in queue.filter(waiter => not situation.spent.has(waiter.heater.job.name)) {
     if room_for(waiter, is_due(shelf, waiter), readings, unspent) is some(stand_ins) {
       return Plan { pause: stand_ins, resume: waiter.heater.job }
@@ -172,19 +245,25 @@ pub fn plan(shelf: Config, situation: Situation) -> Plan {
 }
 
 fn Situation.on_offer(self, are_spent: Bool) -> List<Heater> {
+  claim result == @candidates(are_spent)
+
   @running.filter(heater => not heater.job.essential and @spent.has(heater.job.name) == are_spent)
 }
 
 fn no_warmth(readings: [Reading]) -> List<Warmth> { List.filled(readings.size, 0) }
 
 fn total_warmth(heaters: [Heater], board: Int) -> Int {
+  claim result == most_cooling(heaters, board)
+
   heaters.sum(heater => Int(heater.warms[board]))
 }
 
 // How far each board would be over its target, with this warmth added.
-fn target_needs(readings: [Reading], added: [Warmth]) -> List<Int> {
-  List.filled_by(readings.size, at => {
-    Reading { board, now } = readings[at]
+fn Situation.target_needs(self, added: [Warmth]) -> List<Int> {
+  claim @are_needs(result, false, added)
+
+  List.filled_by(@readings.size, at => {
+    Reading { board, now } = @readings[at]
     known = now else return 0
     board.excess(known) + added[at]
   })
@@ -192,12 +271,31 @@ fn target_needs(readings: [Reading], added: [Warmth]) -> List<Int> {
 
 // How far each would be over its ceiling, even with all the jobs that aren't spent paused. If the
 // cheapest of those leave a board over its target, then the rest wouldn't cool it any further.
-fn ceiling_needs(readings: [Reading], added: [Warmth], unspent: [Heater]) -> List<Int> {
-  List.filled_by(readings.size, at => {
-    Reading { board, now } = readings[at]
+fn Situation.ceiling_needs(self, added: [Warmth]) -> List<Int> {
+  claim @are_needs(result, true, added)
+
+  unspent = @on_offer(false)
+  List.filled_by(@readings.size, at => {
+    Reading { board, now } = @readings[at]
     known = now else return 0
     board.excess_over_ceiling(known) + added[at] - total_warmth(unspent, at)
   })
+}
+
+// The cheapest jobs that aren't spent for the targets, and the cheapest spent ones for the
+// ceilings.
+fn Situation.pauses_for(self, targets: [Int], ceilings: [Int]) -> List<Job> {
+  claim @are_on_offer(result)
+  claim @are_cheapest(result, false, targets) and @are_cheapest(result, true, ceilings)
+  claim every job in result {
+    not @spent.has(job.name)
+      or any heater in @candidates(true) { heater.job == job and helps(heater, ceilings) }
+  }
+
+  first = cheapest_jobs(@on_offer(false), targets)
+  second = cheapest_jobs(@on_offer(true), ceilings, are_spent: true)
+  proof kinds_apart(self, first, second)
+  first + second
 }
 
 fn offers(heaters: [Heater]) -> List<Offer> {
@@ -210,6 +308,10 @@ fn offers(heaters: [Heater]) -> List<Offer> {
 fn cheapest_jobs(heaters: [Heater], needs: [Int], are_spent: Bool = false) -> List<Job> {
   claim every job in result {
     any heater in heaters { heater.job == job }
+  }
+
+  claim every job in result {
+    not are_spent or any heater in heaters { heater.job == job and helps(heater, needs) }
   }
 
   claim gives(heaters, result, needs)
@@ -301,29 +403,38 @@ fn room_for(
 }
 
 // Like `room_for`, for a spent job. The pauses include any that the shelf needs without it.
-fn room_for_spent(
-  waiter: Waiter,
-  has_turn: Bool,
-  readings: [Reading],
-  unspent: [Heater],
-  spent: [Heater],
-) -> List<Job>? {
+fn Situation.room_for_spent(self, waiter: Waiter, has_turn: Bool) -> List<Job>? {
+  claim if result is some(jobs) {
+    @are_on_offer(jobs) and @is_relieved_by(jobs, false) and @is_relieved_by(jobs, true)
+  }
+
+  claim if result is some(jobs) { @has_cause_to_pause(jobs, waiter.heater.warms) }
+  claim if result is some(jobs) { waiter.waited >= 24h or @keeps_ceilings(jobs, waiter.heater) }
+  claim if is_safe_to_try(waiter.heater.job, @readings) {
+    if @has_room_for(waiter.heater) or (has_turn and waiter.waited >= 24h) { result is not none }
+  }
+
   Heater { job, warms } = waiter.heater
-  if is_board_unknown(job, readings) { return none }
+  if is_board_unknown(job, @readings) { return none }
 
-  var needs = ceiling_needs(readings, warms, unspent), keeps_ceilings = true
+  (targets, ceilings) = (@target_needs(warms), @ceiling_needs(warms))
+  stand_ins = if has_turn { @on_offer(true) } else { [] }
+  if are_within_reach(ceilings, warms, stand_ins) { return @pauses_for(targets, ceilings) }
+  if not is_overdue(waiter, has_turn) { return none }
+
+  // It runs over a ceiling until the next plan, and no spent job stands in for that.
+  @pauses_for(targets, @ceiling_needs(no_warmth(@readings)))
+}
+
+// Whether these heaters can meet the need of each board that gets any of `warms`.
+fn are_within_reach(needs: [Int], warms: [Warmth], heaters: [Heater]) -> Bool {
+  claim result == every board, need in needs {
+    (warms.get(board) else 0) == 0 or need <= most_cooling(heaters, board)
+  }
+
   for at, need in needs {
-    spent_can_give = if has_turn { total_warmth(spent, at) } else { 0 }
-    if warms[at] > 0 and need > spent_can_give { keeps_ceilings = false }
+    if warms[at] > 0 and need > total_warmth(heaters, at) { return false }
   }
 
-  if not keeps_ceilings {
-    if not is_overdue(waiter, has_turn) { return none }
-
-    // It runs over a ceiling until the next plan, and no spent job stands in for that.
-    needs = ceiling_needs(readings, no_warmth(readings), unspent)
-  }
-
-  cheapest_jobs(unspent, target_needs(readings, warms))
-    + cheapest_jobs(spent, needs, are_spent: true)
+  true
 }

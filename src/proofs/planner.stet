@@ -28,6 +28,71 @@ spec fn positions_of(heaters: [Heater], jobs: [Job]) -> [Int] {
   range_list(0, heaters.size).filter(at => heaters.get(at) is some(heater) and jobs.has(heater.job))
 }
 
+spec fn Situation.are_needs(self, needs: [Int], of_spent: Bool, added: [Warmth]) -> Bool {
+  needs.size == @readings.size
+    and every board, need in needs { need == @need(of_spent, added, board) }
+}
+
+spec fn Situation.are_on_offer(self, jobs: [Job]) -> Bool {
+  every job in jobs {
+    not job.essential and any heater in @running { heater.job == job }
+  }
+}
+
+spec fn Situation.are_cheapest(self, jobs: [Job], are_spent: Bool, needs: [Int]) -> Bool {
+  heaters = @candidates(are_spent)
+  gives(heaters, jobs, needs) and every rivals: List<Job> {
+    if heaters.count(heater => helps(heater, needs)) <= 20 and gives(heaters, rivals, needs) {
+      @cost_of_kind(jobs, are_spent) <= cost_of(heaters, rivals)
+    }
+  }
+}
+
+proof fn as_relief(situation: Situation, jobs: [Job], are_spent: Bool, needs: [Int]) {
+  require situation.are_needs(needs, are_spent, []), situation.are_cheapest(jobs, are_spent, needs)
+  claim situation.is_relieved_by(jobs, are_spent) and situation.costs_least(jobs, are_spent)
+
+  // If no pause is needed, then whatever a turn pauses is enough too.
+  claim every others: List<Job> {
+    if jobs.is_empty() { situation.is_relieved_by(others, are_spent) }
+  }
+
+  candidates = situation.candidates(are_spent)
+  prove every rivals: List<Job> {
+    situation.is_relieved_by(rivals, are_spent) == gives(candidates, rivals, needs)
+  }
+
+  prove candidates.count(heater => situation.is_helped_by(heater, are_spent, []))
+    == candidates.count(heater => helps(heater, needs))
+  prove every others: List<Job> {
+    if jobs.is_empty() { gives(candidates, others, needs) }
+  } by {
+    nothing_needed(candidates, jobs, others, needs)
+  }
+}
+
+proof fn nothing_needed(heaters: [Heater], no_jobs: [Job], jobs: [Job], needs: [Int]) {
+  require no_jobs.is_empty(), gives(heaters, no_jobs, needs)
+  claim gives(heaters, jobs, needs)
+}
+
+// Jobs of one kind add nothing to the other kind's cooling or cost.
+proof fn kinds_apart(situation: Situation, unspent: [Job], spent: [Job]) {
+  require every job in unspent { not situation.spent.has(job.name) }
+  require every job in spent { situation.spent.has(job.name) }
+  claim situation.cost_of_kind(unspent + spent, false) == unspent.sum(job => job.cost)
+  claim situation.cost_of_kind(unspent + spent, true) == spent.sum(job => job.cost)
+  claim every board: Int {
+    cooling(situation.candidates(false), unspent + spent, board)
+      == cooling(situation.candidates(false), unspent, board)
+  }
+
+  claim every board: Int {
+    cooling(situation.candidates(true), unspent + spent, board)
+      == cooling(situation.candidates(true), spent, board)
+  }
+}
+
 proof fn same_helpers(heaters: [Heater], offered: [Offer], needs: [Int]) {
   require are_offers_of(offered, heaters)
   claim cover.helpful(offered, needs).size == heaters.count(heater => helps(heater, needs))
