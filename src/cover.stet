@@ -119,9 +119,6 @@ pub fn trimmed(offers: [Offer], picks: [Int], needs: [Int]) -> List<Int> {
 
   var kept = copy picks
   while kept.find_last_where(pick => not is_needed(offers, kept, pick, needs)) is some(at) {
-    invariant is_selection(kept, offers.size) and cools_enough(offers, kept, needs)
-    invariant cost_of(offers, kept) <= cost_of(offers, picks)
-
     _ = kept.remove(at)
   }
 

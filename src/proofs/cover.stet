@@ -140,6 +140,7 @@ proof fn only_the_order_matters(offers: [Offer], order: [Int], needs: [Int], riv
     need <= 0
       or given(offers, among(order, rival), board) == given(offers, among(all, rival), board)
   } by {
+    // The order leaves out just the offers that don't help.
     only_helpful_count(offers, among(all, rival), needs, board)
   }
 }

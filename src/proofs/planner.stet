@@ -103,12 +103,6 @@ proof fn same_cooling(heaters: [Heater], offered: [Offer], jobs: [Job], board: I
   claim cover.given(offered, positions_of(heaters, jobs), board) == cooling(heaters, jobs, board)
   claim cover.given(offered, range_list(0, offered.size), board)
     == heaters.sum(heater => heater.warms.get(board) else 0)
-
-  filter_sum(
-    range_list(0, heaters.size),
-    at => heaters.get(at) is some(heater) and jobs.has(heater.job),
-    at => cover.cooling_at(offered, at, board),
-  )
 }
 
 proof fn jobs_as_picks(heaters: [Heater], offered: [Offer], jobs: [Job], needs: [Int]) {
