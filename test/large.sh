@@ -42,3 +42,18 @@ kill -TERM $governor
 wait $governor
 test -z "$(ls paused)"
 test "$(sort -u speeds)" = 40
+
+# With every job spent and every board critical, the search is for the ceilings.
+sed 's/"cost"/"allowance_seconds": 0, "cost"/; s/echo 75/echo 120/' shelf.json > spent.json
+"$PROGRAM" --state state run spent.json 2> log &
+governor=$!
+for _ in $(seq 100); do
+  if grep -q 'despite its allowance' log; then break; fi
+  sleep 0.1
+done
+
+grep -q 'despite its allowance' log
+kill -TERM $governor
+wait $governor
+test -z "$(ls paused)"
+"$PROGRAM" --state state report spent.json | grep -Eq '^left today( +0:00:00){200}$'
