@@ -93,7 +93,8 @@
 - Otherwise, at its turn, the cheapest spent jobs stand in too, if that keeps those ceilings.
 - If it still can't resume, it holds up no other job. After a whole day's wait it gets a turn
   anyway, and only jobs that aren't spent stand in for that.
-- Any other pauses that the shelf needs are chosen and made together with its stand-ins.
+- Any other pauses that the shelf needs are chosen and made together with its stand-ins. If one of
+  them fails, its resume is dropped, and the rest stay paused until the shelf has settled again.
 - A job that's being left alone, or doesn't answer, counts as unable to cool a board. So a spent job
   may be paused for a ceiling meanwhile. One may also be paused if a board is still critical a poll
   after the other jobs were.
