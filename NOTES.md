@@ -1,12 +1,10 @@
 # Notes
 
 ## Open questions about the spec
-- Should a job that isn't spent go ahead of spent ones once it has waited a whole day? As asked, it
-  doesn't. So while spent jobs have a turn due at every `settle_seconds`, as two costly ones that
-  share a ceiling can, no other job resumes, even on a cool board.
-- Should a spent job get a short turn over a `ceiling` that you've set low? As asked, it gets one
-  only after a whole day, though a job that isn't spent gets one at each turn if that should stay
-  5 °C under critical.
+- May a kick go over the quiet limit in quiet hours? The ticket on kicks doesn't say so, and rule 2
+  forbids it, so a kick stops at `quiet_limit`. A fan that needs 70 to start, under a limit of 40,
+  may then stand still until a board is critical or the day's speeds reach 70. For now, raise
+  `quiet_limit` to `kick_speed`, or set a `min_speed` so that the fan never comes to rest.
 
 ## Rules that must always hold
 1. A job that I marked essential is never paused.
@@ -25,6 +23,8 @@
 11. A spent job is paused only to keep a board that it warms from being over its ceiling, and only
     if the jobs that aren't spent can't do that.
 12. An allowance never delays the pauses that a critical board needs to get down to its ceiling.
+13. A kick never gives the fan less than it's due, and never delays a rise.
+14. Spent jobs that take turns with each other never keep another job paused for good.
 
 ## Other rules that you may notice
 **The fan**
@@ -41,6 +41,17 @@
 - At the start it's left alone until every board has answered or timed out, or one is critical.
 - A temperature is unknown if the board has given no reading yet, or none for twice the sum of the
   poll and the timeout. So one missed poll doesn't count. A reading outside -55 to 150 °C is a miss.
+
+**Kicks**
+- The fan is at rest if the last speed that it took was 0, or it has taken none in this run. A speed
+  whose line failed wasn't taken. It's due the speed that it would get with no kicks at all.
+- When a fan at rest is due more than 0, a kick begins, and the fan gets `kick_speed` or what it's
+  due, whichever is higher. Whenever the quiet limit holds, it holds for `kick_speed` too.
+- A kick ends `kick_seconds` after the fan's line first works, even if the fan is due 0 before then.
+  The fan then gets what it's due at once, and its next poll isn't put off. As with any other speed,
+  a rise has to wait for that line to finish.
+- Time that a kick spends at the fan's limit counts toward `settle_seconds`.
+- The exit gives no kick, and doesn't wait for one to end.
 
 **Pausing**
 - Jobs are paused or resumed only after the fan has been at its limit, and the jobs unchanged, for
@@ -63,7 +74,10 @@
   running. Either is then left alone for a turn, or for `settle_seconds` while a board is critical.
 
 **Resuming**
-- Jobs resume one at a time, on a settled shelf, spent ones first and then longest wait first.
+- Jobs resume one at a time, on a settled shelf, spent ones first and then longest wait first. But
+  a spent job that needs spent stand-ins, or a turn over a ceiling, doesn't go ahead of a job that
+  has waited longer and can resume, even if that one has to wait for the shelf's pauses first. Jobs
+  that were paused together have waited equally long.
 - A job that isn't spent resumes when that should leave 2 °C under the target of each board that it
   warms.
 - A job's turn comes after `turn_seconds`, or sooner in proportion to its cost. If it isn't spent,
@@ -91,8 +105,8 @@
   that aren't spent are paused in its place, to keep each board that it warms at its target or as
   near as they can. It resumes if those boards should then be at or below their ceilings.
 - Otherwise, at its turn, the cheapest spent jobs stand in too, if that keeps those ceilings.
-- If it still can't resume, it holds up no other job. After a whole day's wait it gets a turn
-  anyway, and only jobs that aren't spent stand in for that.
+- If it still can't resume, it holds up no other job. Only after a whole day's wait does it get a
+  turn over a ceiling, however low that's set, and only jobs that aren't spent stand in for that.
 - Any other pauses that the shelf needs are chosen and made together with its stand-ins. If one of
   them fails, its resume is dropped, and the rest stay paused until the shelf has settled again.
 - A job that's being left alone, or doesn't answer, counts as unable to cool a board. So a spent job
