@@ -18,6 +18,9 @@ pub type Cost = Int where 1 <= it <= 1_000_000
 // The running time that a job may lose in a day.
 type Allowance = time.Seconds where 0s <= it <= 24h, "must be 0 to 86400"
 
+type KickSpeed = Int where 1 <= it <= 100
+type KickTime = time.Seconds where 0s < it <= 60s, "must be more than 0 and at most 60"
+
 pub data Config {
   fan: Fan,
   boards: List<Board>,
@@ -48,7 +51,15 @@ pub data Fan {
   quiet_limit: Percent,
   quiet_hours: Hours? = none,  // With none, it's always quiet.
   min_speed: Percent = 0,
-} where min_speed <= quiet_limit, "min_speed is above quiet_limit"
+  kick_speed: KickSpeed? = none,  // what it needs to start from rest
+  kick_time: KickTime? = none,
+}
+  where min_speed <= quiet_limit, "min_speed is above quiet_limit",
+    kick_speed is not none or kick_time is none, "kick_seconds needs a kick_speed"
+
+pub Fan is Json { kick_time as "kick_seconds" }
+
+pub fn Fan.kick_length(self) -> Duration { @kick_time else 2s }
 
 // A part of each day, in local time, which may run past midnight.
 pub data Hours { from: time.TimeOfDay, until: time.TimeOfDay }

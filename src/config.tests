@@ -38,6 +38,16 @@ test "a ceiling is the config's, or 5 under critical, or the target if that's hi
   expect config.boards[0].excess_over_ceiling(Temperature(ceiling * degree)) == 0
 }
 
+test "a kick may be at any speed above 0, and lasts 2 seconds unless the config says otherwise" {
+  (fields, speed, length) = each(
+    (`"kick_speed": 70`, 70, 2s),
+    (`"kick_speed": 1, "kick_seconds": 0.001`, 1, 1ms),
+    (`"kick_speed": 100, "kick_seconds": 60`, 100, 1m),
+  )
+  fan = json.decode_strict<Config>(example.replace(`"set"`, "{fields}, \"set\"")).fan
+  expect fan.kick_speed == speed and fan.kick_length() == length
+}
+
 test "a config that makes no sense is refused, with the reason" {
   (before, after, reason) = each(
     (`"name": "low"`, `"name": "top"`, "two boards"),
@@ -48,6 +58,13 @@ test "a config that makes no sense is refused, with the reason" {
     (`"target": 65`, `"target": 80`, "below critical"),
     (`"quiet_limit": 40`, `"quiet_limit": 101`, "0 to 100"),
     (`"quiet_limit": 40`, `"quiet_limit": 40, "min_speed": 41`, "above quiet_limit"),
+    (`"set"`, `"kick_speed": 0, "set"`, "kick_speed"),
+    (`"set"`, `"kick_speed": 101, "set"`, "kick_speed"),
+    (`"set"`, `"kick_speed": 70.5, "set"`, "kick_speed"),
+    (`"set"`, `"kick_speed": 70, "kick_seconds": 0, "set"`, "kick_seconds"),
+    (`"set"`, `"kick_speed": 70, "kick_seconds": -1, "set"`, "kick_seconds"),
+    (`"set"`, `"kick_speed": 70, "kick_seconds": 60.001, "set"`, "at most 60"),
+    (`"set"`, `"kick_seconds": 2, "set"`, "kick_seconds needs a kick_speed"),
     (`"07:00"`, `"22:00"`, "are the same"),
     (`"cost": 2`, `"cost": 0`, "cost"),
     (`"cost": 2`, `"allowance_seconds": -1`, "0 to 86400"),
