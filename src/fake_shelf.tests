@@ -8,6 +8,7 @@ pub type Fault = refused | hangs | lost | slow
 pub shared port Shelf = FakeShelf {
   set_base,
   set_heat,
+  fix_reading,
   add_lag_and_noise,
   peak,
   break_line,
@@ -28,6 +29,7 @@ pub type FakeShelf {
   // How many degrees each job adds to the top and low boards while it runs.
   heat: Map<Text, (Int, Int)> =
     Map.of_pairs([("fold", (8, 0)), ("video", (8, 0)), ("sync", (3, 6))]),
+  fixed_readings: Map<Text, F64> = Map(),
   faults: Map<Text, Fault> = Map(),
   fan_speeds: List<Int> = [0],
   stopped_jobs: Set<Text> = Set(),
@@ -45,6 +47,7 @@ const time_constant = 25s
 pub fn FakeShelf.new() -> FakeShelf { FakeShelf {} }
 fn FakeShelf.set_base(edit self, board: Str, degrees: Int) { @base[board] = degrees }
 fn FakeShelf.set_heat(edit self, job: Str, top: Int, low: Int) { @heat[job] = (top, low) }
+fn FakeShelf.fix_reading(edit self, board: Str, degrees: F64) { @fixed_readings[board] = degrees }
 fn FakeShelf.break_line(edit self, line: Str, fault: Fault) { @faults[line] = fault }
 fn FakeShelf.mend_line(edit self, line: Str) { @faults.swap_remove(line) }
 fn FakeShelf.fault(self, line: Str) -> Fault? { copy @faults.get(line) }
@@ -98,6 +101,7 @@ fn FakeShelf.advance(edit self, now: MonotonicTime) {
 }
 
 fn FakeShelf.sense(edit self, board: Str) -> Text {
+  if @fixed_readings.get(board) is some(degrees) { return degrees.to_fixed(1) }
   edit physics = @physics else return "{@millidegrees(board)}"
   (physics.actual[board] + physics.rng.float() * 1000.0 - 500.0).to_fixed(0)
 }

@@ -4,6 +4,7 @@ import zone { Zone }
 import ./commands
 import ./config { Config, Percent }
 import ./fan { Conditions, Reading }
+import ./kick { Kicker }
 import ./sensors { Samples }
 
 // What this task and the one for jobs tell each other.
@@ -136,11 +137,15 @@ spec fn suits(
   if is_held or is_hot or is_critical_or_unknown(readings) { speed == most } else { speed <= most }
 }
 
-// Sets the fan at each poll, and as soon as an alarm starts or ends or a hold runs out, until the
-// task is canceled. An unchanged speed is sent again, since the board that drives the fan may have
-// restarted.
+// Sets the fan at each poll, and as soon as an alarm starts or ends or a hold or a kick runs out,
+// until the task is canceled. An unchanged speed is sent again, since the board that drives the fan
+// may have restarted.
 pub fn keep_driving(shelf: Config, local: Zone) {
-  claim before commands.set_fan(_, sent, _) { last fan.speed returned chosen and sent == chosen }
+  // The fan gets what it's due, or more for a kick.
+  claim before commands.set_fan(_, sent, _) {
+    last fan.speed returned due
+      and (sent == due or (shelf.fan.kick_speed is some(kick_speed) and due < sent <= kick_speed))
+  }
 
   // This shelf's fan never gets more than the latest readings and the present hour allow. It gets
   // all of that for a board that's hot, critical or unknown, until no board has been hot for the
@@ -181,7 +186,8 @@ pub fn keep_driving(shelf: Config, local: Zone) {
 
   // Otherwise every start would find the boards unknown.
   sensors.wait_for_first_poll(shelf)
-  var is_working = true, is_alarmed = false
+  var is_working = true, is_alarmed = false, kicker = Kicker.new(), last_due: Percent? = none
+  var next_poll = MonotonicTime.distant_past()
   while not tasks.is_canceled() {
     readings = sensors.readings(shelf)
     if has_alarm(readings) != is_alarmed { log_alarm(readings) }
@@ -196,16 +202,25 @@ pub fn keep_driving(shelf: Config, local: Zone) {
       readings,
       is_quiet: is_quiet(shelf, local),
       holds_at_limit: status.holds_at_limit or was_hot_lately,
-      previous_speed: status.asked,
+      previous_speed: last_due,
     }
 
-    speed = fan.speed(shelf.fan, conditions)
-    FanState.note_asked(speed, fan.limit(shelf.fan, conditions.is_quiet), now)
+    (due, limit) = (fan.speed(shelf.fan, conditions), fan.limit(shelf.fan, conditions.is_quiet))
+    last_due = due
+    ends_kick = kicker.end() is some(end) and now >= end
+    speed = kicker.speed(shelf.fan, due, limit, now)
+    FanState.note_asked(speed, limit, now)
     is_working = set(shelf, speed, is_working)
+    finished = Clock.monotonic()
+    if is_working { kicker.note_taken(shelf.fan, speed, finished) }
+
+    // If the end of a kick put off the next poll, it could delay a rise.
+    if not ends_kick or now >= next_poll { next_poll = finished + shelf.poll }
+    var next = min(next_poll, kicker.end() else next_poll)
 
     // The hold has to end on time, or the next burst could be taken for part of the last.
-    hold_left = if was_hot_lately { hold_end - Clock.monotonic() } else { forever }
-    wait_for_next_speed(shelf, min(shelf.poll, hold_left), is_alarmed)
+    if was_hot_lately { next = min(next, hold_end) }
+    wait_for_next_speed(shelf, next - finished, is_alarmed)
   }
 }
 
