@@ -1281,3 +1281,24 @@ test "the exit gives no kick, and doesn't wait for one" with scenarios {
     expect Shelf.fan_history().map(speed => "{speed}").join(" ") == speeds
   })
 }
+
+test "two costly spent jobs that swap at every settle don't keep a third job paused"
+    with scenarios {
+  with_shelf(() => {
+    text = read_file("shelf.json") else panic("the scenario starts with a config")
+    write_file("shelf.json", text.replace(`"cost": 3`, `"cost": 20`))
+    configure("fold", "cost", 20)
+    for job in ["fold", "video"] { allow(job, 0s) }
+    configure("top", "ceiling", 65)
+    Shelf.set_heat("sync", 1, 6)
+    Shelf.set_base("low", 73)
+    process = start_on_a_hot_night()
+    expect has_stopped(80s, "fold sync")
+    Shelf.set_base("low", 50)
+    expect becomes_true(5m, () => Shelf.job_history().has("resume sync"))
+    expect Shelf.job_history()[2..] == ["pause video", "resume fold", "resume sync"]
+
+    // The swaps go on. Since sync warms that board too, it has to stand in before a spent job may.
+    expect has_stopped(80s, "fold sync") and stop(process) == 0
+  })
+}

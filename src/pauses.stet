@@ -152,6 +152,7 @@ pub fn Pauses.pause(edit self, jobs: [Job], spent: Set<Text>, timeout: Duration)
     outcome is :not_running or try_pause(jobs[at], _, _) returned _
   }
 
+  now = Clock.monotonic()  // None of these jobs has waited longer than another.
   var refused = List<Text>()
   for at, job in jobs {
     invariant every done in 0..at {
@@ -159,7 +160,7 @@ pub fn Pauses.pause(edit self, jobs: [Job], spent: Set<Text>, timeout: Duration)
     }
 
     match outcomes[at] {
-      :paused => @holds[job.name] = :kept(Clock.monotonic())
+      :paused => @holds[job.name] = :kept(now)
       :refused => {
         @holds[job.name] = :unsure
         refused.push(job.name)

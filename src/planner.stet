@@ -30,6 +30,9 @@ pub data Situation {
 // The resume depends on the pauses, which make room for it.
 pub data Plan { pause: List<Job> = [], resume: Job? = none }
 
+// A job that can resume, and the jobs to pause in its place.
+data Turn { waiter: Waiter, stand_ins: List<Job> }
+
 // The jobs that could be paused: either the spent ones, or the others.
 spec fn Situation.candidates(self, are_spent: Bool) -> [Heater] {
   @running.filter(heater => not heater.job.essential and @spent.has(heater.job.name) == are_spent)
@@ -218,10 +221,14 @@ pub fn plan(shelf: Config, situation: Situation) -> Plan {
   is_critical = readings.any(reading => reading.is_critical())
 
   // Only one job resumes at a time, so that the shelf shows its effect before the next one does.
-  queue = if is_critical { [] } else { situation.waiting.sorted_by(waiter => -waiter.waited.ms()) }
+  queue = if is_critical { [] } else { situation.waiting.sorted_by(waiter => -waiter.waited) }
+  next = situation.next_turn(shelf, queue)
 
   // A spent job doesn't wait for the pauses that the shelf needs, so its plan has those too.
   for waiter in queue.filter(waiter => situation.spent.has(waiter.heater.job.name)) {
+    // Otherwise spent jobs that take turns with each other could take every plan.
+    is_passing = next is some(turn) and turn.waiter.waited > waiter.waited
+    if is_passing and not situation.can_make_room(waiter.heater) { continue }
     if situation.room_for_spent(waiter, is_due(shelf, waiter)) is some(jobs) {
       return Plan { pause: jobs, resume: waiter.heater.job }
     }
@@ -234,14 +241,20 @@ pub fn plan(shelf: Config, situation: Situation) -> Plan {
   proof as_relief(situation, relief, true, ceilings)
   if not relief.is_empty() { return Plan { pause: relief } }
 
-  unspent = situation.on_offer(false)
-  for waiter in queue.filter(waiter => not situation.spent.has(waiter.heater.job.name)) {
-    if room_for(waiter, is_due(shelf, waiter), readings, unspent) is some(stand_ins) {
-      return Plan { pause: stand_ins, resume: waiter.heater.job }
+  turn = next else return Plan {}
+  Plan { pause: turn.stand_ins, resume: turn.waiter.heater.job }
+}
+
+// The first job in the queue that isn't spent and can resume.
+fn Situation.next_turn(self, shelf: Config, queue: [Waiter]) -> Turn? {
+  unspent = @on_offer(false)
+  for waiter in queue.filter(waiter => not @spent.has(waiter.heater.job.name)) {
+    if room_for(waiter, is_due(shelf, waiter), @readings, unspent) is some(stand_ins) {
+      return Turn { waiter, stand_ins }
     }
   }
 
-  Plan {}
+  none
 }
 
 fn Situation.on_offer(self, are_spent: Bool) -> List<Heater> {
@@ -424,6 +437,13 @@ fn Situation.room_for_spent(self, waiter: Waiter, has_turn: Bool) -> List<Job>? 
 
   // It runs over a ceiling until the next plan, and no spent job stands in for that.
   @pauses_for(targets, @ceiling_needs(no_warmth(@readings)))
+}
+
+// Whether the jobs that aren't spent can keep each board that this one warms at its ceiling.
+fn Situation.can_make_room(self, resumed: Heater) -> Bool {
+  claim result == @has_room_for(resumed)
+
+  are_within_reach(@ceiling_needs(resumed.warms), resumed.warms, [])
 }
 
 // Whether these heaters can meet the need of each board that gets any of `warms`.

@@ -148,6 +148,33 @@ test "a spent job that can't resume holds up no other, until it has waited a day
   expect planned(50, 50, [], waiting) == expected
 }
 
+test "a swap of spent jobs doesn't go ahead of a job that has waited longer and can resume" {
+  (warmth, minutes, expected) =
+    each((1, 14, "-C +A"), (1, 15, "-C +A"), (1, 16, "+b"), (30, 16, "-C +A"))
+  waiting: List<Waiter> = [
+    waiter(15, heater("A", 1, 8)),
+    waiter(minutes, heater("b", 1, 0, low: warmth)),
+  ]
+  expect planned(70, 50, [heater("C", 1, 8)], waiting) == expected
+}
+
+test "a spent job that needs no spent stand-ins still goes first" {
+  waiting: List<Waiter> = [waiter(15, heater("A", 1, 8)), waiter(16, heater("b", 1, 0, low: 1))]
+  expect planned(70, 50, [heater("C", 1, 8), heater("d", 9, 3)], waiting) == "-d +A"
+  expect planned(70, 50, [heater("C", 1, 8)], waiting + [waiter(1, heater("E", 1, 2))]) == "+E"
+}
+
+test "a job that has waited longer keeps its place while the shelf needs a pause" {
+  waiting: List<Waiter> = [waiter(15, heater("A", 1, 8)), waiter(16, heater("b", 1, 0, low: 1))]
+  expect planned(70, 50, [heater("C", 1, 8), heater("d", 1, 1)], waiting) == "-d"
+}
+
+test "a turn over a ceiling doesn't go ahead of a job that has waited longer" {
+  (minutes, expected) = each((1440, "+A"), (1441, "+b"))
+  waiting: List<Waiter> = [waiter(1440, heater("A", 1, 30)), waiter(minutes, heater("b", 1, 1))]
+  expect planned(50, 50, [], waiting) == expected
+}
+
 test "a spent job waits while its own board is unknown, or any is critical" {
   overdue: List<Waiter> = [waiter(9999, heater("A", 1, 5, low: 1))]
   expect planned(none, 40, [], overdue) == "" and planned(40, 80, [], overdue) == ""
@@ -271,12 +298,24 @@ fn Model.pauses_to_resume(self, job: ModelJob, waited: Int) -> List<ModelJob>? {
   if may_run_warm { List<ModelJob>() } else { none }
 }
 
+// A spent job that the others can't make room for lets any job go first that has waited longer and
+// can resume.
+fn Model.gives_way(self, job: ModelJob, waited: Int) -> Bool {
+  if not job.is_spent or @holds_limits(true, @pause_more(false, [], [job]), job) { return false }
+  @jobs.any(other => {
+    other.waited is some(longer)
+      and longer > waited
+      and @pauses_to_resume(other, longer) is not none
+  })
+}
+
 fn Model.expected_plan(self) -> (Set<Text>, Text?) {
   relief = @pause_more(true, @pause_more(false, [], []), [])
   if not @boards.any(board => board.now is some(now) and now >= model_critical) {
     for job in @jobs.sorted_by(job => (not job.is_spent, -(job.waited else 0))) {
       waited = job.waited else continue
       if not job.is_spent and not relief.is_empty() { break }
+      if @gives_way(job, waited) { continue }
       paused = @pauses_to_resume(job, waited) else continue
       return (Set.of(paused.map(each => copy each.name)), job.name)
     }
@@ -315,5 +354,41 @@ test "every plan is the one that the model gives" (seed: u32) {
   for _ in 0..20 {
     model = random_model(edit rng)
     expect model.actual_plan() == model.expected_plan()
+  }
+}
+
+// Carries out the planner's next plan on a shelf that matches the estimates, and lets it settle.
+fn Model.advance(edit self, settle_seconds: Int) {
+  (paused, resumed) = @actual_plan()
+  for edit job in @jobs {
+    change = if paused.has(job.name) { -1 } else if resumed == job.name { 1 } else { 0 }
+    if change != 0 {
+      job.waited = if change < 0 { some(0) } else { none }
+    }
+
+    job.waited = job.waited.map(seconds => seconds + settle_seconds)
+    for at, edit board in @boards {
+      board.now = board.now.map(now => now + change * job.warms[at])
+    }
+  }
+}
+
+// This knows nothing of the order of turns. After a day, each of the other jobs may go first once,
+// and take a plan to resume and one to be paused again.
+test "however the jobs take turns, none stays paused for good" (seed: u32) {
+  var rng = random.new(seed)
+  var model = random_model(edit rng)
+  settle_seconds = 3600 * [1, 6, 24][rng.below(3)]
+
+  // No board is unknown, or critical with every job paused, since that does keep a job waiting.
+  for at, edit board in model.boards {
+    running = model.jobs.filter(job => job.waited is none)
+    board.now = 55 + rng.below(25) + running.sum(job => job.warms[at])
+  }
+
+  for _ in 0..100 {
+    model.advance(settle_seconds)
+    longest = 86_400 + settle_seconds * 3 * model.jobs.size
+    for job in model.jobs { expect (job.waited else 0) <= longest }
   }
 }
