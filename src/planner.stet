@@ -1,7 +1,7 @@
 // Decides which jobs to pause and which to resume.
 part proofs/planner
 
-import ./config { Config, Job }
+import ./config { Board, Config, Job }
 import ./cover { Offer }
 import ./fan { Reading }
 import ./temperature { Warmth, degree }
@@ -149,6 +149,29 @@ spec fn is_safe_to_try(job: Job, readings: [Reading]) -> Bool {
   }
 }
 
+// With this job running too, each known board that it warms would be at or below `most`.
+spec fn stays_under(resumed: Heater, readings: [Reading], most: fn(Int, Board) -> Int) -> Bool {
+  every at, reading in readings {
+    added = resumed.warms.get(at) else 0
+    if reading.now is some(now) and added > 0 { now + added <= most(at, reading.board) }
+  }
+}
+
+// The rules for a job that isn't spent let it resume, in one way or another.
+spec fn can_resume(waiter: Waiter, has_turn: Bool, readings: [Reading], others: [Heater]) -> Bool {
+  heater = waiter.heater
+  is_cool = every at, reading in readings {
+    (heater.warms.get(at) else 0) == 0 or over_target(reading) <= 0
+  }
+
+  fits = stays_under(heater, readings, (_, board) => (board.target - 2) * 1000)
+  has_stand_ins =
+    stays_under(heater, readings, (at, board) => board.target * 1000 + most_cooling(others, at))
+  may_run_warm = stays_under(heater, readings, (_, board) => (board.critical - 5) * 1000)
+  may_take_turn = waiter.waited >= 24h or (is_cool and (has_stand_ins or may_run_warm))
+  is_safe_to_try(heater.job, readings) and (fits or (has_turn and may_take_turn))
+}
+
 pub fn plan(shelf: Config, situation: Situation) -> Plan {
   // It pauses only jobs that are running, and never an essential one.
   claim every job in result.pause {
@@ -202,6 +225,20 @@ pub fn plan(shelf: Config, situation: Situation) -> Plan {
     }
   }
 
+  // While a job that isn't spent can resume, none that has waited less goes ahead of it, except a
+  // spent one that the others make room for.
+  claim every other in situation.waiting {
+    is_ready = not situation.spent.has(other.heater.job.name)
+      and can_resume(other, is_due(shelf, other), situation.readings, situation.candidates(false))
+    if is_ready and result.resume is some(job) {
+      any waiter in situation.waiting {
+        waiter.heater.job == job
+          and (waiter.waited >= other.waited
+            or (situation.spent.has(job.name) and situation.has_room_for(waiter.heater)))
+      }
+    }
+  }
+
   // Nothing resumes while a board is critical.
   claim if result.resume is not none {
     every reading in situation.readings {
@@ -247,8 +284,27 @@ pub fn plan(shelf: Config, situation: Situation) -> Plan {
 
 // The first job in the queue that isn't spent and can resume.
 fn Situation.next_turn(self, shelf: Config, queue: [Waiter]) -> Turn? {
+  claim if result is some(turn) {
+    queue.has(turn.waiter)
+      and not @spent.has(turn.waiter.heater.job.name)
+      and (every job in turn.stand_ins {
+        any heater in @candidates(false) { heater.job == job }
+      })
+      and (turn.stand_ins.is_empty()
+        or makes_room(@candidates(false), turn.stand_ins, turn.waiter.heater, @readings))
+  }
+
+  claim every at, waiter in queue {
+    is_ready = not @spent.has(waiter.heater.job.name)
+      and can_resume(waiter, is_due(shelf, waiter), @readings, @candidates(false))
+    if is_ready {
+      result is some(turn) and any earlier in 0..=at { queue[earlier] == turn.waiter }
+    }
+  }
+
   unspent = @on_offer(false)
-  for waiter in queue.filter(waiter => not @spent.has(waiter.heater.job.name)) {
+  for waiter in queue {
+    if @spent.has(waiter.heater.job.name) { continue }
     if room_for(waiter, is_due(shelf, waiter), @readings, unspent) is some(stand_ins) {
       return Turn { waiter, stand_ins }
     }
@@ -384,14 +440,23 @@ fn room_for(
     makes_room(candidates, jobs, waiter.heater, readings)
   }
 
-  claim if has_turn and waiter.waited >= 24h and is_safe_to_try(waiter.heater.job, readings) {
-    result is not none
-  }
+  claim if can_resume(waiter, has_turn, readings, candidates) { result is not none }
 
   Heater { job, warms } = waiter.heater
   if is_board_unknown(job, readings) { return none }
   var needs = List.filled(readings.size, 0), fits = true, is_safe = true
   for at, Reading { board, now } in readings {
+    invariant every each, reading in readings {
+      added = warms.get(each) else 0
+      is_warmed = each < at and reading.now is not none and added > 0
+      needs[each] == if is_warmed { over_target(reading) + added } else { 0 }
+    }
+
+    invariant fits
+      or not stays_under(waiter.heater, readings, (_, each) => (each.target - 2) * 1000)
+    invariant is_safe
+      or not stays_under(waiter.heater, readings, (_, each) => (each.critical - 5) * 1000)
+
     known = now else continue
     if warms[at] == 0 { continue }
     if board.is_hot(known) and not is_overdue(waiter, has_turn) { return none }
@@ -403,6 +468,12 @@ fn room_for(
   if fits { return List<Job>() }
   if not has_turn { return none }
   offered = offers(candidates)
+  prove every board, _ in needs {
+    cover.given(offered, range_list(0, offered.size), board) == most_cooling(candidates, board)
+  } by {
+    same_cooling(candidates, offered, [], board)
+  }
+
   if cover.is_possible(offered, needs) {
     prove every board, need in needs {
       need <= candidates.sum(heater => heater.warms.get(board) else 0)
@@ -410,6 +481,12 @@ fn room_for(
 
     return cheapest_jobs(candidates, needs)
   }
+
+  prove not stays_under(
+    waiter.heater,
+    readings,
+    (at, board) => board.target * 1000 + most_cooling(candidates, at),
+  )
 
   // Nothing can stand in for it, so it runs over the target until the next plan pauses it again.
   if is_safe or is_overdue(waiter, has_turn) { List<Job>() } else { none }
