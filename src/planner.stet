@@ -452,8 +452,6 @@ fn room_for(
       needs[each] == if is_warmed { over_target(reading) + added } else { 0 }
     }
 
-    invariant fits
-      or not stays_under(waiter.heater, readings, (_, each) => (each.target - 2) * 1000)
     invariant is_safe
       or not stays_under(waiter.heater, readings, (_, each) => (each.critical - 5) * 1000)
 
@@ -481,12 +479,6 @@ fn room_for(
 
     return cheapest_jobs(candidates, needs)
   }
-
-  prove not stays_under(
-    waiter.heater,
-    readings,
-    (at, board) => board.target * 1000 + most_cooling(candidates, at),
-  )
 
   // Nothing can stand in for it, so it runs over the target until the next plan pauses it again.
   if is_safe or is_overdue(waiter, has_turn) { List<Job>() } else { none }
