@@ -261,6 +261,13 @@ pub fn plan(shelf: Config, situation: Situation) -> Plan {
   queue = if is_critical { [] } else { situation.waiting.sorted_by(waiter => -waiter.waited) }
   next = situation.next_turn(shelf, queue)
 
+  // The queue is in order, so no job that isn't spent and can resume has waited longer than that.
+  prove every other in queue {
+    is_ready = not situation.spent.has(other.heater.job.name)
+      and can_resume(other, is_due(shelf, other), readings, situation.candidates(false))
+    if is_ready { next is some(turn) and turn.waiter.waited >= other.waited }
+  }
+
   // A spent job doesn't wait for the pauses that the shelf needs, so its plan has those too.
   for waiter in queue.filter(waiter => situation.spent.has(waiter.heater.job.name)) {
     // Otherwise spent jobs that take turns with each other could take every plan.
