@@ -5,10 +5,10 @@ set -eu
 # In this zone it's about noon, so no allowance starts afresh during the test.
 export TZ="NOON$(($(date -u +%-H) - 12))"
 
-# job NAME FIELDS
+# job NAME FIELDS [BOARD]
 job() {
   cat << END
-{ "name": "$1", "board": "top", $2, "commands": { "is_running": "test ! -e paused/$1",
+{ "name": "$1", "board": "${3:-top}", $2, "commands": { "is_running": "test ! -e paused/$1",
   "pause": "touch paused/$1", "resume": "rm -f paused/$1" } }
 END
 }
@@ -23,6 +23,10 @@ start() {
   "poll_seconds": 0.1, "timeout_seconds": 2, "settle_seconds": 4.2
 }
 END
+  launch
+}
+
+launch() {
   mkdir -p paused
   : > log
   "$PROGRAM" --state state run shelf.json 2>> log &
@@ -104,6 +108,31 @@ another_job_stands_in_for_a_spent_one() {
   stop
 }
 
+# Only one of backup and video can run under the top's ceiling, and each has a turn at every settle.
+swaps_do_not_keep_a_third_job_paused() {
+  cat > read.sh << 'END'
+heat() { if [ -e paused/$1 ]; then echo 0; else echo $2; fi; }
+echo $(($1 + $(heat backup $2) + $(heat video $2) + $(heat fold $3)))
+END
+  costly='"cost": 5, "allowance_seconds": 0'
+  cat > shelf.json << END
+{
+  "fan": { "set": "true", "quiet_limit": 40 },
+  "boards": [
+    { "name": "top", "read": "sh read.sh 61 5 1", "target": 70, "ceiling": 70, "critical": 90 },
+    { "name": "low", "read": "sh read.sh 57 1 5", "target": 60, "critical": 90 }
+  ],
+  "jobs": [$(job backup "$costly"), $(job video "$costly"), $(job fold '"cost": 1' low)],
+  "poll_seconds": 0.1, "timeout_seconds": 2, "settle_seconds": 4.2, "turn_seconds": 7
+}
+END
+  launch
+  wait_for_line "resumed fold"
+  grep -q "paused video despite" log
+  grep -q "paused backup despite" log
+  stop
+}
+
 cases=
 for name in \
   resumes_once_spent_and_stays_spent_in_the_next_run \
@@ -111,7 +140,8 @@ for name in \
   the_cheapest_spent_job_is_paused_too_for_a_ceiling \
   a_critical_board_has_a_spent_job_paused \
   a_spent_job_waits_for_room_under_the_ceiling \
-  another_job_stands_in_for_a_spent_one
+  another_job_stands_in_for_a_spent_one \
+  swaps_do_not_keep_a_third_job_paused
 do
   mkdir $name
   (cd $name; $name) &
