@@ -262,14 +262,25 @@ pub fn plan(shelf: Config, situation: Situation) -> Plan {
   next = situation.next_turn(shelf, queue)
 
   // The queue is in order, so no job that isn't spent and can resume has waited longer than that.
-  prove every other in queue {
+  prove every other in situation.waiting {
     is_ready = not situation.spent.has(other.heater.job.name)
       and can_resume(other, is_due(shelf, other), readings, situation.candidates(false))
     if is_ready { next is some(turn) and turn.waiter.waited >= other.waited }
   }
 
   // A spent job doesn't wait for the pauses that the shelf needs, so its plan has those too.
-  for waiter in queue.filter(waiter => situation.spent.has(waiter.heater.job.name)) {
+  for at, waiter in queue {
+    invariant every passed in queue[..at] {
+      job = passed.heater.job
+      if situation.spent.has(job.name) and is_safe_to_try(job, readings) {
+        not situation.has_room_for(passed.heater)
+          and (next is not none or passed.waited < 24h or not is_due(shelf, passed))
+      }
+    }
+
+    if not situation.spent.has(waiter.heater.job.name) { continue }
+    prove situation.waiting.has(waiter)
+
     // Otherwise spent jobs that take turns with each other could take every plan.
     is_passing = next is some(turn) and turn.waiter.waited > waiter.waited
     if is_passing and not situation.can_make_room(waiter.heater) { continue }
@@ -286,6 +297,7 @@ pub fn plan(shelf: Config, situation: Situation) -> Plan {
   if not relief.is_empty() { return Plan { pause: relief } }
 
   turn = next else return Plan {}
+  prove situation.waiting.has(turn.waiter)
   Plan { pause: turn.stand_ins, resume: turn.waiter.heater.job }
 }
 
