@@ -297,7 +297,6 @@ pub fn plan(shelf: Config, situation: Situation) -> Plan {
   if not relief.is_empty() { return Plan { pause: relief } }
 
   turn = next else return Plan {}
-  prove situation.waiting.has(turn.waiter)
   Plan { pause: turn.stand_ins, resume: turn.waiter.heater.job }
 }
 
