@@ -1302,3 +1302,24 @@ test "two costly spent jobs that swap at every settle don't keep a third job pau
     expect has_stopped(80s, "fold sync") and stop(process) == 0
   })
 }
+
+test "a job that was measured while idle is paused once its neighbor is critical" with scenarios {
+  is_spent = each(false, true)
+  with_shelf(() => {
+    idle = `{"lessons":[{"paused":["sync"],"resumed":[],"cooling":{"top":0,"low":0}}]}`
+    write_file(state_file("lessons.json"), idle)
+    learned = run_command("learned shelf.json")
+    if is_spent { allow("sync", 0s) }
+    for job in ["fold", "video"] { Shelf.set_running(job, false) }
+    Shelf.set_heat("sync", 24, 20)
+    Shelf.set_base("top", 99)  // That's 79 at the quiet limit, with only sync running.
+    process = start_at("23:00")
+    wait(3m)
+    expect Shelf.job_history().is_empty()
+
+    Shelf.set_base("top", 108)  // That's 82 with the whole fan.
+    expect has_stopped(11s, "fold sync video") and becomes_true(11s, () => Shelf.fan() == 40)
+    expect stop(process) == 0 and run_command("learned shelf.json") == learned
+    expect process.stderr().contains("paused sync despite its allowance") == is_spent
+  })
+}
