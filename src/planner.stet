@@ -178,6 +178,17 @@ pub fn plan(shelf: Config, situation: Situation) -> Plan {
     not job.essential and any heater in situation.running { heater.job == job }
   }
 
+  // Whatever the estimates say, a critical board has a job paused for as long as there's one left.
+  claim {
+    is_critical = any reading in situation.readings {
+      reading.now is some(now) and now >= reading.board.critical * 1000
+    }
+
+    if is_critical and any heater in situation.running { not heater.job.essential } {
+      not result.pause.is_empty()
+    }
+  }
+
   // The pauses give the cooling that's needed.
   claim situation.is_relieved_by(result.pause, false)
   claim situation.is_relieved_by(result.pause, true)
