@@ -25,6 +25,7 @@
 12. An allowance never delays the pauses that a critical board needs to get down to its ceiling.
 13. A kick never gives the fan less than it's due, and never delays a rise.
 14. Spent jobs that take turns with each other never keep another job paused for good.
+15. Nothing that was learned keeps a job running while a board stays critical.
 
 ## Other rules that you may notice
 **The fan**
@@ -64,6 +65,8 @@
   or its time to settle has started again.
 - If pauses can't give all the cooling needed, every job that helps is paused, but a spent one only
   for a ceiling. No job is paused for a board that's unknown.
+- A critical board falls back on the first guesses once no job that's thought to warm it can be
+  paused. A spent one still can, but not one that's being left alone or doesn't answer.
 - When over 20 jobs could help, the search may stop early, with a set that cools enough but may not
   be the cheapest. Spent jobs and the others are counted apart, and even then no spent job is
   paused that the rest of the set makes needless.

@@ -1312,8 +1312,10 @@ test "a job that was measured while idle is paused once its neighbor is critical
     if is_spent { allow("sync", 0s) }
     for job in ["fold", "video"] { Shelf.set_running(job, false) }
     Shelf.set_heat("sync", 24, 20)
-    Shelf.set_base("top", 99)  // That's 79 at the quiet limit, with only sync running.
+    Shelf.set_base("top", 89)
     process = start_at("23:00")
+    wait(1s)
+    Shelf.set_base("top", 99)  // That's 79 at the quiet limit, with only sync running.
     wait(3m)
     expect Shelf.job_history().is_empty()
 

@@ -5,6 +5,7 @@ import ./config { Board, Config, Job }
 import ./cover { Offer }
 import ./fan { Reading }
 import ./temperature { Warmth, degree }
+import ./warmth
 
 // Before its turn, a job resumes only if it leaves this much room under each target. Otherwise a
 // noisy sensor would have it paused again at once.
@@ -187,6 +188,64 @@ pub fn plan(shelf: Config, situation: Situation) -> Plan {
     if is_critical and any heater in situation.running { not heater.job.essential } {
       not result.pause.is_empty()
     }
+  }
+
+  guessed = situation.with_guesses()
+  prove every board, reading in situation.readings {
+    if reading.is_critical() and any heater in situation.running { not heater.job.essential } {
+      most_cooling(guessed.candidates(false), board) + most_cooling(guessed.candidates(true), board)
+        > 0
+    }
+  }
+
+  plan_by_estimates(shelf, guessed)
+}
+
+// The board is critical, and no job that's thought to warm it is left to pause.
+spec fn Situation.is_out_of_jobs(self, board: Int) -> Bool {
+  reading = @readings.get(board) else return false
+  reading.now is some(now) and now >= reading.board.critical * 1000 and every heater in @running {
+    heater.job.essential or (heater.warms.get(board) else 0) == 0
+  }
+}
+
+// A job may have been idle when it was measured. So for a critical board that has run out of jobs
+// to pause, the running ones count as if they had never been measured.
+fn Situation.with_guesses(self) -> Situation {
+  claim identical(result, Situation { ..self, running: result.running })
+  claim result.running.size == @running.size and every at, heater in result.running {
+    heater.job == @running[at].job and every board, reading in @readings {
+      if @is_out_of_jobs(board) {
+        heater.warms.get(board) == if heater.job.board == reading.board.name { 5000 } else { 1000 }
+      } else {
+        heater.warms.get(board) == @running[at].warms.get(board)
+      }
+    }
+  }
+
+  needs_guesses = List.filled_by(@readings.size, at => {
+    @readings[at].is_critical()
+      and @running.all(heater => heater.job.essential or heater.warms[at] == 0)
+  })
+
+  running = @running.map(heater => Heater {
+    job: heater.job,
+    warms: List.filled_by(@readings.size, at => {
+      if needs_guesses[at] {
+        warmth.guess(heater.job, @readings[at].board)
+      } else {
+        heater.warms[at]
+      }
+    }),
+  })
+
+  Situation { ..self, running }
+}
+
+fn plan_by_estimates(shelf: Config, situation: Situation) -> Plan {
+  // It pauses only jobs that are running, and never an essential one.
+  claim every job in result.pause {
+    not job.essential and any heater in situation.running { heater.job == job }
   }
 
   // The pauses give the cooling that's needed.

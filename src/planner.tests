@@ -45,6 +45,17 @@ test "a job is paused for a neighbor that it warms" {
 
 expect planned(none, 50, [heater("a", 1, 9)]) == ""
 
+test "once a critical board has no job left that's thought to warm it, the others are guessed at" {
+  idle: List<Heater> = [heater("dns", 1, 9, low: 9), heater("a", 9, 9), heater("B", 1, 9)]
+  expect planned(50, 79, idle) == "" and planned(50, 80, idle) == "-a -B"
+  expect planned(50, 80, idle + [heater("c", 99, 9, low: 1)]) == "-c"
+  expect planned(50, 80, idle + [heater("C", 99, 9, low: 1)]) == "-C"
+
+  // Five jobs at a degree each are enough for the ceiling, so the spent one goes on.
+  more = ["c", "d", "e", "f"].map(name => heater(name, 9, 9))
+  expect planned(50, 80, idle + more) == "-a -c -d -e -f"
+}
+
 test "jobs resume one at a time, longest wait first, when they fit" {
   waiting: List<Waiter> = [waiter(1, heater("a", 1, 3)), waiter(2, heater("b", 1, 8))]
   (top, expected) = each((55, "+b"), (56, "+a"), (60, "+a"), (61, ""))
@@ -309,6 +320,21 @@ fn Model.gives_way(self, job: ModelJob, waited: Int) -> Bool {
   })
 }
 
+// For a critical board that no running job is thought to warm, the jobs count as never measured.
+fn Model.with_guesses(self) -> Model {
+  var guessed = copy self
+  for at, board in @boards {
+    is_warmed = @jobs.any(job => job.waited is none and job.warms[at] > 0)
+    if board.now is some(now) and now >= model_critical and not is_warmed {
+      for edit job in guessed.jobs {
+        job.warms[at] = if job.home == at { 5 } else { 1 }
+      }
+    }
+  }
+
+  guessed
+}
+
 fn Model.expected_plan(self) -> (Set<Text>, Text?) {
   relief = @pause_more(true, @pause_more(false, [], []), [])
   if not @boards.any(board => board.now is some(now) and now >= model_critical) {
@@ -353,7 +379,7 @@ test "every plan is the one that the model gives" (seed: u32) {
   var rng = random.new(seed)
   for _ in 0..20 {
     model = random_model(edit rng)
-    expect model.actual_plan() == model.expected_plan()
+    expect model.actual_plan() == model.with_guesses().expected_plan()
   }
 }
 

@@ -50,7 +50,7 @@ pub fn History.add(edit self, take lesson: Lesson) {
 }
 
 // What's assumed of a job until it has been seen to stop or start.
-fn guess(job: Job, board: Board) -> Warmth {
+pub fn guess(job: Job, board: Board) -> Warmth {
   if job.board == board.name { 5 * degree } else { least_warmth }
 }
 
