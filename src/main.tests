@@ -1325,3 +1325,32 @@ test "a job that was measured while idle is paused once its neighbor is critical
     expect process.stderr().contains("paused sync despite its allowance") == is_spent
   })
 }
+
+test "two measured jobs go on swapping, and never set off the fan" with scenarios {
+  set_time_limit(120s)
+  (are_spent, heat, base) = each((true, 11, 58), (false, 22, 38))
+  with_shelf(() => {
+    write_file("shelf.json", shelf_json.replace(`"turn_seconds": 360`, `"turn_seconds": 60`))
+    write_file(state_file("lessons.json"), """
+      \{"lessons": [
+        \{"paused": [], "resumed": ["video"], "cooling": \{"top": -{heat}000}},
+        \{"paused": ["fold"], "resumed": [], "cooling": \{"top": {heat}000}}]}
+      """)
+    for job in ["fold", "video"] {
+      Shelf.set_heat(job, heat, 0)
+      if are_spent { allow(job, 0s) }
+    }
+
+    // The fan at its quiet limit, and sync's being stopped, take off 7 degrees.
+    Shelf.set_running("sync", false)
+    Shelf.set_base("top", base + 2 * heat + 7)
+    for _ in 0..2 {
+      process = start_at("01:00")
+      wait(1m)
+      (lines, speeds) = (Shelf.job_history().size, Shelf.fan_history())
+      for _ in 0..2 { wait(10m) }
+      expect Shelf.fan_history() == speeds and Shelf.job_history().size >= lines + 2 * 15
+      expect stop(process) == 0
+    }
+  })
+}
