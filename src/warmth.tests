@@ -1,11 +1,11 @@
 import random
 import ./config { Fan }
 
-// Jobs a, b and c are all on the top board.
+// The jobs are all on the top board.
 const shelf = Config {
   fan: Fan { set: "fan", quiet_limit: 40 },
   boards: ["top", "low"].map(name => Board { name, read: "read", target: 65, critical: 80 }),
-  jobs: ["a", "b", "c"].map(name => Job { name, board: "top", essential: true }),
+  jobs: ["a", "b", "c", "d", "e", "f"].map(name => Job { name, board: "top", essential: true }),
 }
 
 fn History.note(edit self, paused: List<Text>, resumed: List<Text>, top: Int, low: Int = 0) {
@@ -73,5 +73,44 @@ test "the true warmths are found despite noise" (seed: u32) {
     }
   }
 
-  for at, job in shelf.jobs { expect (history.of(job.name)[0] - truth[at]).abs() <= 2 }
+  for at, job in shelf.jobs[..3] { expect (history.of(job.name)[0] - truth[at]).abs() <= 2 }
+}
+
+// Notes what the top board would show, if the jobs at these positions had these warmths.
+fn History.observe(edit self, truth: [Int], paused: [Int], resumed: [Int], noise: Int = 0) {
+  cooling = paused.sum(at => truth[at]) - resumed.sum(at => truth[at]) + noise
+  (stopped, started) =
+    (paused.map(at => Text(shelf.jobs[at].name)), resumed.map(at => Text(shelf.jobs[at].name)))
+  @note(stopped, started, cooling)
+}
+
+test "however jobs were measured, and whichever swap, their warmths stay known" (seed: u32) {
+  var rng = random.new(seed), history = History {}
+  truth = shelf.jobs.map(_ => 10 + rng.below(10))
+
+  // A job is measured alone, along with one that has been, or by a swap with one that has been.
+  for at, _ in truth {
+    way = if at == 0 { 0 } else { rng.below(3) }
+    for _ in 0..4 {
+      match way {
+        0 => history.observe(truth, [at], [])
+        1 => history.observe(truth, [at, rng.below(at)], [])
+        else => history.observe(truth, [at], [rng.below(at)])
+      }
+    }
+  }
+
+  // For a while the same two or three jobs take turns, and then some others do.
+  var order: List<Int> = [0, 1, 2, 3, 4, 5]
+  for _ in 0..8 {
+    rng.shuffle(edit order)
+    group = 2 + rng.below(2)
+    for _ in 0..rng.below(20) {
+      rng.shuffle(edit order[..group])
+      history.observe(truth, order[1..group], order[..1])
+    }
+
+    for at, job in shelf.jobs { expect (history.of(job.name)[0] - truth[at]).abs() <= 1 }
+    expect history.lessons.size <= 8 * truth.size
+  }
 }
