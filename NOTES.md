@@ -26,6 +26,7 @@
 13. A kick never gives the fan less than it's due, and never delays a rise.
 14. Spent jobs that take turns with each other never keep another job paused for good.
 15. Nothing that was learned keeps a job running while a board stays critical.
+16. Swaps alone never take a measured job back to its first guess.
 
 ## Other rules that you may notice
 **The fan**
@@ -123,6 +124,9 @@
   1 °C counts as nothing, but a job always counts for 1 °C on its own board.
 - Estimates come from each job's last 8 changes or more. A change isn't used if the fan's speed or
   another job changed too, except that a resume which makes a board critical is.
+- What those changes leave open is settled by the estimates from before older ones were dropped. A
+  swap shows only how its jobs differ. So if one job's work changes while they only swap, the change
+  is shared between their estimates, until one of them is paused or resumed alone.
 - The estimates are fitted at the start and after each measured change. The fan goes on meanwhile,
   but jobs wait for the fit. A critical board waits only a second, and then gets the old ones.
 - Lost time is counted only while the governor runs, and the report may be about a minute behind.

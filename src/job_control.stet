@@ -11,9 +11,8 @@ import ./pauses { Pauses }
 import ./planner { Heater, Plan, Situation, Waiter }
 import ./sensors
 import ./store { Store, time_to_save_on_exit }
-import ./temperature { Warmth }
 import ./trial { Snapshot, Trial }
-import ./warmth { History, Lesson }
+import ./warmth { Estimates, History, Lesson }
 
 // That's ample on an ordinary shelf. If it isn't, a critical board gets the older estimates.
 const time_to_fit_in_emergency = 1s
@@ -26,7 +25,7 @@ pub type JobControl {
   meter: Meter,
   history: History,
   // These are only guesses until the first fit.
-  estimates: Map<Text, List<Warmth>>,
+  estimates: Estimates,
   is_fit_due: Bool = true,
   // The latest plan, until its result has been seen.
   trial: Trial? = none,
@@ -209,6 +208,7 @@ fn JobControl.replan(edit self, cause: [Reading]) {
 
 fn JobControl.learn(edit self, lesson: Lesson) {
   @history.add(lesson)
+  if not @is_fit_due { @history.drop_old_lessons(@shelf, @estimates) }
   @history.save(@store) catch e { Log.line("can't save what was learned: {e}") }
   @refit()
 }
@@ -275,7 +275,7 @@ fn JobControl.situation(
   }
 }
 
-fn JobControl.heater(self, job: Job) -> Heater { Heater { job, warms: @estimates[job.name] } }
+fn JobControl.heater(self, job: Job) -> Heater { Heater { job, warms: @estimates.of(@shelf, job) } }
 
 fn JobControl.carry_out(edit self, plan: Plan) {
   proved require every job in plan.pause { not job.essential }

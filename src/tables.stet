@@ -42,7 +42,7 @@ pub fn warmths(shelf: Config, history: History) -> Text {
   rows[0].push("lessons")
   for job in shelf.jobs.filter(job => not job.essential) {
     var row: List<Text> = [job.name]
-    for added in estimates[job.name] { row.push(temperature.show(added)) }
+    for added in estimates.of(shelf, job) { row.push(temperature.show(added)) }
     row.push("{history.lessons.count(lesson => lesson.is_about(job.name))}")
     rows.push(row)
   }

@@ -24,8 +24,12 @@ pub type Cooling = Int where -205_000 <= it <= 205_000
 pub data Lesson { paused: List<Text>, resumed: List<Text>, cooling: Map<Text, Cooling> }
   where are_distinct(paused + resumed), "a lesson names a job twice"
 
-// The oldest lesson is first.
-pub data History { lessons: List<Lesson> = [] }
+pub data History {
+  lessons: List<Lesson> = [],  // The oldest is first.
+  // Warmths by job and then by board, which take the place of the guesses. They keep what dropped
+  // lessons showed and the later ones may not, since a swap shows only how its jobs differ.
+  remembered: Map<Text, Map<Text, Warmth>> = Map(),
+}
 
 pub History is Json { is_saved = true }
 
@@ -37,16 +41,45 @@ pub fn History.save(self, state: Store) { state.save(file_name, self) }
 
 pub fn Lesson.is_about(self, job: Text) -> Bool { @paused.has(job) or @resumed.has(job) }
 
-pub fn History.add(edit self, take lesson: Lesson) {
-  @lessons.push(lesson)
-  var kept = List<Lesson>(), newer = Map<Text, Int>()
+// Whether it measures the same thing as the other, on all of that one's boards.
+fn Lesson.repeats(self, other: Lesson) -> Bool {
+  sides = (Set.of(other.paused), Set.of(other.resumed))
+  (paused, resumed) = (Set.of(@paused), Set.of(@resumed))
+  (sides == (paused, resumed) or sides == (resumed, paused))
+    and other.cooling.all((board, _) => @cooling.has(board))
+}
+
+pub fn History.add(edit self, take lesson: Lesson) { @lessons.push(lesson) }
+
+// `known` has to have been fitted to the old lessons.
+pub fn History.drop_old_lessons(edit self, shelf: Config, known: Estimates) {
+  var kept = List<Lesson>(), newer = Map<Text, Int>(), is_any_lost = false
   for each in reverse @lessons {
     jobs = each.paused + each.resumed
-    if jobs.any(job => (newer.get(job) else 0) < lessons_per_job) { kept.push(each) }
+    if jobs.any(job => (newer.get(job) else 0) < lessons_per_job) {
+      kept.push(each)
+    } else if not kept.any(later => later.repeats(each)) {
+      is_any_lost = true
+    }
+
     for job in jobs { newer.increment(job) }
   }
 
   @lessons = kept.reversed()
+
+  // If each fit were built on the last, their small errors would add up over endless swaps.
+  if is_any_lost { @remember(shelf, known) }
+}
+
+fn History.remember(edit self, shelf: Config, known: Estimates) {
+  for job in shelf.jobs {
+    for at, board in shelf.boards {
+      fitted = known.fitted[job.name][at]
+      if fitted != @assumed(job, board) {
+        @remembered.get_or_insert(job.name, Map())[board.name] = fitted
+      }
+    }
+  }
 }
 
 // What's assumed of a job until it has been seen to stop or start.
@@ -54,22 +87,36 @@ pub fn guess(job: Job, board: Board) -> Warmth {
   if job.board == board.name { 5 * degree } else { least_warmth }
 }
 
-// How much each job warms each board, by the job's name and then in the config's order of boards.
-pub fn History.estimates(self, shelf: Config) -> Map<Text, List<Warmth>> {
-  var by_job = Map.of(shelf.jobs, job => (Text(job.name), List<Warmth>()))
-  for board in shelf.boards {
-    fitted = fit(@equations(shelf.jobs, board), shelf.jobs.map(job => F64(guess(job, board))))
-    for at, job in shelf.jobs {
-      learned = Warmth(fitted[at].round().to_int_clamped(0, 205_000))
+// What's assumed of a job wherever the lessons leave it open.
+fn History.assumed(self, job: Job, board: Board) -> Warmth {
+  @remembered.get(job.name)?.get(board.name) else guess(job, board)
+}
 
-      // A job may have been idle when it was measured. It still counts on its own board, or it
-      // would never be paused, and so never be measured again.
-      floor = if job.board == board.name { least_warmth } else { 0 }
-      by_job[job.name].push(if learned < least_warmth { floor } else { learned })
+// What the fit found, by the job's name and then in the config's order of boards.
+pub type Estimates { fitted: Map<Text, List<Warmth>> }
+
+pub fn History.estimates(self, shelf: Config) -> Estimates {
+  var fitted = Map.of(shelf.jobs, job => (Text(job.name), List<Warmth>()))
+  for board in shelf.boards {
+    warmths = fit(@equations(shelf.jobs, board), shelf.jobs.map(job => F64(@assumed(job, board))))
+    for at, job in shelf.jobs {
+      fitted[job.name].push(Warmth(warmths[at].round().to_int_clamped(0, 205_000)))
     }
   }
 
-  by_job
+  Estimates { fitted }
+}
+
+// How much a job counts for on each board, in the config's order.
+pub fn Estimates.of(self, shelf: Config, job: Job) -> List<Warmth> {
+  List.filled_by(shelf.boards.size, at => {
+    learned = @fitted[job.name][at]
+
+    // A job may have been idle when it was measured. It still counts on its own board, so that it's
+    // paused for that board and measured again.
+    floor = if job.board == shelf.boards[at].name { least_warmth } else { 0 }
+    if learned < least_warmth { floor } else { learned }
+  })
 }
 
 // A lesson for one board: the warmths of the jobs, each times its sign, add up to the cooling.

@@ -13,12 +13,15 @@ fn History.note(edit self, paused: List<Text>, resumed: List<Text>, top: Int, lo
     (Text(name), Cooling(degrees * degree))
   }))
 
+  known = @estimates(shelf)
   @add(Lesson { paused, resumed, cooling })
+  @drop_old_lessons(shelf, known)
 }
 
 // In whole degrees, for the top and low boards.
-fn History.of(self, job: Str) -> List<Int> {
-  @estimates(shelf)[job].map(warmth => (warmth + 500) / degree)
+fn History.of(self, name: Str) -> List<Int> {
+  job = shelf.jobs.first_where(each => each.name == name) else panic("it's on the shelf")
+  @estimates(shelf).of(shelf, job).map(warmth => (warmth + 500) / degree)
 }
 
 expect History {}.of("a") == [5, 1]
@@ -113,4 +116,45 @@ test "however jobs were measured, and whichever swap, their warmths stay known" 
     for at, job in shelf.jobs { expect (history.of(job.name)[0] - truth[at]).abs() <= 1 }
     expect history.lessons.size <= 8 * truth.size
   }
+}
+
+fn History.swap_often(edit self, swaps: Int, a: Int, b: Int, noise: fn() -> Int) {
+  for at in 0..swaps { @observe([a, b], [at % 2], [1 - at % 2], noise()) }
+}
+
+test "noisy swaps don't wear a measurement away, or add to what's saved" {
+  var rng = random.new(1), history = History {}
+  history.note(["a"], [], 11)
+  history.note([], ["b"], -11)
+  history.swap_often(8, 11, 11, () => 0)
+  before = copy history
+  history.swap_often(1000, 11, 11, () => rng.below(3) - 1)
+  history.swap_often(8, 11, 11, () => 0)
+  expect history == before and history.of("a") == [11, 0] and history.of("b") == [11, 0]
+}
+
+test "after many swaps, the estimates still follow a job whose work changes" {
+  var history = History {}
+  history.note(["a"], [], 11)
+  history.note([], ["b"], -11)
+  history.swap_often(20, 11, 11, () => 0)
+
+  // Swaps can't show which of the two has changed, until one of them is measured alone.
+  history.swap_often(8, 3, 11, () => 0)
+  expect history.of("a")[0] == 7 and history.of("b")[0] == 15
+  history.note(["a"], [], 3)
+  history.swap_often(20, 3, 11, () => 0)
+  expect history.of("a")[0] == 3 and history.of("b")[0] == 11
+}
+
+test "what was measured of a board is kept while later lessons miss that board" {
+  var history = History {}
+  history.note(["a"], [], 9, low: 6)
+  for _ in 0..20 {
+    known = history.estimates(shelf)
+    history.add(Lesson { paused: ["a"], resumed: [], cooling: Map.of_pairs([("top", 4000)]) })
+    history.drop_old_lessons(shelf, known)
+  }
+
+  expect history.of("a") == [4, 6] and history.remembered.keys() == ["a"]
 }
