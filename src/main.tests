@@ -1354,3 +1354,29 @@ test "two measured jobs go on swapping, and never set off the fan" with scenario
     }
   })
 }
+
+// The fault keeps anything from being learned, so each spent job seems to fit beside the other.
+test "two spent jobs that need no stand-ins don't keep a third from its turn" with scenarios {
+  (line, failing_for) = each(("read far", 45s), ("fan", 15s))
+  with_shelf(() => {
+    far = `{ "name": "far", "read": "read far", "target": 65, "critical": 80 },`
+    text = shelf_json.replace(`"boards": [`, "\"boards\": [{far}")
+    write_file("shelf.json", text.replace(`"quiet_limit": 40`, `"quiet_limit": 99`))
+    for job in ["fold", "video"] { allow(job, 0s) }
+    configure("top", "ceiling", 65)
+    Shelf.set_heat("sync", 0, 6)
+    Shelf.set_base("far", 50)
+    Shelf.set_base("top", 77)  // That's about 67 with the fan, and 59 with one of them paused.
+    process = start_at("23:00")
+    for _ in 0..8 {
+      Shelf.break_line(line, :refused)
+      wait(failing_for)
+      Shelf.mend_line(line)
+      wait(1m - failing_for)
+    }
+
+    // Its turn comes after three minutes, and a spent job may have to be paused first.
+    expect Shelf.job_history()[..3] == ["pause sync", "pause fold", "resume fold"]
+    expect Shelf.job_history().has("resume sync") and stop(process) == 0
+  })
+}
