@@ -173,6 +173,22 @@ spec fn can_resume(waiter: Waiter, has_turn: Bool, readings: [Reading], others: 
   is_safe_to_try(heater.job, readings) and (fits or (has_turn and may_take_turn))
 }
 
+// The job's turn has come, and the rules for its kind let it resume.
+spec fn Situation.is_owed_turn(self, shelf: Config, waiter: Waiter) -> Bool {
+  Heater { job, warms } = waiter.heater
+  keeps_ceilings = every board, _ in @readings {
+    (warms.get(board) else 0) == 0
+      or @need(true, warms, board) <= most_cooling(@candidates(true), board)
+  }
+
+  is_due(shelf, waiter)
+    and if @spent.has(job.name) {
+      is_safe_to_try(job, @readings) and (keeps_ceilings or waiter.waited >= 24h)
+    } else {
+      can_resume(waiter, true, @readings, @candidates(false))
+    }
+}
+
 pub fn plan(shelf: Config, situation: Situation) -> Plan {
   // It pauses only jobs that are running, and never an essential one.
   claim every job in result.pause {
@@ -306,6 +322,13 @@ fn plan_by_estimates(shelf: Config, situation: Situation) -> Plan {
           and (waiter.waited >= other.waited
             or (situation.spent.has(job.name) and situation.has_room_for(waiter.heater)))
       }
+    }
+  }
+
+  // Once a job's turn has come and it can resume, no job at all that has waited less goes first.
+  claim every other in situation.waiting {
+    if situation.is_owed_turn(shelf, other) and result.resume is some(job) {
+      any waiter in situation.waiting { waiter.heater.job == job and waiter.waited >= other.waited }
     }
   }
 

@@ -383,8 +383,9 @@ test "every plan is the one that the model gives" (seed: u32) {
   }
 }
 
-// Carries out the planner's next plan on a shelf that matches the estimates, and lets it settle.
-fn Model.advance(edit self, settle_seconds: Int) {
+// Carries out the planner's next plan, and lets the shelf settle. `truth` has what each job really
+// adds to each board.
+fn Model.advance(edit self, truth: Map<Text, List<Int>>, settle_seconds: Int) {
   (paused, resumed) = @actual_plan()
   for edit job in @jobs {
     change = if paused.has(job.name) { -1 } else if resumed == job.name { 1 } else { 0 }
@@ -394,7 +395,7 @@ fn Model.advance(edit self, settle_seconds: Int) {
 
     job.waited = job.waited.map(seconds => seconds + settle_seconds)
     for at, edit board in @boards {
-      board.now = board.now.map(now => now + change * job.warms[at])
+      board.now = board.now.map(now => now + change * truth[job.name][at])
     }
   }
 }
@@ -405,15 +406,19 @@ test "however the jobs take turns, none stays paused for good" (seed: u32) {
   var rng = random.new(seed)
   var model = random_model(edit rng)
   settle_seconds = 3600 * [1, 6, 24][rng.below(3)]
+  are_estimates_right = each(true, false)
+  truth = Map.of(model.jobs, job => {
+    (copy job.name, job.warms.map(added => if are_estimates_right { added } else { rng.below(12) }))
+  })
 
   // No board is unknown, or critical with every job paused, since that does keep a job waiting.
   for at, edit board in model.boards {
     running = model.jobs.filter(job => job.waited is none)
-    board.now = 55 + rng.below(25) + running.sum(job => job.warms[at])
+    board.now = 55 + rng.below(25) + running.sum(job => truth[job.name][at])
   }
 
   for _ in 0..100 {
-    model.advance(settle_seconds)
+    model.advance(truth, settle_seconds)
     longest = 86_400 + settle_seconds * 3 * model.jobs.size
     for job in model.jobs { expect (job.waited else 0) <= longest }
   }
