@@ -24,7 +24,7 @@
     if the jobs that aren't spent can't do that.
 12. An allowance never delays the pauses that a critical board needs to get down to its ceiling.
 13. A kick never gives the fan less than it's due, and never delays a rise.
-14. Spent jobs that take turns with each other never keep another job paused for good.
+14. Spent jobs never keep another job paused for good when it could resume.
 15. Nothing that was learned keeps a job running while a board stays critical.
 16. Swaps alone never take a measured job back to its first guess.
 
@@ -80,8 +80,9 @@
 **Resuming**
 - Jobs resume one at a time, on a settled shelf, spent ones first and then longest wait first. But
   a spent job that needs spent stand-ins, or a turn over a ceiling, doesn't go ahead of a job that
-  has waited longer and can resume, even if that one has to wait for the shelf's pauses first. Jobs
-  that were paused together have waited equally long.
+  has waited longer and can resume, even if that one has to wait for the shelf's pauses first. Once
+  that job's turn has come, no spent job does, and that holds for a spent job's turn too. Jobs that
+  were paused together have waited equally long.
 - A job that isn't spent resumes when that should leave 2 °C under the target of each board that it
   warms.
 - A job's turn comes after `turn_seconds`, or sooner in proportion to its cost. If it isn't spent,

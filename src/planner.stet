@@ -173,20 +173,23 @@ spec fn can_resume(waiter: Waiter, has_turn: Bool, readings: [Reading], others: 
   is_safe_to_try(heater.job, readings) and (fits or (has_turn and may_take_turn))
 }
 
-// The job's turn has come, and the rules for its kind let it resume.
-spec fn Situation.is_owed_turn(self, shelf: Config, waiter: Waiter) -> Bool {
+// The same for a spent job.
+spec fn Situation.can_resume_spent(self, waiter: Waiter, has_turn: Bool) -> Bool {
   Heater { job, warms } = waiter.heater
-  keeps_ceilings = every board, _ in @readings {
+  has_stand_ins = every board, _ in @readings {
     (warms.get(board) else 0) == 0
       or @need(true, warms, board) <= most_cooling(@candidates(true), board)
   }
 
-  is_due(shelf, waiter)
-    and if @spent.has(job.name) {
-      is_safe_to_try(job, @readings) and (keeps_ceilings or waiter.waited >= 24h)
-    } else {
-      can_resume(waiter, true, @readings, @candidates(false))
-    }
+  may_take_turn = has_stand_ins or waiter.waited >= 24h
+  is_safe_to_try(job, @readings) and (@has_room_for(waiter.heater) or (has_turn and may_take_turn))
+}
+
+// The job's turn has come, and it can resume.
+spec fn Situation.is_owed_turn(self, shelf: Config, waiter: Waiter) -> Bool {
+  if not is_due(shelf, waiter) { return false }
+  if @spent.has(waiter.heater.job.name) { return @can_resume_spent(waiter, true) }
+  can_resume(waiter, true, @readings, @candidates(false))
 }
 
 pub fn plan(shelf: Config, situation: Situation) -> Plan {
@@ -303,11 +306,15 @@ fn plan_by_estimates(shelf: Config, situation: Situation) -> Plan {
     }
   }
 
-  // If the other jobs can make room for a spent one, then a spent one resumes.
+  // If the other jobs can make room for a spent one, then a spent one resumes, unless a job that
+  // has waited longer is owed its turn.
   claim every waiter in situation.waiting {
     is_ready = situation.spent.has(waiter.heater.job.name) and situation.has_room_for(waiter.heater)
     if is_ready and is_safe_to_try(waiter.heater.job, situation.readings) {
-      result.resume is some(job) and situation.spent.has(job.name)
+      (result.resume is some(job) and situation.spent.has(job.name))
+        or any other in situation.waiting {
+          other.waited > waiter.waited and situation.is_owed_turn(shelf, other)
+        }
     }
   }
 
@@ -361,13 +368,28 @@ fn plan_by_estimates(shelf: Config, situation: Situation) -> Plan {
     if is_ready { next is some(turn) and turn.waiter.waited >= other.waited }
   }
 
+  owed_wait = situation.longest_owed_wait(shelf, queue)
+  prove every other in situation.waiting {
+    if situation.is_owed_turn(shelf, other) {
+      owed_wait is some(longest) and longest >= other.waited
+    }
+  }
+
+  prove if owed_wait is some(longest) {
+    any other in situation.waiting {
+      other.waited == longest and situation.is_owed_turn(shelf, other)
+    }
+  }
+
   // A spent job doesn't wait for the pauses that the shelf needs, so its plan has those too.
   for at, waiter in queue {
     invariant every passed in queue[..at] {
       job = passed.heater.job
       if situation.spent.has(job.name) and is_safe_to_try(job, readings) {
-        not situation.has_room_for(passed.heater)
-          and (next is not none or passed.waited < 24h or not is_due(shelf, passed))
+        (not situation.has_room_for(passed.heater)
+            or (owed_wait is some(longest) and longest > passed.waited))
+          and (not situation.is_owed_turn(shelf, passed)
+            or (next is some(turn) and turn.waiter.waited > passed.waited))
       }
     }
 
@@ -375,6 +397,7 @@ fn plan_by_estimates(shelf: Config, situation: Situation) -> Plan {
     prove situation.waiting.has(waiter)
 
     // Otherwise spent jobs that take turns with each other could take every plan.
+    if owed_wait is some(longest) and longest > waiter.waited { continue }
     is_passing = next is some(turn) and turn.waiter.waited > waiter.waited
     if is_passing and not situation.can_make_room(waiter.heater) { continue }
     if situation.room_for_spent(waiter, is_due(shelf, waiter)) is some(jobs) {
@@ -391,6 +414,34 @@ fn plan_by_estimates(shelf: Config, situation: Situation) -> Plan {
 
   turn = next else return Plan {}
   Plan { pause: turn.stand_ins, resume: turn.waiter.heater.job }
+}
+
+// The wait of the first job in the queue whose turn has come and that can resume.
+fn Situation.longest_owed_wait(self, shelf: Config, queue: [Waiter]) -> Duration? {
+  proved require queue.is_empty() or every reading in @readings { not reading.is_critical() }
+  claim if result is some(wait) {
+    any waiter in queue { waiter.waited == wait and @is_owed_turn(shelf, waiter) }
+  }
+
+  claim every at, waiter in queue {
+    if @is_owed_turn(shelf, waiter) {
+      any earlier in 0..=at { result == queue[earlier].waited }
+    }
+  }
+
+  unspent = @on_offer(false)
+  for waiter in queue {
+    if not is_due(shelf, waiter) { continue }
+    room = if @spent.has(waiter.heater.job.name) {
+      @room_for_spent(waiter, true)
+    } else {
+      room_for(waiter, true, @readings, unspent)
+    }
+
+    if room is not none { return waiter.waited }
+  }
+
+  none
 }
 
 // The first job in the queue that isn't spent and can resume.
@@ -551,7 +602,9 @@ fn room_for(
     makes_room(candidates, jobs, waiter.heater, readings)
   }
 
-  claim if can_resume(waiter, has_turn, readings, candidates) { result is not none }
+  claim if every reading in readings { not reading.is_critical() } {
+    (result is not none) == can_resume(waiter, has_turn, readings, candidates)
+  }
 
   Heater { job, warms } = waiter.heater
   if is_board_unknown(job, readings) { return none }
@@ -603,8 +656,8 @@ fn Situation.room_for_spent(self, waiter: Waiter, has_turn: Bool) -> List<Job>? 
 
   claim if result is some(jobs) { @has_cause_to_pause(jobs, waiter.heater.warms) }
   claim if result is some(jobs) { waiter.waited >= 24h or @keeps_ceilings(jobs, waiter.heater) }
-  claim if is_safe_to_try(waiter.heater.job, @readings) {
-    if @has_room_for(waiter.heater) or (has_turn and waiter.waited >= 24h) { result is not none }
+  claim if every reading in @readings { not reading.is_critical() } {
+    (result is not none) == @can_resume_spent(waiter, has_turn)
   }
 
   Heater { job, warms } = waiter.heater

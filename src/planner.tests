@@ -169,10 +169,30 @@ test "a swap of spent jobs doesn't go ahead of a job that has waited longer and 
   expect planned(70, 50, [heater("C", 1, 8)], waiting) == expected
 }
 
-test "a spent job that needs no spent stand-ins still goes first" {
-  waiting: List<Waiter> = [waiter(15, heater("A", 1, 8)), waiter(16, heater("b", 1, 0, low: 1))]
-  expect planned(70, 50, [heater("C", 1, 8), heater("d", 9, 3)], waiting) == "-d +A"
-  expect planned(70, 50, [heater("C", 1, 8)], waiting + [waiter(1, heater("E", 1, 2))]) == "+E"
+test "a spent job that needs no spent stand-ins goes first, until the other's turn has come" {
+  (minutes, with_stand_in, alone) = each((14, "-d +A", "+A"), (15, "-d", "+b"))
+  waiting: List<Waiter> = [
+    waiter(13, heater("A", 1, 8)),
+    waiter(minutes, heater("b", 1, 0, low: 1)),
+  ]
+  expect planned(70, 50, [heater("C", 1, 8), heater("d", 9, 3)], waiting) == with_stand_in
+  expect planned(67, 50, [heater("C", 1, 8)], waiting) == alone
+}
+
+test "a job's turn holds up no spent job if it can't resume, or has waited no longer" {
+  (minutes, warmth, expected) = each((15, 1, "+b"), (15, 30, "+A"), (16, 1, "+A"))
+  other = waiter(16, heater("b", 1, 0, low: warmth))
+  expect planned(50, 50, [], [waiter(minutes, heater("A", 1, 8)), other]) == expected
+}
+
+test "a spent job doesn't pass one whose turn has come, even if a third goes before both" {
+  spent: List<Waiter> = [waiter(1, heater("E", 1, 2)), waiter(5, heater("A", 3, 8))]
+  running: List<Heater> = [heater("C", 1, 8)]
+  early = waiter(6, heater("b", 1, 0, low: 1))
+  expect planned(70, 50, running, spent) == "-C +A"
+  expect planned(70, 50, running, spent + [early]) == "+b"
+  expect planned(70, 50, running, [spent[0], early, waiter(5, heater("d", 3, 0, low: 1))]) == "+b"
+  expect planned(70, 50, running, [spent[0], early]) == "+E"
 }
 
 test "a job that has waited longer keeps its place while the shelf needs a pause" {
@@ -286,9 +306,13 @@ fn Model.stays_under(self, job: ModelJob, most: fn(ModelBoard) -> Int) -> Bool {
   true
 }
 
+fn Model.has_turn(self, job: ModelJob, waited: Int) -> Bool {
+  @jobs.any(other => waited * job.cost >= 900 * other.cost)
+}
+
 fn Model.pauses_to_resume(self, job: ModelJob, waited: Int) -> List<ModelJob>? {
   if @boards[job.home].now is none { return none }
-  has_turn = @jobs.any(other => waited * job.cost >= 900 * other.cost)
+  has_turn = @has_turn(job, waited)
   has_waited_a_day = waited >= 86_400
   stand_ins = @pause_more(false, [], [job])
   if job.is_spent {
@@ -309,13 +333,14 @@ fn Model.pauses_to_resume(self, job: ModelJob, waited: Int) -> List<ModelJob>? {
   if may_run_warm { List<ModelJob>() } else { none }
 }
 
-// A spent job that the others can't make room for lets any job go first that has waited longer and
-// can resume.
+// A spent job lets any job go first that has waited longer and can resume. If the others can make
+// room for it, then it does so only once that job's turn has come.
 fn Model.gives_way(self, job: ModelJob, waited: Int) -> Bool {
-  if not job.is_spent or @holds_limits(true, @pause_more(false, [], [job]), job) { return false }
-  @jobs.any(other => {
+  has_room = @holds_limits(true, @pause_more(false, [], [job]), job)
+  job.is_spent and @jobs.any(other => {
     other.waited is some(longer)
       and longer > waited
+      and (not has_room or @has_turn(other, longer))
       and @pauses_to_resume(other, longer) is not none
   })
 }
