@@ -1380,3 +1380,20 @@ test "two spent jobs that need no stand-ins don't keep a third from its turn" wi
     expect Shelf.job_history().has("resume sync") and stop(process) == 0
   })
 }
+
+test "while the state can't be saved, a job on a cold board still resumes" with scenarios {
+  is_spent = each(false, true)
+  with_shelf(() => {
+    if is_spent { allow("fold", 100s) }
+    process = start_on_a_hot_night()
+    expect has_stopped(80s, "fold")
+    wait(75s)  // By now fold is known not to warm the low board.
+    set_disk_fault(:full)
+    Shelf.set_base("top", 42)
+    Shelf.set_base("low", 71)
+    expect has_stopped(80s, "") and process.stderr().contains("can't record a pause")
+    expect Shelf.job_history() == ["pause fold", "resume fold"]
+    set_disk_fault(:ok)
+    expect has_stopped(80s, "sync") and stop(process) == 0
+  })
+}
