@@ -1397,3 +1397,52 @@ test "while the state can't be saved, a job on a cold board still resumes" with 
     expect has_stopped(80s, "sync") and stop(process) == 0
   })
 }
+
+// Every job adds 6 degrees to its own board, and is known to add nothing to the other.
+test "whatever pauses the shelf wants, a failing save holds up just the jobs that need room"
+    with scenarios {
+  set_time_limit(120s)
+  seed = each(0..16)
+  with_shelf(() => {
+    var rng = random.new(seed), spent = Set<Text>(), lessons = List<Text>()
+    homes = Map<Text, Text>.of_pairs([("fold", "top"), ("video", "top"), ("sync", "low")])
+    bystander = homes.keys()[rng.below(3)]
+    for job, home in homes {
+      (top, low) = if home == "top" { (6, 0) } else { (0, 6) }
+      Shelf.set_heat(job, top, low)
+      cooling = "\{\"top\": {top * 1000}, \"low\": {low * 1000}}"
+      lessons.push("\{\"paused\": [\"{job}\"], \"resumed\": [], \"cooling\": {cooling}}")
+      if rng.below(3) == 0 {
+        spent.add(job)
+        allow(job, 0s)
+      }
+    }
+
+    // The other two are paused, and then the disk fails, the shelf cools and the bystander starts.
+    write_file(state_file("lessons.json"), "\{\"lessons\": [{lessons.join(", ")}]}")
+    Shelf.set_running(bystander, false)
+    Shelf.set_base("low", 120)
+    process = start_overheated("23:00")
+    expect has_stopped(1s, "fold sync video")
+    set_disk_fault(if rng.below(2) == 0 { :full } else { :error }, checks_next_run: false)
+    bases = Map.of(["top", "low"], board => (Text(board), 64 + 2 * rng.below(10)))
+    for board, base in bases { Shelf.set_base(board, base) }
+    Shelf.set_running(bystander, true)
+    for _ in 0..2 { wait(5m) }
+
+    expect Shelf.job_history().count(line => line.starts_with("pause")) == 2
+    stopped = Shelf.stopped().words().map(job => Text(job))
+    for job, home in homes {
+      now = bases[home] - 4 - 6 * stopped.count(other => homes[other] == home)
+      most = if spent.has(job) { 75 } else { 65 }
+      if stopped.has(job) { expect now + 6 > most }
+
+      // A job that the bystander could have stood in for hasn't taken its board over the limit.
+      has_stand_in = job != bystander and homes[bystander] == home and not spent.has(bystander)
+      if has_stand_in and not stopped.has(job) { expect now <= most }
+    }
+
+    set_disk_fault(:ok)
+    expect stop(process) == 0 and Shelf.stopped() == ""
+  })
+}
