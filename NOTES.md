@@ -27,6 +27,7 @@
 14. Spent jobs never keep another job paused for good when it could resume.
 15. Nothing that was learned keeps a job running while a board stays critical.
 16. Swaps alone never take a measured job back to its first guess.
+17. A failing save never keeps a job paused for good when it could resume.
 
 ## Other rules that you may notice
 **The fan**
@@ -96,6 +97,9 @@
   of `settle_seconds`.
 - A resume that fails is tried again at each poll, even while a board is critical, and three times
   on exit. The job isn't paused again until one has worked.
+- If a plan's pauses can't be recorded, the first job that needs none resumes instead. A spent one
+  needs only room under its ceilings. One that isn't spent, and would have had stand-ins, waits for
+  them. After a day's wait either resumes anyway, though it can't be paused until a save works.
 - A disk that stalls holds up turns and resumes, as well as pauses. On exit a save gets 10 seconds,
   so it only delays the tries.
 - Another Ctrl-C, SIGTERM or SIGHUP doesn't cut those tries short, in `run` or in `resume`. Ctrl-\

@@ -154,7 +154,7 @@ fn JobControl.replan(edit self, cause: [Reading]) {
       and of == old @shelf
       and after commands.running_jobs returned _ { sensors.readings called }
       and after JobControl.learn returned _ { sensors.readings called }
-      and any planner.plan(_, situation) returned chosen {
+      and any planner.plan(_, situation, _) returned chosen {
         chosen == plan and situation.readings == latest
       }
   }
@@ -187,22 +187,34 @@ fn JobControl.replan(edit self, cause: [Reading]) {
 
   if @trial.take()?.lesson(snapshot, @shelf.settle) is some(lesson) { @learn(lesson) }
   @doubt_pauses(running)
-  @count_lost_time()  // A paused job may have become spent since the last count.
 
-  readings = sensors.readings(@shelf)
-  situation = @situation(readings, running, has_critical(cause))
+  // If the pauses can't be recorded, a job that doesn't need them may still resume.
+  for can_pause in [true, false] {
+    invariant keeps_track(old self, self)
 
-  // The search can be long, and mustn't hold up the fan.
-  shelf = @shelf
-  plan = cores.compute(() => planner.plan(shelf, situation)) else return
-  prove every job in plan.pause { not job.essential and running.has(job) }
-  started = Clock.monotonic()
-  was_settled = @is_settled()
-  is_urgent = has_critical(cause) and plan.resume is none
-  if not was_settled and not is_urgent { return }
-  @carry_out(plan)
-  if was_settled and @last_change >= started {
-    @trial = Trial { before: Snapshot { ..snapshot, readings }, plan, started }
+    @count_lost_time()  // A paused job may have become spent since the last count.
+    readings = sensors.readings(@shelf)
+    situation = @situation(readings, running, has_critical(cause))
+
+    // The search can be long, and mustn't hold up the fan.
+    shelf = @shelf
+    plan = cores.compute(() => planner.plan(shelf, situation, can_pause)) else return
+    prove every job in plan.pause { not job.essential and running.has(job) }
+    started = Clock.monotonic()
+    was_settled = @is_settled()
+    is_urgent = has_critical(cause) and plan.resume is none
+    if not was_settled and not is_urgent { return }
+    @carry_out(plan) catch e {
+      if tasks.is_canceled() { return }
+      Log.line("can't record a pause, so no job is paused: {e}")
+      continue
+    }
+
+    if was_settled and @last_change >= started {
+      @trial = Trial { before: Snapshot { ..snapshot, readings }, plan, started }
+    }
+
+    return
   }
 }
 
@@ -277,6 +289,7 @@ fn JobControl.situation(
 
 fn JobControl.heater(self, job: Job) -> Heater { Heater { job, warms: @estimates.of(@shelf, job) } }
 
+// If the pauses can't be recorded, it fails and changes no job.
 fn JobControl.carry_out(edit self, plan: Plan) {
   proved require every job in plan.pause { not job.essential }
 
@@ -307,11 +320,7 @@ fn JobControl.carry_out(edit self, plan: Plan) {
     // While the plan was being made, the fan may have slowed down or been allowed to give more.
     if not fan_control.is_asked_for_all(@shelf, @local) { return }
     FanState.hold_at_limit(true)
-    refused = @pauses.pause(plan.pause, @meter.spent(), @shelf.timeout) catch e {
-      if not tasks.is_canceled() { Log.line("can't record a pause, so no job is paused: {e}") }
-      return
-    }
-
+    refused = @pauses.pause(plan.pause, @meter.spent(), @shelf.timeout)
     for name in refused { @refusals[name] = Clock.monotonic() }
     paused = plan.pause.count(job => @pauses.holds.get(job.name) is some(:kept(_)))
     if paused > 0 { @note_change() }

@@ -185,14 +185,30 @@ spec fn Situation.can_resume_spent(self, waiter: Waiter, has_turn: Bool) -> Bool
   is_safe_to_try(job, @readings) and (@has_room_for(waiter.heater) or (has_turn and may_take_turn))
 }
 
-// The job's turn has come, and it can resume.
-spec fn Situation.is_owed_turn(self, shelf: Config, waiter: Waiter) -> Bool {
-  if not is_due(shelf, waiter) { return false }
-  if @spent.has(waiter.heater.job.name) { return @can_resume_spent(waiter, true) }
-  can_resume(waiter, true, @readings, @candidates(false))
+spec fn Situation.is_ready(self, shelf: Config, waiter: Waiter) -> Bool {
+  has_turn = is_due(shelf, waiter)
+  if @spent.has(waiter.heater.job.name) { return @can_resume_spent(waiter, has_turn) }
+  can_resume(waiter, has_turn, @readings, @candidates(false))
 }
 
-pub fn plan(shelf: Config, situation: Situation) -> Plan {
+spec fn Situation.is_owed_turn(self, shelf: Config, waiter: Waiter) -> Bool {
+  is_due(shelf, waiter) and @is_ready(shelf, waiter)
+}
+
+// The job can resume with every other left as it is.
+spec fn Situation.needs_no_pause(self, shelf: Config, waiter: Waiter) -> Bool {
+  (heater, has_turn) = (waiter.heater, is_due(shelf, waiter))
+  margin = if has_turn { 0 } else { 2 }
+  fits = if @spent.has(heater.job.name) {
+    @keeps_ceilings([], heater)
+  } else {
+    stays_under(heater, @readings, (_, board) => (board.target - margin) * 1000)
+  }
+
+  is_safe_to_try(heater.job, @readings) and (fits or (has_turn and waiter.waited >= 24h))
+}
+
+pub fn plan(shelf: Config, situation: Situation, can_pause: Bool = true) -> Plan {
   // It pauses only jobs that are running, and never an essential one.
   claim every job in result.pause {
     not job.essential and any heater in situation.running { heater.job == job }
@@ -204,10 +220,18 @@ pub fn plan(shelf: Config, situation: Situation) -> Plan {
       reading.now is some(now) and now >= reading.board.critical * 1000
     }
 
-    if is_critical and any heater in situation.running { not heater.job.essential } {
+    if can_pause and is_critical and any heater in situation.running { not heater.job.essential } {
       not result.pause.is_empty()
     }
   }
+
+  // With no pauses to be had, it still resumes a job if there's one that needs none.
+  claim can_pause or result.pause.is_empty()
+  claim every waiter in situation.waiting {
+    if not can_pause and situation.needs_no_pause(shelf, waiter) { result.resume is not none }
+  }
+
+  if not can_pause { return plan_without_pauses(shelf, situation) }
 
   guessed = situation.with_guesses()
   prove every board, reading in situation.readings {
@@ -259,6 +283,34 @@ fn Situation.with_guesses(self) -> Situation {
   })
 
   Situation { ..self, running }
+}
+
+fn plan_without_pauses(shelf: Config, situation: Situation) -> Plan {
+  claim result.pause.is_empty()
+  claim every waiter in situation.waiting {
+    if situation.needs_no_pause(shelf, waiter) { result.resume is not none }
+  }
+
+  waiting = situation.waiting.filter(waiter => not situation.awaits_stand_ins(shelf, waiter))
+  alone = Situation { ..situation, running: [], waiting }
+  prove every waiter in situation.waiting {
+    if situation.needs_no_pause(shelf, waiter) {
+      alone.waiting.has(waiter) and alone.is_ready(shelf, waiter)
+    }
+  }
+
+  plan_by_estimates(shelf, alone)
+}
+
+// A job that would have stand-ins doesn't run over the target in place of that, since no pause
+// could end its turn. A spent one needs only room under its ceilings.
+fn Situation.awaits_stand_ins(self, shelf: Config, waiter: Waiter) -> Bool {
+  claim not (result and @needs_no_pause(shelf, waiter))
+
+  Heater { job, warms } = waiter.heater
+  if @spent.has(job.name) or is_overdue(waiter, is_due(shelf, waiter)) { return false }
+  needs = @target_needs(warms)
+  not are_within_reach(needs, warms, []) and are_within_reach(needs, warms, @on_offer(false))
 }
 
 fn plan_by_estimates(shelf: Config, situation: Situation) -> Plan {
@@ -343,6 +395,13 @@ fn plan_by_estimates(shelf: Config, situation: Situation) -> Plan {
   claim if result.resume is not none {
     every reading in situation.readings {
       if reading.now is some(now) { now < reading.board.critical * 1000 }
+    }
+  }
+
+  // If any job can resume, the plan resumes one, or else has pauses to make first.
+  claim every waiter in situation.waiting {
+    if situation.is_ready(shelf, waiter) {
+      result.resume is not none or not result.pause.is_empty()
     }
   }
 

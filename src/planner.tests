@@ -15,7 +15,13 @@ fn waiter(minutes: Int, paused: Heater) -> Waiter {
 }
 
 // Shows the plan as "-paused +resumed". The jobs whose names are in capitals are spent.
-fn planned(top: Int?, low: Int?, running: List<Heater>, waiting: List<Waiter> = []) -> Text {
+fn planned(
+  top: Int?,
+  low: Int?,
+  running: List<Heater>,
+  waiting: List<Waiter> = [],
+  can_pause: Bool = true,
+) -> Text {
   readings = [("top", top), ("low", low)].map(((name, degrees)) => {
     Reading { board: board(name), now: degrees.map(whole => whole * degree) }
   })
@@ -27,7 +33,7 @@ fn planned(top: Int?, low: Int?, running: List<Heater>, waiting: List<Waiter> = 
   }
 
   spent = Set.of(shelf.jobs.map(job => Text(job.name)).filter(name => name == name.upper_ascii()))
-  chosen = plan(shelf, Situation { readings, running, waiting, spent })
+  chosen = plan(shelf, Situation { readings, running, waiting, spent }, can_pause)
   var steps = chosen.pause.map(job => "-{job.name}")
   if chosen.resume is some(job) { steps.push("+{job.name}") }
   steps.join(" ")
@@ -210,6 +216,31 @@ test "a spent job waits while its own board is unknown, or any is critical" {
   overdue: List<Waiter> = [waiter(9999, heater("A", 1, 5, low: 1))]
   expect planned(none, 40, [], overdue) == "" and planned(40, 80, [], overdue) == ""
   expect planned(40, none, [], [waiter(1, heater("A", 1, 5, low: 30))]) == "+A"
+}
+
+test "if no job can be paused, just those that need stand-ins to make room are held up" {
+  running: List<Heater> = [heater("b", 1, 4), heater("C", 1, 9), heater("d", 1, 0, low: 9)]
+  (job, top, minutes, expected) = each(
+    ("a", 55, 1, "+a"),
+    ("a", 57, 14, ""),
+    ("a", 57, 15, "+a"),
+    ("a", 58, 1439, ""),
+    ("a", 58, 1440, "+a"),
+    ("a", 62, 15, "+a"),  // Nothing could have stood in for it.
+    ("A", 67, 1, "+A"),
+    ("A", 68, 1439, ""),
+    ("A", 68, 1440, "+A"),
+    ("A", 80, 1440, ""),
+  )
+  expect planned(top, 70, running, [waiter(minutes, heater(job, 1, 8))], can_pause: false)
+    == expected
+}
+
+test "a job that needs a pause which can't be made holds up no other" {
+  (first, second) = (each("a", "A"), each("b", "B"))
+  waiting: List<Waiter> = [waiter(20, heater(first, 1, 20)), waiter(1, heater(second, 1, 2))]
+  expect planned(60, 50, [heater("c", 1, 20)], waiting) == "-c +{first}"
+  expect planned(60, 50, [heater("c", 1, 20)], waiting, can_pause: false) == "+{second}"
 }
 
 test "even if the search stops early, no spent job is paused that the others make needless" {
