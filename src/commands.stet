@@ -106,7 +106,11 @@ pub table Activity | label: Str {
 
 // A job that's essential isn't asked.
 pub fn activity(job: Job, timeout: Duration) -> Activity {
-  claim (result is :no_answer) == (exec.run failed exec.RunError { reason: :timed_out, .. })
+  // Only the job's own line can say that it isn't running. Any other way to fail is no answer.
+  claim (result is :not_running)
+    == any exec.run returned ended { ended.status is :exited(code) and 1 <= code <= 125 }
+  claim (result is :running) == (expect_running(job, _) returned _)
+  claim (result is :essential) == job.essential
 
   if job.essential { return :essential }
   expect_running(job, timeout) catch e {
