@@ -74,7 +74,8 @@
   paused that the rest of the set makes needless.
 - If the list of paused jobs can't be saved, no job is paused. A slow save delays the pauses.
 - A job is asked again just before its pause, and is left alone unless it's still running. One that
-  doesn't answer in time is left alone too, and `check` shows it as `no answer`.
+  gives no answer is left alone too. A line that can't be started, or needs the terminal, gives none.
+- `run` asks the jobs only when it has a plan to make, so on a cool shelf it logs no `no answer`.
 - A pause that fails may still have worked, so the job is resumed. So is a paused job that says it's
   running. Either is then left alone for a turn, or for `settle_seconds` while a board is critical.
 

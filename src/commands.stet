@@ -5,7 +5,8 @@ import tasks
 import ./config { Board, Config, Fan, Job, Percent }
 import ./temperature { Temperature }
 
-pub data Failed { reason: LogLine, is_timeout: Bool = false }
+// There's an exit code only if the line ran to its end.
+pub data Failed { reason: LogLine, exit_code: Int? = none }
 
 Failed is Shown {
   fn text(self) -> LogLine { @reason }
@@ -44,10 +45,12 @@ fn run(line: Str, timeout: Duration, output: exec.Stdio, env: [exec.Variable] = 
   options = exec.Start { output, env, error, group: :tree_until_exit }
   command = exec.any_program("sh", ["-c", line])
   result = exec.run(command, options, timeout, max_output_bytes) catch e {
-    fail Failed { reason: "{e}", is_timeout: e.reason is :timed_out }
+    fail Failed { reason: "{e}" }
   }
 
-  copy (result.output_if_ok() else fail Failed { reason: "it exited with {result.code()}" })
+  exit_code = if result.status is :exited(code) { some(code) } else { none }
+  copy (result.output_if_ok()
+    else fail Failed { reason: "it exited with {result.code()}", exit_code })
 }
 
 // A process that a line left behind would be killed if it wrote to a pipe with no reader. This
@@ -114,23 +117,34 @@ pub fn activity(job: Job, timeout: Duration) -> Activity {
 
   if job.essential { return :essential }
   expect_running(job, timeout) catch e {
-    return if e.is_timeout { :no_answer } else { :not_running }
+    // From 126 up, a code means that the shell or ssh couldn't run the command, or that it was
+    // killed.
+    return if e.exit_code is some(1..=125) { :not_running } else { :no_answer }
   }
 
   :running
 }
 
-// Asks all the jobs that aren't essential at once, and returns those that say they're running.
-pub fn running_jobs(shelf: Config) -> List<Job> {
-  claim every job in result { shelf.jobs.has(job) and expect_running(job, _) returned _ }
+// The jobs that said they're running, and those that gave no answer.
+pub data Answers { running: List<Job>, silent: List<Job> }
 
-  jobs = shelf.jobs.filter(job => not job.essential)
-  answers = tasks.map(jobs, job => {
-    expect_running(job, shelf.timeout) catch _ { return none }
-    some(copy job)
-  })
+// Asks all the jobs that aren't essential at once.
+pub fn ask_jobs(shelf: Config) -> Answers {
+  claim every job in result.running { shelf.jobs.has(job) and expect_running(job, _) returned _ }
 
-  answers.filter_map(answer => copy answer)
+  asked = tasks.map(shelf.jobs, job => (copy job, activity(job, shelf.timeout)))
+  Answers {
+    running: asked.filter_map(((job, said)) => if said is :running {
+      some(copy job)
+    } else {
+      none
+    }),
+    silent: asked.filter_map(((job, said)) => if said is :no_answer {
+      some(copy job)
+    } else {
+      none
+    }),
+  }
 }
 
 pub fn pause(job: Job, timeout: Duration) {

@@ -2,7 +2,7 @@
 import cores
 import tasks
 import zone { Zone }
-import ./commands
+import ./commands { Answers }
 import ./config { Config, Job }
 import ./fan_control { FanState }
 import ./fan { Reading }
@@ -32,6 +32,8 @@ pub type JobControl {
   last_change: MonotonicTime = MonotonicTime.distant_past(),
   // When each job last refused to pause or to stay paused.
   refusals: Map<Text, MonotonicTime> = Map(),
+  // The jobs that gave no answer when they were last asked.
+  silent: Set<Text> = Set(),
 }
 
 // No job that's owed a resume has been forgotten, whether it was paused before or since, and no
@@ -152,7 +154,7 @@ fn JobControl.replan(edit self, cause: [Reading]) {
   claim before JobControl.carry_out(_, plan) {
     last sensors.readings(of) returned latest
       and of == old @shelf
-      and after commands.running_jobs returned _ { sensors.readings called }
+      and after commands.ask_jobs returned _ { sensors.readings called }
       and after JobControl.learn returned _ { sensors.readings called }
       and any planner.plan(_, situation, _) returned chosen {
         chosen == plan and situation.readings == latest
@@ -177,8 +179,11 @@ fn JobControl.replan(edit self, cause: [Reading]) {
   claim keeps_track(old self, self)
 
   fan_steady_since = FanState.status().steady_since
-  running = commands.running_jobs(@shelf)
+  Answers { running, silent } = commands.ask_jobs(@shelf)
   if tasks.is_canceled() { return }
+  @silent.retain(name => silent.any(job => job.name == name))
+  for job in silent { note_silence(edit @silent, job) }
+
   snapshot = Snapshot {
     readings: cause,
     running: Set.of(running.map(job => Text(job.name))),
@@ -216,6 +221,13 @@ fn JobControl.replan(edit self, cause: [Reading]) {
 
     return
   }
+}
+
+// A question that the exit cut short isn't the job's fault.
+fn note_silence(edit silent: Set<Text>, job: Job) {
+  if silent.has(job.name) or tasks.is_canceled() { return }
+  silent.add(job.name)
+  Log.line("no answer from {job.name}")
 }
 
 fn JobControl.learn(edit self, lesson: Lesson) {
@@ -296,6 +308,7 @@ fn JobControl.carry_out(edit self, plan: Plan) {
   claim keeps_track(old self, self)
 
   claim before commands.pause(job, _) { plan.pause.has(job) }
+  claim before commands.resume(of, name) { of == old @shelf and (old self).may_resume(name) }
 
   // The fan has just been found to be asked for all that it may give, and is held there.
   claim before Pauses.pause(_, _, _, _) {
@@ -320,8 +333,15 @@ fn JobControl.carry_out(edit self, plan: Plan) {
     // While the plan was being made, the fan may have slowed down or been allowed to give more.
     if not fan_control.is_asked_for_all(@shelf, @local) { return }
     FanState.hold_at_limit(true)
-    refused = @pauses.pause(plan.pause, @meter.spent(), @shelf.timeout)
-    for name in refused { @refusals[name] = Clock.monotonic() }
+    outcomes = @pauses.pause(plan.pause, @meter.spent(), @shelf.timeout)
+    for at, job in plan.pause {
+      match outcomes[at] {
+        :refused => @refusals[job.name] = Clock.monotonic()
+        :no_answer => note_silence(edit @silent, job)
+        :paused | :not_running => {}
+      }
+    }
+
     paused = plan.pause.count(job => @pauses.holds.get(job.name) is some(:kept(_)))
     if paused > 0 { @note_change() }
     if paused < plan.pause.size { return }

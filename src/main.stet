@@ -139,7 +139,7 @@ fn resume_left_paused(shelf: Config, state: Store) -> Bool {
 }
 
 fn check(shelf: Config) -> u8 {
-  // A config doesn't pass if a board can't be read, or a job's line runs out of time.
+  // A config doesn't pass if a board can't be read, or a job gives no answer.
   claim if succeeds and result == 0 {
     commands.read_temperature never failed _ and commands.activity never returned :no_answer
   }

@@ -87,7 +87,7 @@ fn try_pause(job: Job, is_spent: Bool, timeout: Duration) -> Bool {
   true
 }
 
-type Outcome = paused | refused | not_running
+pub type Outcome = paused | refused | not_running | no_answer
 
 // The job is asked again, since its owner may have stopped it while the plan was being made.
 fn pause_if_running(job: Job, is_spent: Bool, timeout: Duration) -> Outcome {
@@ -96,7 +96,9 @@ fn pause_if_running(job: Job, is_spent: Bool, timeout: Duration) -> Outcome {
     paused == job and commands.expect_running(job, _) returned _
   }
 
-  commands.expect_running(job, timeout) catch _ { return :not_running }
+  activity = commands.activity(job, timeout)
+  if activity is :no_answer { return :no_answer }
+  if activity is not :running { return :not_running }
 
   // A pause that was cut short might take effect after the resume that's meant to undo it.
   if tasks.uncanceled(forever, () => try_pause(job, is_spent, timeout)) {
@@ -106,9 +108,9 @@ fn pause_if_running(job: Job, is_spent: Bool, timeout: Duration) -> Outcome {
   }
 }
 
-// Pauses the jobs that are still running, all at once, and returns the names of those that wouldn't
-// pause. If it can't write their names down first, it fails and pauses none.
-pub fn Pauses.pause(edit self, jobs: [Job], spent: Set<Text>, timeout: Duration) -> List<Text> {
+// Pauses the jobs that are still running, all at once, and returns what came of each, in order.
+// If it can't write their names down first, it fails and pauses none.
+pub fn Pauses.pause(edit self, jobs: [Job], spent: Set<Text>, timeout: Duration) -> List<Outcome> {
   proved require every job in jobs { not job.essential }
 
   // A job is on disk before it's paused, along with all those that were paused before.
@@ -145,31 +147,27 @@ pub fn Pauses.pause(edit self, jobs: [Job], spent: Set<Text>, timeout: Duration)
 
   outcomes = tasks.map(jobs, job => pause_if_running(job, spent.has(job.name), timeout))
   prove every try_pause(job, _, _) returned _ {
-    any at, outcome in outcomes { jobs[at] == job and outcome is not :not_running }
+    any at, outcome in outcomes { jobs[at] == job and outcome is :paused | :refused }
   }
 
   prove every at, outcome in outcomes {
-    outcome is :not_running or try_pause(jobs[at], _, _) returned _
+    outcome is :not_running | :no_answer or try_pause(jobs[at], _, _) returned _
   }
 
   now = Clock.monotonic()  // None of these jobs has waited longer than another.
-  var refused = List<Text>()
   for at, job in jobs {
     invariant every done in 0..at {
-      outcomes[done] is :not_running or @holds.has(jobs[done].name)
+      outcomes[done] is :not_running | :no_answer or @holds.has(jobs[done].name)
     }
 
     match outcomes[at] {
       :paused => @holds[job.name] = :kept(now)
-      :refused => {
-        @holds[job.name] = :unsure
-        refused.push(job.name)
-      }
-      :not_running => @is_file_stale = true
+      :refused => @holds[job.name] = :unsure
+      :not_running | :no_answer => @is_file_stale = true
     }
   }
 
-  refused
+  outcomes
 }
 
 // Makes a job due to be resumed, if the governor paused it.
