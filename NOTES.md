@@ -1,10 +1,11 @@
 # Notes
 
 ## Open questions about the spec
-- May a kick go over the quiet limit in quiet hours? The ticket on kicks doesn't say so, and rule 2
-  forbids it, so a kick stops at `quiet_limit`. A fan that needs 70 to start, under a limit of 40,
-  may then stand still until a board is critical or the day's speeds reach 70. For now, raise
-  `quiet_limit` to `kick_speed`, or set a `min_speed` so that the fan never comes to rest.
+- Should two jobs that only ever swap be measured alone now and then? A swap can't show which one's
+  work has changed. If one of two 11 °C jobs drops to 3, they're taken to add 7 and 15, and may go on
+  swapping though both would fit. For now they aren't, since the ticket has them go on swapping.
+- While the state can't be saved, should a day's wait still give a job its turn? For now it does, by
+  rule 17. But nothing can pause it again until a save works, even if its board goes critical.
 
 ## Rules that must always hold
 1. A job that I marked essential is never paused.
@@ -23,7 +24,8 @@
 11. A spent job is paused only to keep a board that it warms from being over its ceiling, and only
     if the jobs that aren't spent can't do that.
 12. An allowance never delays the pauses that a critical board needs to get down to its ceiling.
-13. A kick never gives the fan less than it's due, and never delays a rise.
+13. A kick never gives the fan less than it's due. A rise waits only for a fan line that's already
+    under way, even one that ends a kick.
 14. Spent jobs never keep another job paused for good when it could resume.
 15. Nothing that was learned keeps a job running while a board stays critical.
 16. Swaps alone never take a measured job back to its first guess.
@@ -51,8 +53,7 @@
 - When a fan at rest is due more than 0, a kick begins, and the fan gets `kick_speed` or what it's
   due, whichever is higher. Whenever the quiet limit holds, it holds for `kick_speed` too.
 - A kick ends `kick_seconds` after the fan's line first works, even if the fan is due 0 before then.
-  The fan then gets what it's due at once, and its next poll isn't put off. As with any other speed,
-  a rise has to wait for that line to finish.
+  The fan then gets what it's due at once, and its next poll isn't put off.
 - Time that a kick spends at the fan's limit counts toward `settle_seconds`.
 - The exit gives no kick, and doesn't wait for one to end.
 
