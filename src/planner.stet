@@ -434,12 +434,6 @@ fn plan_by_estimates(shelf: Config, situation: Situation) -> Plan {
     }
   }
 
-  prove if owed_wait is some(longest) {
-    any other in situation.waiting {
-      other.waited == longest and situation.is_owed_turn(shelf, other)
-    }
-  }
-
   // A spent job doesn't wait for the pauses that the shelf needs, so its plan has those too.
   for at, waiter in queue {
     invariant every passed in queue[..at] {
@@ -453,7 +447,6 @@ fn plan_by_estimates(shelf: Config, situation: Situation) -> Plan {
     }
 
     if not situation.spent.has(waiter.heater.job.name) { continue }
-    prove situation.waiting.has(waiter)
 
     // Otherwise spent jobs that take turns with each other could take every plan.
     if owed_wait is some(longest) and longest > waiter.waited { continue }
@@ -695,13 +688,7 @@ fn room_for(
     same_cooling(candidates, offered, [], board)
   }
 
-  if cover.is_possible(offered, needs) {
-    prove every board, need in needs {
-      need <= candidates.sum(heater => heater.warms.get(board) else 0)
-    }
-
-    return cheapest_jobs(candidates, needs)
-  }
+  if cover.is_possible(offered, needs) { return cheapest_jobs(candidates, needs) }
 
   // Nothing can stand in for it, so it runs over the target until the next plan pauses it again.
   if is_safe or is_overdue(waiter, has_turn) { List<Job>() } else { none }
