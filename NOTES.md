@@ -2,8 +2,8 @@
 
 ## Open questions about the spec
 - Should two jobs that only ever swap be measured alone now and then? A swap can't show which one's
-  work has changed. If one of two 11 °C jobs drops to 3, they're taken to add 7 and 15, and may go on
-  swapping though both would fit. For now they aren't, since the ticket has them go on swapping.
+  work has changed. If one of two 11 °C jobs drops to 3, they're taken to add 7 and 15, and may go
+  on swapping though both would fit. For now they aren't, since the ticket has them go on swapping.
 - While the state can't be saved, should a day's wait still give a job its turn? For now it does, by
   rule 17. But nothing can pause it again until a save works, even if its board goes critical.
 
@@ -75,7 +75,8 @@
   paused that the rest of the set makes needless.
 - If the list of paused jobs can't be saved, no job is paused. A slow save delays the pauses.
 - A job is asked again just before its pause, and is left alone unless it's still running. One that
-  gives no answer is left alone too. A line that can't be started, or needs the terminal, gives none.
+  gives no answer is left alone too. A line that can't be started, or needs the terminal, gives
+  none.
 - `run` asks the jobs only when it has a plan to make, so on a cool shelf it logs no `no answer`.
 - A pause that fails may still have worked, so the job is resumed. So is a paused job that says it's
   running. Either is then left alone for a turn, or for `settle_seconds` while a board is critical.

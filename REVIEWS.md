@@ -1,5 +1,8 @@
 # Reviews
 
+Since these were written, bugs 1 to 4 and point 6 have been fixed. The owner has decided that the
+other points stay as they are.
+
 ## 2027-01-07, of 94795f3
 Two bugs were found. The program wasn't changed.
 

@@ -225,6 +225,9 @@ pub fn plan(shelf: Config, situation: Situation, can_pause: Bool = true) -> Plan
     }
   }
 
+  // What's claimed of the plan by the estimates goes for this one.
+  claim if can_pause { result == plan_by_estimates(shelf, situation.with_guesses()) }
+
   // With no pauses to be had, it still resumes a job if there's one that needs none.
   claim can_pause or result.pause.is_empty()
   claim every waiter in situation.waiting {

@@ -43,7 +43,10 @@ END
 }
 
 # lesson PAUSED RESUMED TOP_COOLING
-lesson() { echo "{ \"paused\": [$1], \"resumed\": [$2], \"cooling\": { \"top\": $3, \"low\": 0 } }"; }
+lesson() {
+  echo "{ \"paused\": [$1], \"resumed\": [$2], \"cooling\": { \"top\": $3, \"low\": 0 } }"
+}
+
 teach() { echo "{ \"lessons\": [$1] }" > state/lessons.json; }
 
 launch() {
