@@ -58,7 +58,7 @@ pub fn History.drop_old_lessons(edit self, shelf: Config, known: Estimates) {
     jobs = each.paused + each.resumed
     if jobs.any(job => (newer.get(job) else 0) < lessons_per_job) {
       kept.push(each)
-    } else if not kept.any(later => later.repeats(each)) {
+    } else if not @lessons[@lessons.size - 1].repeats(each) {
       is_any_lost = true
     }
 
@@ -67,7 +67,8 @@ pub fn History.drop_old_lessons(edit self, shelf: Config, known: Estimates) {
 
   @lessons = kept.reversed()
 
-  // If each fit were built on the last, their small errors would add up over endless swaps.
+  // Nothing is lost if the newest lesson takes an old one's place. Were each fit built on the last
+  // even then, their small errors would add up over endless swaps.
   if is_any_lost { @remember(shelf, known) }
 }
 
@@ -87,7 +88,6 @@ pub fn guess(job: Job, board: Board) -> Warmth {
   if job.board == board.name { 5 * degree } else { least_warmth }
 }
 
-// What's assumed of a job wherever the lessons leave it open.
 fn History.assumed(self, job: Job, board: Board) -> Warmth {
   @remembered.get(job.name)?.get(board.name) else guess(job, board)
 }
@@ -98,13 +98,28 @@ pub type Estimates { fitted: Map<Text, List<Warmth>> }
 pub fn History.estimates(self, shelf: Config) -> Estimates {
   var fitted = Map.of(shelf.jobs, job => (Text(job.name), List<Warmth>()))
   for board in shelf.boards {
-    warmths = fit(@equations(shelf.jobs, board), shelf.jobs.map(job => F64(@assumed(job, board))))
+    warmths = @fit_board(shelf.jobs, board)
     for at, job in shelf.jobs {
       fitted[job.name].push(Warmth(warmths[at].round().to_int_clamped(0, 205_000)))
     }
   }
 
   Estimates { fitted }
+}
+
+// What's remembered has to outweigh a new job's guess, and yet give way to the lessons. So it
+// counts as a lesson in a first fit, whose answer settles only what the real lessons leave open.
+fn History.fit_board(self, jobs: [Job], board: Board) -> List<F64> {
+  equations = @equations(jobs, board)
+  assumed = jobs.map(job => F64(@assumed(job, board)))
+  var recalled = List<Equation>()
+  for at, job in jobs {
+    if @remembered.get(job.name)?.has(board.name) == true {
+      recalled.push(Equation { signs: [(at, 1.0)], cooling: assumed[at] })
+    }
+  }
+
+  fit(equations, if recalled.is_empty() { assumed } else { fit(equations + recalled, assumed) })
 }
 
 // How much a job counts for on each board, in the config's order.

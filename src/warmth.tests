@@ -87,7 +87,7 @@ fn History.observe(edit self, truth: [Int], paused: [Int], resumed: [Int], noise
   @note(stopped, started, cooling)
 }
 
-test "however jobs were measured, and whichever swap, their warmths stay known" (seed: u32) {
+fn check_random_swaps(seed: Int) {
   var rng = random.new(seed), history = History {}
   truth = shelf.jobs.map(_ => 10 + rng.below(10))
 
@@ -117,6 +117,14 @@ test "however jobs were measured, and whichever swap, their warmths stay known" 
     expect history.lessons.size <= 8 * truth.size
   }
 }
+
+test "however jobs were measured, and whichever swap, their warmths stay known" (seed: u32) {
+  check_random_swaps(seed)
+}
+
+// Here four jobs rest on one job's lone lessons, and the last joins after swaps have pushed those
+// out.
+test "the guesses don't gain ground as lone lessons run out" { check_random_swaps(868_246_767) }
 
 fn History.swap_often(edit self, swaps: Int, a: Int, b: Int, noise: fn() -> Int) {
   for at in 0..swaps { @observe([a, b], [at % 2], [1 - at % 2], noise()) }
@@ -157,4 +165,12 @@ test "what was measured of a board is kept while later lessons miss that board" 
   }
 
   expect history.of("a") == [4, 6] and history.remembered.keys() == ["a"]
+}
+
+test "a new job that swaps in is measured by the old one, and doesn't drag it toward a guess" {
+  var history = History {}
+  for _ in 0..2 { history.note(["a"], [], 22) }
+  history.swap_often(20, 22, 22, () => 0)
+  history.note(["a"], ["c"], 0)
+  expect history.of("a")[0] == 22 and history.of("c")[0] == 22
 }
