@@ -204,7 +204,8 @@ fn JobControl.replan(edit self, cause: [Reading]) {
     // The search can be long, and mustn't hold up the fan.
     shelf = @shelf
     plan = cores.compute(() => planner.plan(shelf, situation, can_pause)) else return
-    prove every job in plan.pause { not job.essential and running.has(job) }
+    prove every job in plan.pause { not job.essential }
+    prove every job in plan.pause { running.has(job) }
     started = Clock.monotonic()
     was_settled = @is_settled()
     is_urgent = has_critical(cause) and plan.resume is none
