@@ -1,35 +1,25 @@
 # Notes
 
-## Open questions about the spec
-- Should two jobs that only ever swap be measured alone now and then? A swap can't show which one's
-  work has changed. If one of two 11 °C jobs drops to 3, they're taken to add 7 and 15, and may go
-  on swapping though both would fit. For now they aren't, since the ticket has them go on swapping.
-- While the state can't be saved, should a day's wait still give a job its turn? For now it does, by
-  rule 17. But nothing can pause it again until a save works, even if its board goes critical.
-
 ## Rules that must always hold
 1. A job that I marked essential is never paused.
 2. During quiet hours the fan goes over my limit only when a board is critical or its temperature
-   is unknown. Then it does go to full speed.
+   is unknown, and never for a kick or a dip. For such a board it does go to full speed.
 3. When I stop the governor, every job that it paused is resumed, and no other. If one won't
    resume, I'm told.
 4. A crash or a power cut never makes the governor forget a job that it paused.
 5. No job is paused until the fan has been asked for all that it's allowed to give.
-6. The jobs that are paused are the cheapest ones that give the cooling needed: first those that
-   aren't spent, down to each target, and then spent ones, down to each ceiling.
-7. A board or a job that doesn't answer never holds up the fan, or the other boards' readings.
-8. Whether anyone reads the log never changes what happens to the fan or the jobs.
-9. Holding the fan through a dip never takes it over the quiet limit in quiet hours.
-10. A damaged state file is never overwritten or deleted.
-11. A spent job is paused only to keep a board that it warms from being over its ceiling, and only
-    if the jobs that aren't spent can't do that.
-12. An allowance never delays the pauses that a critical board needs to get down to its ceiling.
-13. A kick never gives the fan less than it's due. A rise waits only for a fan line that's already
+6. The jobs that are paused are the cheapest ones that give the cooling needed. Those that aren't
+   spent go first, down to each target. A spent job is paused only to keep a board that it warms
+   from being over its ceiling, and only if the others can't do that.
+7. An allowance never delays the pauses that a critical board needs to get down to its ceiling, and
+   nothing that was learned keeps a job running while a board stays critical.
+8. Neither spent jobs nor a failing save ever keep a job paused for good when it could resume.
+9. A board or a job that doesn't answer never holds up the fan, or the other boards' readings.
+10. Whether anyone reads the log never changes what happens to the fan or the jobs.
+11. A kick never gives the fan less than it's due. A rise waits only for a fan line that's already
     under way, even one that ends a kick.
-14. Spent jobs never keep another job paused for good when it could resume.
-15. Nothing that was learned keeps a job running while a board stays critical.
-16. Swaps alone never take a measured job back to its first guess.
-17. A failing save never keeps a job paused for good when it could resume.
+12. A damaged state file is never overwritten or deleted.
+13. Swaps alone never take a measured job back to its first guess.
 
 ## Other rules that you may notice
 **The fan**
@@ -134,7 +124,8 @@
   another job changed too, except that a resume which makes a board critical is.
 - What those changes leave open is settled by the estimates from before older ones were dropped. A
   swap shows only how its jobs differ. So if one job's work changes while they only swap, the change
-  is shared between their estimates, until one of them is paused or resumed alone.
+  is shared between their estimates, until one of them is paused or resumed alone. Neither is paused
+  or resumed just to measure it.
 - The estimates are fitted at the start and after each measured change. The fan goes on meanwhile,
   but jobs wait for the fit. A critical board waits only a second, and then gets the old ones.
 - Lost time is counted only while the governor runs, and the report may be about a minute behind.
@@ -156,4 +147,3 @@
   read for half a second, or at another signal.
 - If a line has left a process behind, a `cat` stays after the exit to pass on what it prints, and
   ends when it does. After a crash there's none, so that process finds its standard error closed.
-- `check`, `report` and `learned` write straight to standard error, and wait for its reader.
