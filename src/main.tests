@@ -1,4 +1,5 @@
 // These tests run the real main on a simulated machine, beside a simulated shelf.
+import json
 import random
 import time
 import unix
@@ -7,6 +8,8 @@ import server/scenarios {
   read_file, run_command, set_disk_fault, start_command, wait, write_file,
 }
 import ./fake_shelf { FakeShelf, Shelf }
+import ./temperature { degree }
+import ./warmth { Cooling, Lesson }
 
 const shelf_json: [u8] = embed "../test/shelf.json"
 const paused_file = "state/shelf-governor/paused.json"
@@ -25,6 +28,64 @@ fn with_shelf(scene: fn()) {
 }
 
 fn state_file(name: Str) -> Text { "state/shelf-governor/{name}" }
+
+// Each change starts from the config as the last one left it.
+fn edit_config(change: fn(edit json.Tree) -> Bool) {
+  text = read_file("shelf.json") else panic("the scenario starts with a config")
+  var tree = json.Tree.read_json(text) else panic("the config is JSON")
+  expect change(edit tree)
+  write_file("shelf.json", tree.json())
+}
+
+// Sets a field of the config, such as "poll_seconds" or "fan.kick_speed".
+fn configure(path: Str, value: Int) {
+  edit_config((edit tree) => tree.put_at(path.split('.').list(), json.from_int(value)))
+}
+
+fn configure_item(list: Str, name: Str, field: Str, value: Int) {
+  edit_config((edit tree) => {
+    items = tree.list_at(list) else return false
+    at = items.find_where(item => item.get("name")?.as_text() == name) else return false
+    tree.put_at([list, "{at}", field], json.from_int(value))
+  })
+}
+
+fn configure_board(name: Str, field: Str, value: Int) {
+  configure_item("boards", name, field, value)
+}
+
+fn configure_job(name: Str, field: Str, value: Int) { configure_item("jobs", name, field, value) }
+
+fn allow(job: Str, allowance: Duration) {
+  configure_job(job, "allowance_seconds", allowance.seconds())
+}
+
+fn add_board(name: Str) {
+  board = json.from_members([
+    ("name", json.from_text(name)),
+    ("read", json.from_text("read {name}")),
+    ("target", json.from_int(65)),
+    ("critical", json.from_int(80)),
+  ])
+  edit_config((edit tree) => tree.push_at(["boards"], board))
+}
+
+// The boards cooled by this many degrees. With no `low`, that board wasn't measured.
+fn lesson(paused: List<Text>, resumed: List<Text>, top: Int, low: Int? = none) -> Lesson {
+  var cooling = Map<Text, Cooling>()
+  cooling["top"] = top * degree
+  if low is some(degrees) { cooling["low"] = degrees * degree }
+  Lesson { paused, resumed, cooling }
+}
+
+fn saved_lessons(lessons: List<Lesson>) -> Text { json.encode(History { lessons }) }
+
+fn teach(lessons: List<Lesson>) {
+  write_file(state_file("lessons.json"), saved_lessons(lessons))
+}
+
+// Each speed that the fan has changed to, as in "0 70 40".
+fn fan_speeds() -> Text { Shelf.fan_history().map(speed => "{speed}").join(" ") }
 
 fn set_clock(time_of_day: Str) {
   wanted = time.TimeOfDay.parse(time_of_day) else panic("that's a time")
@@ -189,7 +250,7 @@ test "a slow first reading doesn't set off the fan, even if the governor is stop
     Shelf.break_line("read low", :slow)
     process = start_at("23:00")
     wait(time)
-    expect stop(process) == 0 and Shelf.fan_history().map(speed => "{speed}").join(" ") == speeds
+    expect stop(process) == 0 and fan_speeds() == speeds
   })
 }
 
@@ -287,9 +348,9 @@ test "run sets damaged files aside, and governs" with scenarios {
 
 test "whatever the damage, run keeps the file under the first free name and starts it afresh"
     with scenarios {
-  (file, other, sound) = each(
+  (file, other, sound) = each<(Str, Str, Text)>(
     ("lessons.json", "lost.json", `{"lost_ms":{"2020-01-01":{"marker":1}}}`),
-    ("lost.json", "lessons.json", `{"lessons":[{"paused":["marker"],"resumed":[],"cooling":{}}]}`),
+    ("lost.json", "lessons.json", saved_lessons([lesson(["marker"], [], 0)])),
   )
   damage = each("", `{"l`, "\0\0\0", "[]", `{"unknown":1}`)
   (taken, free) = each(("", ""), (".damaged .damaged.3", ".2"), (".damaged .damaged.2", ".3"))
@@ -398,13 +459,9 @@ test "the fan gets its chance first, and then the cheapest job is paused" with s
   })
 }
 
-fn set_poll_seconds(seconds: Int) {
-  write_file("shelf.json", shelf_json.replace(`"poll_seconds": 10`, "\"poll_seconds\": {seconds}"))
-}
-
 test "no job is paused if the board cooled while the plan was being made" with scenarios {
   with_shelf(() => {
-    set_poll_seconds(2)
+    configure("poll_seconds", 2)
     Shelf.break_line("probe video", :hangs)
     process = start_on_a_hot_night()
     wait(63s)
@@ -427,7 +484,7 @@ test "no job is paused if quiet hours ended while the plan was being made" with 
 
 test "the fan gets time to settle even if it sped up while the plan was being made" with scenarios {
   with_shelf(() => {
-    set_poll_seconds(2)
+    configure("poll_seconds", 2)
     Shelf.break_line("probe video", :hangs)
     Shelf.set_base("top", 78)
     process = start_at("06:58:55")
@@ -439,7 +496,7 @@ test "the fan gets time to settle even if it sped up while the plan was being ma
 
 test "no job is paused for a critical board until the fan is asked for 100%" with scenarios {
   with_shelf(() => {
-    set_poll_seconds(2)
+    configure("poll_seconds", 2)
     process = start_on_a_hot_night()
     wait(55s)
 
@@ -454,7 +511,7 @@ test "no job is paused for a critical board until the fan is asked for 100%" wit
 
 test "no job is resumed if a board went critical while the plan was being made" with scenarios {
   with_shelf(() => {
-    set_poll_seconds(2)
+    configure("poll_seconds", 2)
     process = start_on_a_hot_night()
     expect has_stopped(80s, "fold")
     Shelf.break_line("probe video", :hangs)
@@ -468,7 +525,7 @@ test "no job is resumed if a board went critical while the plan was being made" 
 
 test "a turn is put off if a board goes critical while its stand-in is pausing" with scenarios {
   with_shelf(() => {
-    set_poll_seconds(2)
+    configure("poll_seconds", 2)
     Shelf.set_running("sync", false)
     Shelf.set_base("top", 76)
     Shelf.break_line("pause video", :slow)
@@ -490,7 +547,7 @@ fn burst(hot_for: Duration, cool_for: Duration) {
 
 test "a board that's hot in bursts has a job paused" with scenarios {
   with_shelf(() => {
-    write_file("shelf.json", shelf_json.replace(`"settle_seconds": 60`, `"settle_seconds": 180`))
+    configure("settle_seconds", 180)
     process = start_at("23:00")
     for _ in 0..2 { burst(150s, 30s) }
     expect Shelf.job_history().has("pause fold") and stop(process) == 0
@@ -510,7 +567,7 @@ test "in any pattern of bursts, the fan is held and a job is paused as the spell
       heat.grow_by(4 + rng.below(6), none)
     }
 
-    write_file("shelf.json", shelf_json.replace(`"settle_seconds": 60`, `"settle_seconds": 65`))
+    configure("settle_seconds", 65)
     process = start_at(start)
     wait(5s)
     var spell = 0, cool = 7
@@ -825,6 +882,15 @@ test "it learns which job heats a neighbor, and remembers that in its next run" 
   })
 }
 
+// This is the file's text, so that a change to its form can't go unnoticed.
+test "lessons that were saved with nothing remembered still open" with scenarios {
+  with_shelf(() => {
+    saved = `{"lessons":[{"paused":["sync"],"resumed":[],"cooling":{"top":1000,"low":5000}}]}`
+    write_file(state_file("lessons.json"), saved)
+    expect run_command("learned shelf.json").stdout.contains("sync         1.0  5.0        1\n")
+  })
+}
+
 test "a job that drives its board to critical isn't resumed into that again" with scenarios {
   with_shelf(() => {
     for job in ["video", "sync"] { Shelf.set_running(job, false) }
@@ -841,8 +907,8 @@ test "a board that stays hot doesn't keep a harmless neighbor's job paused for g
     with scenarios {
   set_time_limit(120s)
   with_shelf(() => {
-    slow_shelf = shelf_json.replace(`"poll_seconds": 10`, `"poll_seconds": 590`)
-    write_file("shelf.json", slow_shelf.replace(`"settle_seconds": 60`, `"settle_seconds": 1200`))
+    configure("poll_seconds", 590)
+    configure("settle_seconds", 1200)
 
     // With every job paused and the whole fan, the top board is still a degree over its target.
     Shelf.set_heat("sync", 0, 6)
@@ -904,6 +970,7 @@ test "a job that's running again loses no time while the disk stalls" with scena
   })
 }
 
+// The report's totals for fold, video and sync.
 fn reported_losses() -> List<Duration> {
   printed = run_command("report shelf.json").stdout
   printed.words().list().last_items(3).map(total => {
@@ -973,20 +1040,10 @@ test "a slow and noisy shelf stays quiet at night, and its jobs share the loss" 
     expect stop(process) == 0 and Shelf.stopped() == ""
     expect Shelf.fan_history().all(speed => speed <= 40) and Shelf.peak() < 72.0
 
-    printed = run_command("report shelf.json").stdout
-    [fold, video, sync] = printed.words().list().last_items(3) else panic("the totals are last")
-    expect "0:40:00" < fold < "0:48:00" and "0:11:00" < video < "0:16:00" and sync < "0:05:00"
+    [fold, video, sync] = reported_losses() else panic("three jobs may be paused")
+    expect 40m < fold < 48m and 11m < video < 16m and sync < 5m
   })
 }
-
-// Adds a field to the board or job of this name in the config.
-fn configure(name: Str, field: Str, value: Int) {
-  text = read_file("shelf.json") else panic("the scenario starts with a config")
-  named = "\"name\": \"{name}\","
-  write_file("shelf.json", text.replace(named, "{named} \"{field}\": {value},"))
-}
-
-fn allow(job: Str, allowance: Duration) { configure(job, "allowance_seconds", allowance.seconds()) }
 
 test "an essential job with an allowance is refused" with scenarios {
   with_shelf(() => {
@@ -1074,7 +1131,7 @@ test "a costlier job is paused in place of a spent one" with scenarios {
 test "the cheapest spent job is paused with the others, if a ceiling calls for it" with scenarios {
   with_shelf(() => {
     for job in ["fold", "video"] { allow(job, 0s) }
-    configure("top", "ceiling", 73)
+    configure_board("top", "ceiling", 73)
     process = start_and_warm_to(79)
     expect consistently(55s, () => Shelf.stopped() == "") and has_stopped(20s, "fold sync")
     expect stop(process) == 0 and process.stderr().count("despite") == 1
@@ -1164,7 +1221,7 @@ test "spent jobs that can't both run under a ceiling take turns" with scenarios 
 test "a spent job's resume doesn't hold up the pauses for a board that was just critical"
     with scenarios {
   with_shelf(() => {
-    set_poll_seconds(2)
+    configure("poll_seconds", 2)
     for job in ["video", "sync"] { Shelf.set_running(job, false) }
     allow("fold", 0s)
     process = start_overheated("23:00")
@@ -1199,9 +1256,8 @@ test "on a warm night a job loses little more than its allowance" with scenarios
 fn set_top(degrees: F64) { Shelf.fix_reading("top", degrees) }
 
 fn start_with_kick(time_of_day: Str, degrees: F64, seconds: Int = 2) -> HostProcess {
-  text = read_file("shelf.json") else panic("the scenario starts with a config")
-  fields = "\"kick_speed\": 70, \"kick_seconds\": {seconds}, \"set\""
-  write_file("shelf.json", text.replace(`"set"`, fields))
+  configure("fan.kick_speed", 70)
+  configure("fan.kick_seconds", seconds)
   set_top(degrees)
   start_at(time_of_day)
 }
@@ -1267,7 +1323,7 @@ test "in quiet hours a kick stops at the quiet limit, even one that began before
     wait(44s)
     expect Shelf.fan() == 40
     wait(20s)
-    expect Shelf.fan_history().map(speed => "{speed}").join(" ") == speeds and stop(process) == 0
+    expect fan_speeds() == speeds and stop(process) == 0
   })
 }
 
@@ -1278,18 +1334,19 @@ test "the exit gives no kick, and doesn't wait for one" with scenarios {
     wait(5s)
     process.signal(:term)
     expect process.wait_for_exit(1s) == 0
-    expect Shelf.fan_history().map(speed => "{speed}").join(" ") == speeds
+    expect fan_speeds() == speeds
   })
 }
 
 test "two costly spent jobs that swap at every settle don't keep a third job paused"
     with scenarios {
   with_shelf(() => {
-    text = read_file("shelf.json") else panic("the scenario starts with a config")
-    write_file("shelf.json", text.replace(`"cost": 3`, `"cost": 20`))
-    configure("fold", "cost", 20)
-    for job in ["fold", "video"] { allow(job, 0s) }
-    configure("top", "ceiling", 65)
+    for job in ["fold", "video"] {
+      configure_job(job, "cost", 20)
+      allow(job, 0s)
+    }
+
+    configure_board("top", "ceiling", 65)
     Shelf.set_heat("sync", 1, 6)
     Shelf.set_base("low", 73)
     process = start_on_a_hot_night()
@@ -1306,8 +1363,7 @@ test "two costly spent jobs that swap at every settle don't keep a third job pau
 test "a job that was measured while idle is paused once its neighbor is critical" with scenarios {
   is_spent = each(false, true)
   with_shelf(() => {
-    idle = `{"lessons":[{"paused":["sync"],"resumed":[],"cooling":{"top":0,"low":0}}]}`
-    write_file(state_file("lessons.json"), idle)
+    teach([lesson(["sync"], [], 0, low: 0)])
     learned = run_command("learned shelf.json")
     if is_spent { allow("sync", 0s) }
     for job in ["fold", "video"] { Shelf.set_running(job, false) }
@@ -1330,12 +1386,8 @@ test "two measured jobs go on swapping, and never set off the fan" with scenario
   set_time_limit(120s)
   (are_spent, heat, base) = each((true, 11, 58), (false, 22, 38))
   with_shelf(() => {
-    write_file("shelf.json", shelf_json.replace(`"turn_seconds": 360`, `"turn_seconds": 60`))
-    write_file(state_file("lessons.json"), """
-      \{"lessons": [
-        \{"paused": [], "resumed": ["video"], "cooling": \{"top": -{heat}000}},
-        \{"paused": ["fold"], "resumed": [], "cooling": \{"top": {heat}000}}]}
-      """)
+    configure("turn_seconds", 60)
+    teach([lesson([], ["video"], -heat), lesson(["fold"], [], heat)])
     for job in ["fold", "video"] {
       Shelf.set_heat(job, heat, 0)
       if are_spent { allow(job, 0s) }
@@ -1359,11 +1411,10 @@ test "two measured jobs go on swapping, and never set off the fan" with scenario
 test "two spent jobs that need no stand-ins don't keep a third from its turn" with scenarios {
   (line, failing_for) = each(("read far", 45s), ("fan", 15s))
   with_shelf(() => {
-    far = `{ "name": "far", "read": "read far", "target": 65, "critical": 80 },`
-    text = shelf_json.replace(`"boards": [`, "\"boards\": [{far}")
-    write_file("shelf.json", text.replace(`"quiet_limit": 40`, `"quiet_limit": 99`))
+    add_board("far")
+    configure("fan.quiet_limit", 99)
     for job in ["fold", "video"] { allow(job, 0s) }
-    configure("top", "ceiling", 65)
+    configure_board("top", "ceiling", 65)
     Shelf.set_heat("sync", 0, 6)
     Shelf.set_base("far", 50)
     Shelf.set_base("top", 77)  // That's about 67 with the fan, and 59 with one of them paused.
@@ -1404,14 +1455,13 @@ test "whatever pauses the shelf wants, a failing save holds up just the jobs tha
   set_time_limit(120s)
   seed = each(0..16)
   with_shelf(() => {
-    var rng = random.new(seed), spent = Set<Text>(), lessons = List<Text>()
+    var rng = random.new(seed), spent = Set<Text>(), lessons = List<Lesson>()
     homes = Map<Text, Text>.of_pairs([("fold", "top"), ("video", "top"), ("sync", "low")])
     bystander = homes.keys()[rng.below(3)]
     for job, home in homes {
       (top, low) = if home == "top" { (6, 0) } else { (0, 6) }
       Shelf.set_heat(job, top, low)
-      cooling = "\{\"top\": {top * 1000}, \"low\": {low * 1000}}"
-      lessons.push("\{\"paused\": [\"{job}\"], \"resumed\": [], \"cooling\": {cooling}}")
+      lessons.push(lesson([job], [], top, low))
       if rng.below(3) == 0 {
         spent.add(job)
         allow(job, 0s)
@@ -1419,7 +1469,7 @@ test "whatever pauses the shelf wants, a failing save holds up just the jobs tha
     }
 
     // The other two are paused, and then the disk fails, the shelf cools and the bystander starts.
-    write_file(state_file("lessons.json"), "\{\"lessons\": [{lessons.join(", ")}]}")
+    teach(lessons)
     Shelf.set_running(bystander, false)
     Shelf.set_base("low", 120)
     process = start_overheated("23:00")
