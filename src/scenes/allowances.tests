@@ -95,6 +95,23 @@ test "a job that becomes spent is resumed once the shelf has settled, and keeps 
   })
 }
 
+test "once the shelf is cool, a spent job resumes before one that has waited longer"
+    with scenarios {
+  with_shelf(() => {
+    Shelf.set_running("sync", false)
+    allow("video", 0s)
+    Shelf.fix_reading("top", 69.0)
+    process = start_at("23:00")
+    expect has_stopped(80s, "fold sync")
+    Shelf.fix_reading("top", 85.0)
+    expect has_stopped(20s, "fold sync video")
+    Shelf.fix_reading("top", 40.0)
+    expect has_stopped(80s, "fold sync")
+    expect Shelf.job_history() == ["pause fold", "pause video", "resume video"]
+    expect stop(process) == 0
+  })
+}
+
 test "a job counts as spent if it became so while the jobs were being asked" with scenarios {
   with_shelf(() => {
     allow("fold", 65s)

@@ -25,6 +25,23 @@ test "check shows each board's temperature and each job's state" with scenarios 
   })
 }
 
+test "a board is hot above its target, critical from its limit up, and unknown past 150 degrees"
+    with scenarios {
+  (degrees, row, exit_code) = each(
+    (65.0, "top    65.0  ok", 0),
+    (65.1, "top    65.1  hot", 0),
+    (79.9, "top    79.9  hot", 0),
+    (80.0, "top    80.0  critical", 0),
+    (151.0, "top       ?  unknown", 1),
+  )
+  with_shelf(() => {
+    Shelf.fix_reading("top", degrees)
+    result = run_command("check shelf.json")
+    expect result.stdout.lines()[1] == row and result.exit_code == exit_code
+    expect result.stderr.contains("can't read top") == (exit_code == 1)
+  })
+}
+
 test "check says which board can't be read" with scenarios {
   fault = each(fake_shelf.Fault.refused, :hangs, :lost)
   with_shelf(() => {

@@ -4,7 +4,8 @@ import unix
 import server/scenarios { becomes_true, set_disk_fault, wait }
 import /src/fake_shelf { FakeShelf, Shelf }
 import /src/main {
-  allow, has_stopped, lesson, start_on_a_hot_night, start_overheated, stop, teach, with_shelf,
+  allow, has_stopped, lesson, start_at, start_on_a_hot_night, start_overheated, stop, teach,
+  with_shelf,
 }
 import /src/warmth { Lesson }
 
@@ -84,6 +85,23 @@ test "whatever pauses the shelf wants, a failing save holds up just the jobs tha
 
     set_disk_fault(:ok)
     expect stop(process) == 0 and Shelf.stopped() == ""
+  })
+}
+
+test "while the state can't be saved, a job that needs a stand-in waits past its turn"
+    with scenarios {
+  with_shelf(() => {
+    for job in ["fold", "video"] { Shelf.set_heat(job, 10, 0) }
+    teach([lesson(["fold"], [], 10), lesson(["video"], [], 10)])
+    Shelf.set_base("top", 74)  // That's 70 at the quiet limit.
+    process = start_at("23:00")
+    expect has_stopped(80s, "fold")
+    set_disk_fault(:full)
+    wait(10m)
+    expect Shelf.job_history() == ["pause fold"]
+      and process.stderr().contains("can't record a pause")
+    set_disk_fault(:ok)
+    expect has_stopped(11s, "video") and stop(process) == 0
   })
 }
 

@@ -1,9 +1,24 @@
 // The fan's speed, by day and by night, and when boards or the fan don't answer.
 import server/scenarios { becomes_true, consistently, start_command, wait }
 import /src/fake_shelf { FakeShelf, Shelf }
-import /src/main { fan_speeds, set_clock, start_at, stop, with_shelf }
+import /src/main { configure, fan_speeds, set_clock, start_at, stop, with_shelf }
 
 with Shelf = FakeShelf.new()
+
+test "the fan rises from its least speed as a board warms, and ignores a small drop"
+    with scenarios {
+  with_shelf(() => {
+    configure("fan.quiet_limit", 80)
+    configure("fan.min_speed", 20)
+    process = start_at("23:00")
+    for degrees in [50.0, 60.0, 59.5, 58.0] {
+      Shelf.fix_reading("top", degrees)
+      wait(30s)
+    }
+
+    expect Shelf.fan_history() == [0, 20, 50, 38] and stop(process) == 0
+  })
+}
 
 test "by day the fan is enough, and no job loses time" with scenarios {
   with_shelf(() => {

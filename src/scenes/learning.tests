@@ -32,12 +32,29 @@ test "it learns which job heats a neighbor, and remembers that in its next run" 
   })
 }
 
-// This is the file's text, so that a change to its form can't go unnoticed.
+// These two tests give the file's text, so that a change to its form can't go unnoticed.
 test "lessons that were saved with nothing remembered still open" with scenarios {
   with_shelf(() => {
     saved = `{"lessons":[{"paused":["sync"],"resumed":[],"cooling":{"top":1000,"low":5000}}]}`
     write_file(state_file("lessons.json"), saved)
     expect run_command("learned shelf.json").stdout.contains("sync         1.0  5.0        1\n")
+  })
+}
+
+test "what's remembered settles the warmths of jobs that have only swapped since" with scenarios {
+  with_shelf(() => {
+    there = `{"paused":["fold"],"resumed":["video"],"cooling":{"top":3000,"low":0}}`
+    back = `{"paused":["video"],"resumed":["fold"],"cooling":{"top":-3000,"low":0}}`
+    swaps = List.filled(4, "{there},{back}").join(",")
+    remembered = `{"fold":{"top":12000,"low":0},"video":{"top":9000,"low":0}}`
+    write_file(state_file("lessons.json"), "\{\"lessons\":[{swaps}],\"remembered\":{remembered}}")
+    expect run_command("learned shelf.json").stdout == """
+      °C added by   top  low  lessons
+      fold         12.0  0.0        8
+      video         9.0  0.0        8
+      sync          1.0  5.0        0
+
+      """
   })
 }
 

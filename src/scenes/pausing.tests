@@ -71,6 +71,17 @@ test "a pause that fails is undone in case it worked, and another job is tried" 
   })
 }
 
+test "a pause that works but says that it failed is undone before the next job is paused"
+    with scenarios {
+  with_shelf(() => {
+    Shelf.break_line("pause fold", :lost)
+    process = start_on_a_hot_night()
+    expect has_stopped(2m, "video")
+    expect Shelf.job_history() == ["pause fold", "resume fold", "pause video"]
+      and stop(process) == 0
+  })
+}
+
 test "a paused job that someone else resumes is left running" with scenarios {
   with_shelf(() => {
     process = start_on_a_hot_night()

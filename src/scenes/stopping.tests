@@ -87,6 +87,16 @@ test "resume resumes the jobs that are on record, and no others" with scenarios 
   })
 }
 
+test "resume logs each job that it resumes, and runs no other job's line" with scenarios {
+  with_shelf(() => {
+    for job in ["fold", "video"] { Shelf.set_running(job, false) }
+    Shelf.break_line("resume video", :lost)
+    write_file(paused_file, `{"paused":["fold"]}`)
+    expect run_command("resume shelf.json") == CommandResult { stderr: "resumed fold\n" }
+    expect Shelf.job_history() == ["resume fold"]
+  })
+}
+
 test "a job that won't resume stays on record, and the others are resumed" with scenarios {
   fault = each(fake_shelf.Fault.refused, :hangs)
   with_shelf(() => {

@@ -2,8 +2,8 @@
 import server/scenarios { becomes_true, consistently, read_file, wait }
 import /src/fake_shelf { FakeShelf, Shelf }
 import /src/main {
-  add_board, allow, configure, configure_board, configure_job, has_stopped, paused_file,
-  reported_losses, start_and_warm_to, start_at, start_on_a_hot_night, stop, with_shelf,
+  add_board, allow, configure, configure_board, configure_job, has_stopped, lesson, paused_file,
+  reported_losses, start_and_warm_to, start_at, start_on_a_hot_night, stop, teach, with_shelf,
 }
 
 with Shelf = FakeShelf.new()
@@ -19,6 +19,17 @@ test "jobs take turns, and resume once the shelf is cool" with scenarios {
     Shelf.set_base("top", 50)
     expect has_stopped(80s, "sync") and becomes_true(90s, () => Shelf.fan() == 0)
     expect stop(process) == 0
+  })
+}
+
+test "at a job's turn, the cheapest of the others is paused before it resumes" with scenarios {
+  with_shelf(() => {
+    for job in ["fold", "video", "sync"] { Shelf.set_heat(job, 5, 0) }
+    teach([lesson(["sync"], [], 5, low: 0)])
+    Shelf.set_base("top", 71)  // That's 67 at the quiet limit.
+    process = start_at("23:00")
+    expect has_stopped(80s, "fold") and has_stopped(7m, "sync")
+    expect Shelf.job_history() == ["pause fold", "pause sync", "resume fold"] and stop(process) == 0
   })
 }
 
