@@ -242,11 +242,11 @@ fn Search.new(offers: [Offer], order: [Int], needs: [Int]) -> Search {
 }
 
 // Whether the offers from `at` on might meet what's unmet, for less than the best so far.
-fn Search.is_promising(self, at: Int, spent: Int) -> Bool {
-  proved require @is_set_up() and @has_reached(at) and spent < @best_cost
-  claim result or @beats_all_from(at, spent, @unmet)
+fn Search.is_promising(self, at: Int, cost_so_far: Int) -> Bool {
+  proved require @is_set_up() and @has_reached(at) and cost_so_far < @best_cost
+  claim result or @beats_all_from(at, cost_so_far, @unmet)
 
-  budget = @best_cost - spent - 1
+  budget = @best_cost - cost_so_far - 1
   prospects = @prospects[at]
   for board, need in @unmet {
     Prospect { cooling, best_buy } = prospects[board]
@@ -292,7 +292,7 @@ fn Search.put_back(edit self, pick: Int) {
 }
 
 // Tries the sets that add offers from `at` on in the order to those that are taken.
-fn Search.explore(edit self, at: Int, spent: Int) {
+fn Search.explore(edit self, at: Int, cost_so_far: Int) {
   proved require @is_set_up() and @has_reached(at) and @is_solution(@best)
   claim identical(self, Search {
     ..old self,
@@ -304,38 +304,38 @@ fn Search.explore(edit self, at: Int, spent: Int) {
   claim @is_solution(@best)
 
   // Unless it runs out of steps, it leaves no cheaper set untried.
-  proved require spent == cost_of(@offers, @taken) and @best_cost == cost_of(@offers, @best)
+  proved require cost_so_far == cost_of(@offers, @taken) and @best_cost == cost_of(@offers, @best)
   proved require @steps_left >= 0
   claim @best_cost == cost_of(@offers, @best) and @best_cost <= old @best_cost
-  claim @steps_left == 0 or @beats_all_from(at, spent, @unmet)
+  claim @steps_left == 0 or @beats_all_from(at, cost_so_far, @unmet)
   claim 0 <= @steps_left <= old @steps_left
   claim old @steps_left - @steps_left < 2 << (@order.size - at)
 
-  if spent >= @best_cost or @steps_left == 0 { return }
+  if cost_so_far >= @best_cost or @steps_left == 0 { return }
   @steps_left -= 1
   if @unmet.all(need => need <= 0) {
     @best = @taken
-    @best_cost = spent
+    @best_cost = cost_so_far
     return
   }
 
-  if not @is_promising(at, spent) { return }
+  if not @is_promising(at, cost_so_far) { return }
   pick = @order[at]
   if usefulness(@offers[pick], @unmet) > 0 {
     spec before = self
     @add(pick)
-    @explore(at + 1, spent + @offers[pick].cost)
+    @explore(at + 1, cost_so_far + @offers[pick].cost)
     @put_back(pick)
     prove @taken == before.taken and @unmet == before.unmet
   }
 
-  @explore(at + 1, spent)
+  @explore(at + 1, cost_so_far)
 
   // A rival set either has this offer or it doesn't, and both kinds have now been tried.
-  prove if @steps_left > 0 { @beats_all_from(at, spent, @unmet) } by {
-    prove every rival: List<Int> { @beats(among(@order[at..], rival), spent, @unmet) } by {
+  prove if @steps_left > 0 { @beats_all_from(at, cost_so_far, @unmet) } by {
+    prove every rival: List<Int> { @beats(among(@order[at..], rival), cost_so_far, @unmet) } by {
       first_offer(@offers, @order[at..], rival)
-      prove @beats(among(@order[at + 1..], rival), spent, @unmet)
+      prove @beats(among(@order[at + 1..], rival), cost_so_far, @unmet)
     }
   }
 }

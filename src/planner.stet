@@ -31,12 +31,19 @@ pub data Situation {
 // The resume depends on the pauses, which make room for it.
 pub data Plan { pause: List<Job> = [], resume: Job? = none }
 
+// Whether a job has used its allowance.
+type Kind = unspent | spent
+
 // A job that can resume, and the jobs to pause in its place.
 data Turn { waiter: Waiter, stand_ins: List<Job> }
 
-// The jobs that could be paused: either the spent ones, or the others.
-spec fn Situation.candidates(self, are_spent: Bool) -> [Heater] {
-  @running.filter(heater => not heater.job.essential and @spent.has(heater.job.name) == are_spent)
+spec fn Situation.is_of_kind(self, job: Job, kind: Kind) -> Bool {
+  @spent.has(job.name) == (kind is :spent)
+}
+
+// The jobs of one kind that could be paused.
+spec fn Situation.candidates(self, kind: Kind) -> [Heater] {
+  @running.filter(heater => not heater.job.essential and @is_of_kind(heater.job, kind))
 }
 
 // How much pausing these jobs would cool a board, by the estimates.
@@ -60,42 +67,42 @@ spec fn over_ceiling(reading: Reading) -> Int {
 // The cooling that a board needs from each kind of job, with `added` warming it too. Those that
 // aren't spent should bring it to its target. Spent ones give just what those can't for its
 // ceiling.
-spec fn Situation.need(self, of_spent: Bool, added: [Warmth], board: Int) -> Int {
+spec fn Situation.need(self, kind: Kind, added: [Warmth], board: Int) -> Int {
   reading = @readings.get(board) else return 0
   if reading.now is none { return 0 }
   extra = added.get(board) else 0
-  if of_spent {
-    over_ceiling(reading) + extra - most_cooling(@candidates(false), board)
+  if kind is :spent {
+    over_ceiling(reading) + extra - most_cooling(@candidates(:unspent), board)
   } else {
     over_target(reading) + extra
   }
 }
 
 // Among these jobs, those of one kind give each board its need, or as much as that kind can.
-spec fn Situation.is_relieved_by(self, jobs: [Job], are_spent: Bool) -> Bool {
+spec fn Situation.is_relieved_by(self, jobs: [Job], kind: Kind) -> Bool {
   every board, _ in @readings {
-    most = most_cooling(@candidates(are_spent), board)
-    cooling(@candidates(are_spent), jobs, board) >= min(@need(are_spent, [], board), most)
+    most = most_cooling(@candidates(kind), board)
+    cooling(@candidates(kind), jobs, board) >= min(@need(kind, [], board), most)
   }
 }
 
-spec fn Situation.is_helped_by(self, heater: Heater, is_spent: Bool, added: [Warmth]) -> Bool {
+spec fn Situation.is_helped_by(self, heater: Heater, kind: Kind, added: [Warmth]) -> Bool {
   any board, _ in @readings {
-    @need(is_spent, added, board) > 0 and (heater.warms.get(board) else 0) > 0
+    @need(kind, added, board) > 0 and (heater.warms.get(board) else 0) > 0
   }
 }
 
-spec fn Situation.cost_of_kind(self, jobs: [Job], are_spent: Bool) -> Int {
-  jobs.sum(job => if @spent.has(job.name) == are_spent { job.cost } else { 0 })
+spec fn Situation.cost_of_kind(self, jobs: [Job], kind: Kind) -> Int {
+  jobs.sum(job => if @is_of_kind(job, kind) { job.cost } else { 0 })
 }
 
 // If up to 20 jobs of this kind could help, then no set of them gives that relief for less.
-spec fn Situation.costs_least(self, jobs: [Job], are_spent: Bool) -> Bool {
-  candidates = @candidates(are_spent)
-  is_searched_in_full = candidates.count(heater => @is_helped_by(heater, are_spent, [])) <= 20
+spec fn Situation.costs_least(self, jobs: [Job], kind: Kind) -> Bool {
+  candidates = @candidates(kind)
+  is_searched_in_full = candidates.count(heater => @is_helped_by(heater, kind, [])) <= 20
   every rivals: List<Job> {
-    if is_searched_in_full and @is_relieved_by(rivals, are_spent) {
-      @cost_of_kind(jobs, are_spent)
+    if is_searched_in_full and @is_relieved_by(rivals, kind) {
+      @cost_of_kind(jobs, kind)
         <= candidates.sum(heater => if rivals.has(heater.job) { heater.job.cost } else { 0 })
     }
   }
@@ -105,8 +112,8 @@ spec fn Situation.costs_least(self, jobs: [Job], are_spent: Bool) -> Bool {
 // if every job that isn't spent were paused.
 spec fn Situation.has_cause_to_pause(self, jobs: [Job], added: [Warmth]) -> Bool {
   every job in jobs {
-    not @spent.has(job.name) or any heater in @candidates(true) {
-      heater.job == job and @is_helped_by(heater, true, added)
+    not @spent.has(job.name) or any heater in @candidates(:spent) {
+      heater.job == job and @is_helped_by(heater, :spent, added)
     }
   }
 }
@@ -120,13 +127,13 @@ spec fn Situation.keeps_ceilings(self, jobs: [Job], resumed: Heater) -> Bool {
 }
 
 spec fn Situation.cooled(self, jobs: [Job], board: Int) -> Int {
-  cooling(@candidates(false), jobs, board) + cooling(@candidates(true), jobs, board)
+  cooling(@candidates(:unspent), jobs, board) + cooling(@candidates(:spent), jobs, board)
 }
 
 // The jobs that aren't spent can keep each board that this one warms at its ceiling or below.
 spec fn Situation.has_room_for(self, resumed: Heater) -> Bool {
   every board, _ in @readings {
-    (resumed.warms.get(board) else 0) == 0 or @need(true, resumed.warms, board) <= 0
+    (resumed.warms.get(board) else 0) == 0 or @need(:spent, resumed.warms, board) <= 0
   }
 }
 
@@ -178,7 +185,7 @@ spec fn Situation.can_resume_spent(self, waiter: Waiter, has_turn: Bool) -> Bool
   Heater { job, warms } = waiter.heater
   has_stand_ins = every board, _ in @readings {
     (warms.get(board) else 0) == 0
-      or @need(true, warms, board) <= most_cooling(@candidates(true), board)
+      or @need(:spent, warms, board) <= most_cooling(@candidates(:spent), board)
   }
 
   may_take_turn = has_stand_ins or waiter.waited >= 24h
@@ -188,7 +195,7 @@ spec fn Situation.can_resume_spent(self, waiter: Waiter, has_turn: Bool) -> Bool
 spec fn Situation.is_ready(self, shelf: Config, waiter: Waiter) -> Bool {
   has_turn = is_due(shelf, waiter)
   if @spent.has(waiter.heater.job.name) { return @can_resume_spent(waiter, has_turn) }
-  can_resume(waiter, has_turn, @readings, @candidates(false))
+  can_resume(waiter, has_turn, @readings, @candidates(:unspent))
 }
 
 spec fn Situation.is_owed_turn(self, shelf: Config, waiter: Waiter) -> Bool {
@@ -239,7 +246,8 @@ pub fn plan(shelf: Config, situation: Situation, can_pause: Bool = true) -> Plan
   guessed = situation.with_guesses()
   prove every board, reading in situation.readings {
     if reading.is_critical() and any heater in situation.running { not heater.job.essential } {
-      most_cooling(guessed.candidates(false), board) + most_cooling(guessed.candidates(true), board)
+      most_cooling(guessed.candidates(:unspent), board)
+          + most_cooling(guessed.candidates(:spent), board)
         > 0
     }
   }
@@ -313,7 +321,7 @@ fn Situation.awaits_stand_ins(self, shelf: Config, waiter: Waiter) -> Bool {
   Heater { job, warms } = waiter.heater
   if @spent.has(job.name) or is_overdue(waiter, is_due(shelf, waiter)) { return false }
   needs = @target_needs(warms)
-  not are_within_reach(needs, warms, []) and are_within_reach(needs, warms, @on_offer(false))
+  not are_within_reach(needs, warms, []) and are_within_reach(needs, warms, @on_offer(:unspent))
 }
 
 fn plan_by_estimates(shelf: Config, situation: Situation) -> Plan {
@@ -323,19 +331,24 @@ fn plan_by_estimates(shelf: Config, situation: Situation) -> Plan {
   }
 
   // The pauses give the cooling that's needed.
-  claim situation.is_relieved_by(result.pause, false)
-  claim situation.is_relieved_by(result.pause, true)
+  claim situation.is_relieved_by(result.pause, :unspent)
+  claim situation.is_relieved_by(result.pause, :spent)
 
   // Unless they make room for a job's turn, no other jobs of the same kind would give it for less.
   claim if result.resume is none {
-    situation.costs_least(result.pause, false) and situation.costs_least(result.pause, true)
+    situation.costs_least(result.pause, :unspent) and situation.costs_least(result.pause, :spent)
   }
 
   // Stand-ins for a job that isn't spent keep each board that it warms at its target or below.
   claim if result.resume is some(job) and not situation.spent.has(job.name) {
     result.pause.is_empty() or any waiter in situation.waiting {
       waiter.heater.job == job
-        and makes_room(situation.candidates(false), result.pause, waiter.heater, situation.readings)
+        and makes_room(
+          situation.candidates(:unspent),
+          result.pause,
+          waiter.heater,
+          situation.readings,
+        )
     }
   }
 
@@ -348,8 +361,8 @@ fn plan_by_estimates(shelf: Config, situation: Situation) -> Plan {
 
   // Whichever jobs are spent, no board is left over its ceiling while a pause could cool it.
   claim every board, reading in situation.readings {
-    most = most_cooling(situation.candidates(false), board)
-      + most_cooling(situation.candidates(true), board)
+    most = most_cooling(situation.candidates(:unspent), board)
+      + most_cooling(situation.candidates(:spent), board)
     situation.cooled(result.pause, board) >= min(over_ceiling(reading), most)
   }
 
@@ -377,7 +390,12 @@ fn plan_by_estimates(shelf: Config, situation: Situation) -> Plan {
   // spent one that the others make room for.
   claim every other in situation.waiting {
     is_ready = not situation.spent.has(other.heater.job.name)
-      and can_resume(other, is_due(shelf, other), situation.readings, situation.candidates(false))
+      and can_resume(
+        other,
+        is_due(shelf, other),
+        situation.readings,
+        situation.candidates(:unspent),
+      )
     if is_ready and result.resume is some(job) {
       any waiter in situation.waiting {
         waiter.heater.job == job
@@ -426,7 +444,7 @@ fn plan_by_estimates(shelf: Config, situation: Situation) -> Plan {
   // The queue is in order, so no job that isn't spent and can resume has waited longer than that.
   prove every other in situation.waiting {
     is_ready = not situation.spent.has(other.heater.job.name)
-      and can_resume(other, is_due(shelf, other), readings, situation.candidates(false))
+      and can_resume(other, is_due(shelf, other), readings, situation.candidates(:unspent))
     if is_ready { next is some(turn) and turn.waiter.waited >= other.waited }
   }
 
@@ -463,8 +481,8 @@ fn plan_by_estimates(shelf: Config, situation: Situation) -> Plan {
   nothing = no_warmth(readings)
   (targets, ceilings) = (situation.target_needs(nothing), situation.ceiling_needs(nothing))
   relief = situation.pauses_for(targets, ceilings)
-  proof as_relief(situation, relief, false, targets)
-  proof as_relief(situation, relief, true, ceilings)
+  proof as_relief(situation, relief, :unspent, targets)
+  proof as_relief(situation, relief, :spent, ceilings)
   if not relief.is_empty() { return Plan { pause: relief } }
 
   turn = next else return Plan {}
@@ -484,7 +502,7 @@ fn Situation.longest_owed_wait(self, shelf: Config, queue: [Waiter]) -> Duration
     }
   }
 
-  unspent = @on_offer(false)
+  unspent = @on_offer(:unspent)
   for waiter in queue {
     if not is_due(shelf, waiter) { continue }
     room = if @spent.has(waiter.heater.job.name) {
@@ -505,21 +523,21 @@ fn Situation.next_turn(self, shelf: Config, queue: [Waiter]) -> Turn? {
     queue.has(turn.waiter)
       and not @spent.has(turn.waiter.heater.job.name)
       and (every job in turn.stand_ins {
-        any heater in @candidates(false) { heater.job == job }
+        any heater in @candidates(:unspent) { heater.job == job }
       })
       and (turn.stand_ins.is_empty()
-        or makes_room(@candidates(false), turn.stand_ins, turn.waiter.heater, @readings))
+        or makes_room(@candidates(:unspent), turn.stand_ins, turn.waiter.heater, @readings))
   }
 
   claim every at, waiter in queue {
     is_ready = not @spent.has(waiter.heater.job.name)
-      and can_resume(waiter, is_due(shelf, waiter), @readings, @candidates(false))
+      and can_resume(waiter, is_due(shelf, waiter), @readings, @candidates(:unspent))
     if is_ready {
       result is some(turn) and any earlier in 0..=at { queue[earlier] == turn.waiter }
     }
   }
 
-  unspent = @on_offer(false)
+  unspent = @on_offer(:unspent)
   for waiter in queue {
     if @spent.has(waiter.heater.job.name) { continue }
     if room_for(waiter, is_due(shelf, waiter), @readings, unspent) is some(stand_ins) {
@@ -530,10 +548,14 @@ fn Situation.next_turn(self, shelf: Config, queue: [Waiter]) -> Turn? {
   none
 }
 
-fn Situation.on_offer(self, are_spent: Bool) -> List<Heater> {
-  claim result == @candidates(are_spent)
+fn Situation.kind_of(self, job: Job) -> Kind {
+  if @spent.has(job.name) { :spent } else { :unspent }
+}
 
-  @running.filter(heater => not heater.job.essential and @spent.has(heater.job.name) == are_spent)
+fn Situation.on_offer(self, kind: Kind) -> List<Heater> {
+  claim result == @candidates(kind)
+
+  @running.filter(heater => not heater.job.essential and @kind_of(heater.job) == kind)
 }
 
 fn no_warmth(readings: [Reading]) -> List<Warmth> { List.filled(readings.size, 0) }
@@ -546,7 +568,7 @@ fn total_warmth(heaters: [Heater], board: Int) -> Int {
 
 // How far each board would be over its target, with this warmth added.
 fn Situation.target_needs(self, added: [Warmth]) -> List<Int> {
-  claim @are_needs(result, false, added)
+  claim @are_needs(result, :unspent, added)
 
   List.filled_by(@readings.size, at => {
     Reading { board, now } = @readings[at]
@@ -558,9 +580,9 @@ fn Situation.target_needs(self, added: [Warmth]) -> List<Int> {
 // How far each would be over its ceiling, even with all the jobs that aren't spent paused. If the
 // cheapest of those leave a board over its target, then the rest wouldn't cool it any further.
 fn Situation.ceiling_needs(self, added: [Warmth]) -> List<Int> {
-  claim @are_needs(result, true, added)
+  claim @are_needs(result, :spent, added)
 
-  unspent = @on_offer(false)
+  unspent = @on_offer(:unspent)
   List.filled_by(@readings.size, at => {
     Reading { board, now } = @readings[at]
     known = now else return 0
@@ -572,14 +594,14 @@ fn Situation.ceiling_needs(self, added: [Warmth]) -> List<Int> {
 // ceilings.
 fn Situation.pauses_for(self, targets: [Int], ceilings: [Int]) -> List<Job> {
   claim @are_on_offer(result)
-  claim @are_cheapest(result, false, targets) and @are_cheapest(result, true, ceilings)
+  claim @are_cheapest(result, :unspent, targets) and @are_cheapest(result, :spent, ceilings)
   claim every job in result {
     not @spent.has(job.name)
-      or any heater in @candidates(true) { heater.job == job and helps(heater, ceilings) }
+      or any heater in @candidates(:spent) { heater.job == job and helps(heater, ceilings) }
   }
 
-  first = cheapest_jobs(@on_offer(false), targets)
-  second = cheapest_jobs(@on_offer(true), ceilings, are_spent: true)
+  first = cheapest_jobs(@on_offer(:unspent), :unspent, targets)
+  second = cheapest_jobs(@on_offer(:spent), :spent, ceilings)
   proof kinds_apart(self, first, second)
   first + second
 }
@@ -591,13 +613,13 @@ fn offers(heaters: [Heater]) -> List<Offer> {
 }
 
 // A spent job mustn't be paused needlessly, even if the search stops early.
-fn cheapest_jobs(heaters: [Heater], needs: [Int], are_spent: Bool = false) -> List<Job> {
+fn cheapest_jobs(heaters: [Heater], kind: Kind, needs: [Int]) -> List<Job> {
   claim every job in result {
     any heater in heaters { heater.job == job }
   }
 
   claim every job in result {
-    not are_spent or any heater in heaters { heater.job == job and helps(heater, needs) }
+    kind is :unspent or any heater in heaters { heater.job == job and helps(heater, needs) }
   }
 
   claim gives(heaters, result, needs)
@@ -609,7 +631,7 @@ fn cheapest_jobs(heaters: [Heater], needs: [Int], are_spent: Bool = false) -> Li
 
   offered = offers(heaters)
   found = cover.cheapest(offered, needs)
-  picks = if are_spent { cover.trimmed(offered, found, needs) } else { found }
+  picks = if kind is :spent { cover.trimmed(offered, found, needs) } else { found }
   jobs = picks.map(at => copy heaters[at].job)
   proof picks_as_jobs(heaters, offered, picks, jobs, needs)
   proof same_helpers(heaters, offered, needs)
@@ -691,7 +713,7 @@ fn room_for(
     same_cooling(candidates, offered, [], board)
   }
 
-  if cover.is_possible(offered, needs) { return cheapest_jobs(candidates, needs) }
+  if cover.is_possible(offered, needs) { return cheapest_jobs(candidates, :unspent, needs) }
 
   // Nothing can stand in for it, so it runs over the target until the next plan pauses it again.
   if is_safe or is_overdue(waiter, has_turn) { List<Job>() } else { none }
@@ -700,7 +722,7 @@ fn room_for(
 // Like `room_for`, for a spent job. The pauses include any that the shelf needs without it.
 fn Situation.room_for_spent(self, waiter: Waiter, has_turn: Bool) -> List<Job>? {
   claim if result is some(jobs) {
-    @are_on_offer(jobs) and @is_relieved_by(jobs, false) and @is_relieved_by(jobs, true)
+    @are_on_offer(jobs) and @is_relieved_by(jobs, :unspent) and @is_relieved_by(jobs, :spent)
   }
 
   claim if result is some(jobs) { @has_cause_to_pause(jobs, waiter.heater.warms) }
@@ -713,7 +735,7 @@ fn Situation.room_for_spent(self, waiter: Waiter, has_turn: Bool) -> List<Job>? 
   if is_board_unknown(job, @readings) { return none }
 
   (targets, ceilings) = (@target_needs(warms), @ceiling_needs(warms))
-  stand_ins = if has_turn { @on_offer(true) } else { [] }
+  stand_ins = if has_turn { @on_offer(:spent) } else { [] }
   if are_within_reach(ceilings, warms, stand_ins) { return @pauses_for(targets, ceilings) }
   if not is_overdue(waiter, has_turn) { return none }
 

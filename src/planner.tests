@@ -268,6 +268,7 @@ test "even if the search stops early, no spent job is paused that the others mak
 // The rest is a slow model of the rules, which tries every set of jobs. It works in whole degrees.
 data ModelBoard { target: Int, ceiling: Int, now: Int? }
 data ModelJob { name: Text, home: Int, cost: Int, warms: List<Int>, is_spent: Bool, waited: Int? }
+type ModelLimit = target | ceiling
 data Model { boards: List<ModelBoard>, jobs: List<ModelJob> }
 
 const model_critical = 80
@@ -296,34 +297,35 @@ fn random_model(edit rng: random.Rng) -> Model {
 }
 
 // By how much each board would be over its target or its ceiling, or 0 if it wouldn't.
-fn Model.over(self, is_ceiling: Bool, paused: [ModelJob], resumed: [ModelJob]) -> List<Int> {
+fn Model.over(self, limit: ModelLimit, paused: [ModelJob], resumed: [ModelJob]) -> List<Int> {
   List.filled_by(@boards.size, at => {
     ModelBoard { target, ceiling, now } = @boards[at]
     known = now else return 0
     expected = known + resumed.sum(job => job.warms[at]) - paused.sum(job => job.warms[at])
-    max(expected - if is_ceiling { ceiling } else { target }, 0)
+    max(expected - if limit is :ceiling { ceiling } else { target }, 0)
   })
 }
 
-// Adds the cheapest running jobs of one kind that do as much good as all of that kind would.
+// Adds the cheapest running jobs of one kind that do as much good as all of that kind would. Spent
+// ones are for the ceilings, and the others for the targets.
 fn Model.pause_more(
   self,
-  are_spent: Bool,
+  limit: ModelLimit,
   paused: [ModelJob],
   resumed: [ModelJob],
 ) -> List<ModelJob> {
   var sets: List<List<ModelJob>> = [paused]
-  for job in @jobs.filter(job => job.waited is none and job.is_spent == are_spent) {
+  for job in @jobs.filter(job => job.waited is none and job.is_spent == (limit is :ceiling)) {
     sets = sets + sets.map(set => set + [job])
   }
 
-  best = @over(are_spent, sets[sets.size - 1], resumed)
-  enough = sets.filter(set => @over(are_spent, set, resumed) == best)
+  best = @over(limit, sets[sets.size - 1], resumed)
+  enough = sets.filter(set => @over(limit, set, resumed) == best)
   enough.min_by(set => set.sum(job => job.cost)) else panic("the last set is enough")
 }
 
-fn Model.holds_limits(self, is_ceiling: Bool, paused: [ModelJob], job: ModelJob) -> Bool {
-  over = @over(is_ceiling, paused, [job])
+fn Model.holds_limits(self, limit: ModelLimit, paused: [ModelJob], job: ModelJob) -> Bool {
+  over = @over(limit, paused, [job])
   List.filled_by(over.size, at => job.warms[at] == 0 or over[at] == 0).all(holds => holds)
 }
 
@@ -345,21 +347,21 @@ fn Model.pauses_to_resume(self, job: ModelJob, waited: Int) -> List<ModelJob>? {
   if @boards[job.home].now is none { return none }
   has_turn = @has_turn(job, waited)
   has_waited_a_day = waited >= 86_400
-  stand_ins = @pause_more(false, [], [job])
+  stand_ins = @pause_more(:target, [], [job])
   if job.is_spent {
-    with_spent = @pause_more(true, stand_ins, [job])
-    if @holds_limits(true, stand_ins, job) { return with_spent }
-    if has_turn and @holds_limits(true, with_spent, job) { return with_spent }
+    with_spent = @pause_more(:ceiling, stand_ins, [job])
+    if @holds_limits(:ceiling, stand_ins, job) { return with_spent }
+    if has_turn and @holds_limits(:ceiling, with_spent, job) { return with_spent }
     if not has_waited_a_day { return none }
-    return @pause_more(true, stand_ins, [])
+    return @pause_more(:ceiling, stand_ins, [])
   }
 
-  over_now = @over(false, [], [])
+  over_now = @over(:target, [], [])
   warms_a_hot_board = List.filled_by(over_now.size, at => over_now[at] * job.warms[at]).sum() > 0
   if warms_a_hot_board and not has_waited_a_day { return none }
   if @stays_under(job, board => board.target - 2) { return List<ModelJob>() }
   if not has_turn { return none }
-  if @holds_limits(false, stand_ins, job) { return stand_ins }
+  if @holds_limits(:target, stand_ins, job) { return stand_ins }
   may_run_warm = has_waited_a_day or @stays_under(job, _ => model_critical - 5)
   if may_run_warm { List<ModelJob>() } else { none }
 }
@@ -367,7 +369,7 @@ fn Model.pauses_to_resume(self, job: ModelJob, waited: Int) -> List<ModelJob>? {
 // A spent job lets any job go first that has waited longer and can resume. If the others can make
 // room for it, then it does so only once that job's turn has come.
 fn Model.gives_way(self, job: ModelJob, waited: Int) -> Bool {
-  has_room = @holds_limits(true, @pause_more(false, [], [job]), job)
+  has_room = @holds_limits(:ceiling, @pause_more(:target, [], [job]), job)
   job.is_spent and @jobs.any(other => {
     other.waited is some(longer)
       and longer > waited
@@ -392,7 +394,7 @@ fn Model.with_guesses(self) -> Model {
 }
 
 fn Model.expected_plan(self) -> (Set<Text>, Text?) {
-  relief = @pause_more(true, @pause_more(false, [], []), [])
+  relief = @pause_more(:ceiling, @pause_more(:target, [], []), [])
   if not @boards.any(board => board.now is some(now) and now >= model_critical) {
     for job in @jobs.sorted_by(job => (not job.is_spent, -(job.waited else 0))) {
       waited = job.waited else continue

@@ -42,14 +42,14 @@ spec fn meets(offers: [Offer], picks: [Int], needs: [Int]) -> Bool {
   every board, need in needs { given(offers, picks, board) >= need }
 }
 
-// Adding `picks` to a set that cost `spent` and left `unmet` is no improvement on the best so far.
-spec fn Search.beats(self, picks: [Int], spent: Int, unmet: [Int]) -> Bool {
-  not meets(@offers, picks, unmet) or @best_cost <= spent + cost_of(@offers, picks)
+// Adding `picks` to a set with this cost, which left `unmet`, is no improvement on the best so far.
+spec fn Search.beats(self, picks: [Int], cost_so_far: Int, unmet: [Int]) -> Bool {
+  not meets(@offers, picks, unmet) or @best_cost <= cost_so_far + cost_of(@offers, picks)
 }
 
-spec fn Search.beats_all_from(self, at: Int, spent: Int, unmet: [Int]) -> Bool {
+spec fn Search.beats_all_from(self, at: Int, cost_so_far: Int, unmet: [Int]) -> Bool {
   0 <= at <= @order.size
-    and every rival: List<Int> { @beats(among(@order[at..], rival), spent, unmet) }
+    and every rival: List<Int> { @beats(among(@order[at..], rival), cost_so_far, unmet) }
 }
 
 spec fn is_prospect(prospect: Prospect, offers: [Offer], picks: [Int], board: Int) -> Bool {

@@ -28,9 +28,8 @@ spec fn positions_of(heaters: [Heater], jobs: [Job]) -> [Int] {
   range_list(0, heaters.size).filter(at => heaters.get(at) is some(heater) and jobs.has(heater.job))
 }
 
-spec fn Situation.are_needs(self, needs: [Int], of_spent: Bool, added: [Warmth]) -> Bool {
-  needs.size == @readings.size
-    and every board, need in needs { need == @need(of_spent, added, board) }
+spec fn Situation.are_needs(self, needs: [Int], kind: Kind, added: [Warmth]) -> Bool {
+  needs.size == @readings.size and every board, need in needs { need == @need(kind, added, board) }
 }
 
 spec fn Situation.are_on_offer(self, jobs: [Job]) -> Bool {
@@ -39,30 +38,30 @@ spec fn Situation.are_on_offer(self, jobs: [Job]) -> Bool {
   }
 }
 
-spec fn Situation.are_cheapest(self, jobs: [Job], are_spent: Bool, needs: [Int]) -> Bool {
-  heaters = @candidates(are_spent)
+spec fn Situation.are_cheapest(self, jobs: [Job], kind: Kind, needs: [Int]) -> Bool {
+  heaters = @candidates(kind)
   gives(heaters, jobs, needs) and every rivals: List<Job> {
     if heaters.count(heater => helps(heater, needs)) <= 20 and gives(heaters, rivals, needs) {
-      @cost_of_kind(jobs, are_spent) <= cost_of(heaters, rivals)
+      @cost_of_kind(jobs, kind) <= cost_of(heaters, rivals)
     }
   }
 }
 
-proof fn as_relief(situation: Situation, jobs: [Job], are_spent: Bool, needs: [Int]) {
-  require situation.are_needs(needs, are_spent, []), situation.are_cheapest(jobs, are_spent, needs)
-  claim situation.is_relieved_by(jobs, are_spent) and situation.costs_least(jobs, are_spent)
+proof fn as_relief(situation: Situation, jobs: [Job], kind: Kind, needs: [Int]) {
+  require situation.are_needs(needs, kind, []), situation.are_cheapest(jobs, kind, needs)
+  claim situation.is_relieved_by(jobs, kind) and situation.costs_least(jobs, kind)
 
   // If no pause is needed, then whatever a turn pauses is enough too.
   claim every others: List<Job> {
-    if jobs.is_empty() { situation.is_relieved_by(others, are_spent) }
+    if jobs.is_empty() { situation.is_relieved_by(others, kind) }
   }
 
-  candidates = situation.candidates(are_spent)
+  candidates = situation.candidates(kind)
   prove every rivals: List<Job> {
-    situation.is_relieved_by(rivals, are_spent) == gives(candidates, rivals, needs)
+    situation.is_relieved_by(rivals, kind) == gives(candidates, rivals, needs)
   }
 
-  prove candidates.count(heater => situation.is_helped_by(heater, are_spent, []))
+  prove candidates.count(heater => situation.is_helped_by(heater, kind, []))
     == candidates.count(heater => helps(heater, needs))
   prove every others: List<Job> {
     if jobs.is_empty() { gives(candidates, others, needs) }
@@ -80,16 +79,16 @@ proof fn nothing_needed(heaters: [Heater], no_jobs: [Job], jobs: [Job], needs: [
 proof fn kinds_apart(situation: Situation, unspent: [Job], spent: [Job]) {
   require every job in unspent { not situation.spent.has(job.name) }
   require every job in spent { situation.spent.has(job.name) }
-  claim situation.cost_of_kind(unspent + spent, false) == unspent.sum(job => job.cost)
-  claim situation.cost_of_kind(unspent + spent, true) == spent.sum(job => job.cost)
+  claim situation.cost_of_kind(unspent + spent, :unspent) == unspent.sum(job => job.cost)
+  claim situation.cost_of_kind(unspent + spent, :spent) == spent.sum(job => job.cost)
   claim every board: Int {
-    cooling(situation.candidates(false), unspent + spent, board)
-      == cooling(situation.candidates(false), unspent, board)
+    cooling(situation.candidates(:unspent), unspent + spent, board)
+      == cooling(situation.candidates(:unspent), unspent, board)
   }
 
   claim every board: Int {
-    cooling(situation.candidates(true), unspent + spent, board)
-      == cooling(situation.candidates(true), spent, board)
+    cooling(situation.candidates(:spent), unspent + spent, board)
+      == cooling(situation.candidates(:spent), spent, board)
   }
 }
 
