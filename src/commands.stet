@@ -133,18 +133,11 @@ pub fn ask_jobs(shelf: Config) -> Answers {
   claim every job in result.running { shelf.jobs.has(job) and expect_running(job, _) returned _ }
 
   asked = tasks.map(shelf.jobs, job => (copy job, activity(job, shelf.timeout)))
-  Answers {
-    running: asked.filter_map(((job, said)) => if said is :running {
-      some(copy job)
-    } else {
-      none
-    }),
-    silent: asked.filter_map(((job, said)) => if said is :no_answer {
-      some(copy job)
-    } else {
-      none
-    }),
-  }
+  Answers { running: jobs_found(asked, :running), silent: jobs_found(asked, :no_answer) }
+}
+
+fn jobs_found(asked: [(Job, Activity)], wanted: Activity) -> List<Job> {
+  asked.filter_map(((job, found)) => if found == wanted { some(copy job) } else { none })
 }
 
 pub fn pause(job: Job, timeout: Duration) {

@@ -147,6 +147,15 @@ fn JobControl.note_change(edit self) {
   @count_lost_time()
 }
 
+spec fn is_planned_for(plan: Plan, readings: [Reading]) -> Bool {
+  (any planner.plan(_, situation) returned chosen {
+    chosen == plan and situation.readings == readings
+  })
+    or any planner.plan_without_pauses(_, situation) returned chosen {
+      chosen == plan and situation.readings == readings
+    }
+}
+
 // `cause` is the readings that call for a plan. They end any trial, before the fan changes them.
 fn JobControl.replan(edit self, cause: [Reading]) {
   // What's carried out is the planner's answer for the latest readings, which are looked up after
@@ -156,9 +165,7 @@ fn JobControl.replan(edit self, cause: [Reading]) {
       and of == old @shelf
       and after commands.ask_jobs returned _ { sensors.readings called }
       and after JobControl.learn returned _ { sensors.readings called }
-      and any planner.plan(_, situation, _) returned chosen {
-        chosen == plan and situation.readings == latest
-      }
+      and is_planned_for(plan, latest)
   }
 
   // The shelf is found to have settled once those readings are in. Only pauses for a critical
@@ -179,49 +186,29 @@ fn JobControl.replan(edit self, cause: [Reading]) {
   claim keeps_track(old self, self)
 
   fan_steady_since = FanState.status().steady_since
-  Answers { running, silent } = commands.ask_jobs(@shelf)
-  if tasks.is_canceled() { return }
-  @silent.retain(name => silent.any(job => job.name == name))
-  for job in silent { note_silence(edit @silent, job) }
-
+  running = @ask_which_run() else return
   snapshot = Snapshot {
     readings: cause,
     running: Set.of(running.map(job => Text(job.name))),
     fan_steady_since,
   }
 
-  if @trial.take()?.lesson(snapshot, @shelf.settle) is some(lesson) { @learn(lesson) }
+  @end_trial(snapshot)
   @doubt_pauses(running)
-
-  // If the pauses can't be recorded, a job that doesn't need them may still resume.
-  for can_pause in [true, false] {
-    invariant keeps_track(old self, self)
-
-    @count_lost_time()  // A paused job may have become spent since the last count.
-    readings = sensors.readings(@shelf)
-    situation = @situation(readings, running, has_critical(cause))
-
-    // The search can be long, and mustn't hold up the fan.
-    shelf = @shelf
-    plan = cores.compute(() => planner.plan(shelf, situation, can_pause)) else return
-    prove every job in plan.pause { not job.essential }
-    prove every job in plan.pause { running.has(job) }
-    started = Clock.monotonic()
-    was_settled = @is_settled()
-    is_urgent = has_critical(cause) and plan.resume is none
-    if not was_settled and not is_urgent { return }
-    @carry_out(plan) catch e {
-      if tasks.is_canceled() { return }
-      Log.line("can't record a pause, so no job is paused: {e}")
-      continue
-    }
-
-    if was_settled and @last_change >= started {
-      @trial = Trial { before: Snapshot { ..snapshot, readings }, plan, started }
-    }
-
-    return
+  @plan_with_pauses(running, snapshot) catch e {
+    if tasks.is_canceled() { return }
+    Log.line("can't record a pause, so no job is paused: {e}")
+    @plan_without_pauses(running, snapshot)
   }
+}
+
+// Logs the jobs that have stopped answering. Returns none if the exit cut the questions short.
+fn JobControl.ask_which_run(edit self) -> List<Job>? {
+  Answers { running, silent } = commands.ask_jobs(@shelf)
+  if tasks.is_canceled() { return none }
+  @silent.retain(name => silent.any(job => job.name == name))
+  for job in silent { note_silence(edit @silent, job) }
+  running
 }
 
 // A question that the exit cut short isn't the job's fault.
@@ -229,6 +216,10 @@ fn note_silence(edit silent: Set<Text>, job: Job) {
   if silent.has(job.name) or tasks.is_canceled() { return }
   silent.add(job.name)
   Log.line("no answer from {job.name}")
+}
+
+fn JobControl.end_trial(edit self, after: Snapshot) {
+  if @trial.take()?.lesson(after, @shelf.settle) is some(lesson) { @learn(lesson) }
 }
 
 fn JobControl.learn(edit self, lesson: Lesson) {
@@ -266,6 +257,31 @@ fn JobControl.doubt_pauses(edit self, running: [Job]) {
   }
 }
 
+// If the pauses can't be recorded, it fails and changes no job.
+fn JobControl.plan_with_pauses(edit self, running: [Job], cause: Snapshot) {
+  situation = @latest_situation(running, cause)
+
+  // The search can be long, and mustn't hold up the fan.
+  shelf = @shelf
+  plan = cores.compute(() => planner.plan(shelf, situation)) else return
+  prove every job in plan.pause { not job.essential }
+  prove every job in plan.pause { running.has(job) }
+  @try_plan(plan, situation.readings, cause)
+}
+
+// A job that needs no pauses may still resume. The failed save took time, so this looks again.
+fn JobControl.plan_without_pauses(edit self, running: [Job], cause: Snapshot) {
+  situation = @latest_situation(running, cause)
+  shelf = @shelf
+  plan = cores.compute(() => planner.plan_without_pauses(shelf, situation)) else return
+  @try_plan(plan, situation.readings, cause) catch _ { panic("only a pause has to be recorded") }
+}
+
+fn JobControl.latest_situation(edit self, running: [Job], cause: Snapshot) -> Situation {
+  @count_lost_time()  // A paused job may have become spent since the last count.
+  @situation(sensors.readings(@shelf), running, has_critical(cause.readings))
+}
+
 fn JobControl.situation(
   self,
   readings: [Reading],
@@ -301,6 +317,21 @@ fn JobControl.situation(
 }
 
 fn JobControl.heater(self, job: Job) -> Heater { Heater { job, warms: @estimates.of(@shelf, job) } }
+
+// Carries out a plan that was made for `readings`, unless it has to wait for the shelf to settle.
+// A change to a settled shelf starts a trial.
+fn JobControl.try_plan(edit self, plan: Plan, readings: [Reading], cause: Snapshot) {
+  proved require every job in plan.pause { not job.essential }
+
+  started = Clock.monotonic()
+  was_settled = @is_settled()
+  is_urgent = has_critical(cause.readings) and plan.resume is none
+  if not was_settled and not is_urgent { return }
+  @carry_out(plan)
+  if was_settled and @last_change >= started {
+    @trial = Trial { before: Snapshot { ..cause, readings }, plan, started }
+  }
+}
 
 // If the pauses can't be recorded, it fails and changes no job.
 fn JobControl.carry_out(edit self, plan: Plan) {

@@ -215,7 +215,7 @@ spec fn Situation.needs_no_pause(self, shelf: Config, waiter: Waiter) -> Bool {
   is_safe_to_try(heater.job, @readings) and (fits or (has_turn and waiter.waited >= 24h))
 }
 
-pub fn plan(shelf: Config, situation: Situation, can_pause: Bool = true) -> Plan {
+pub fn plan(shelf: Config, situation: Situation) -> Plan {
   // It pauses only jobs that are running, and never an essential one.
   claim every job in result.pause {
     not job.essential and any heater in situation.running { heater.job == job }
@@ -227,21 +227,13 @@ pub fn plan(shelf: Config, situation: Situation, can_pause: Bool = true) -> Plan
       reading.now is some(now) and now >= reading.board.critical * 1000
     }
 
-    if can_pause and is_critical and any heater in situation.running { not heater.job.essential } {
+    if is_critical and any heater in situation.running { not heater.job.essential } {
       not result.pause.is_empty()
     }
   }
 
   // What's claimed of the plan by the estimates goes for this one.
-  claim if can_pause { result == plan_by_estimates(shelf, situation.with_guesses()) }
-
-  // With no pauses to be had, it still resumes a job if there's one that needs none.
-  claim can_pause or result.pause.is_empty()
-  claim every waiter in situation.waiting {
-    if not can_pause and situation.needs_no_pause(shelf, waiter) { result.resume is not none }
-  }
-
-  if not can_pause { return plan_without_pauses(shelf, situation) }
+  claim result == plan_by_estimates(shelf, situation.with_guesses())
 
   guessed = situation.with_guesses()
   prove every board, reading in situation.readings {
@@ -296,7 +288,8 @@ fn Situation.with_guesses(self) -> Situation {
   Situation { ..self, running }
 }
 
-fn plan_without_pauses(shelf: Config, situation: Situation) -> Plan {
+// With no pauses to be had, this still resumes a job if there's one that needs none.
+pub fn plan_without_pauses(shelf: Config, situation: Situation) -> Plan {
   claim result.pause.is_empty()
   claim every waiter in situation.waiting {
     if situation.needs_no_pause(shelf, waiter) { result.resume is not none }

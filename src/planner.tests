@@ -20,7 +20,7 @@ fn planned(
   low: Int?,
   running: List<Heater>,
   waiting: List<Waiter> = [],
-  can_pause: Bool = true,
+  planner: fn(Config, Situation) -> Plan = plan,
 ) -> Text {
   readings = [("top", top), ("low", low)].map(((name, degrees)) => {
     Reading { board: board(name), now: degrees.map(whole => whole * degree) }
@@ -33,7 +33,7 @@ fn planned(
   }
 
   spent = Set.of(shelf.jobs.map(job => Text(job.name)).filter(name => name == name.upper_ascii()))
-  chosen = plan(shelf, Situation { readings, running, waiting, spent }, can_pause)
+  chosen = planner(shelf, Situation { readings, running, waiting, spent })
   var steps = chosen.pause.map(job => "-{job.name}")
   if chosen.resume is some(job) { steps.push("+{job.name}") }
   steps.join(" ")
@@ -232,7 +232,7 @@ test "if no job can be paused, just those that need stand-ins to make room are h
     ("A", 68, 1440, "+A"),
     ("A", 80, 1440, ""),
   )
-  expect planned(top, 70, running, [waiter(minutes, heater(job, 1, 8))], can_pause: false)
+  expect planned(top, 70, running, [waiter(minutes, heater(job, 1, 8))], plan_without_pauses)
     == expected
 }
 
@@ -240,7 +240,7 @@ test "a job that needs a pause which can't be made holds up no other" {
   (first, second) = (each("a", "A"), each("b", "B"))
   waiting: List<Waiter> = [waiter(20, heater(first, 1, 20)), waiter(1, heater(second, 1, 2))]
   expect planned(60, 50, [heater("c", 1, 20)], waiting) == "-c +{first}"
-  expect planned(60, 50, [heater("c", 1, 20)], waiting, can_pause: false) == "+{second}"
+  expect planned(60, 50, [heater("c", 1, 20)], waiting, plan_without_pauses) == "+{second}"
 }
 
 test "even if the search stops early, no spent job is paused that the others make needless" {
