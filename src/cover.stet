@@ -151,15 +151,6 @@ fn search_order(offers: [Offer], needs: [Int]) -> List<Int> {
   order
 }
 
-// Whether the offers together can meet every need in full.
-pub fn is_possible(offers: [Offer], needs: [Int]) -> Bool {
-  require offers.all(offer => offer.cooling.size == needs.size)
-  claim result
-    == every board, need in needs { need <= given(offers, range_list(0, offers.size), board) }
-
-  positions(needs.size).all(board => needs[board] <= total(offers, board))
-}
-
 fn positions(count: Size) -> List<Int> {
   claim result == range_list(0, count)
 

@@ -34,8 +34,19 @@ pub data Plan { pause: List<Job> = [], resume: Job? = none }
 // Whether a job has used its allowance.
 type Kind = unspent | spent
 
-// A job that can resume, and the jobs to pause in its place.
-data Turn { waiter: Waiter, stand_ins: List<Job> }
+// How a waiting job would get the room to resume.
+type Room =
+  // For a job that isn't spent:
+  | spare            // It fits as the shelf is.
+  | stand_ins        // Others that aren't spent keep its boards at their targets.
+  | over_target      // Nothing can stand in for it, so it runs warm until the next plan.
+  // For a spent job:
+  | under_ceiling    // Jobs that aren't spent can make any room that it needs.
+  | spent_stand_ins  // Spent ones have to stand in too.
+  | over_ceiling     // It runs over a ceiling until the next plan.
+
+// A waiting job that could resume now.
+data Turn { waiter: Waiter, is_due: Bool, room: Room }
 
 spec fn Situation.is_of_kind(self, job: Job, kind: Kind) -> Bool {
   @spent.has(job.name) == (kind is :spent)
@@ -312,7 +323,7 @@ fn Situation.awaits_stand_ins(self, shelf: Config, waiter: Waiter) -> Bool {
   claim not (result and @needs_no_pause(shelf, waiter))
 
   Heater { job, warms } = waiter.heater
-  if @spent.has(job.name) or is_overdue(waiter, is_due(shelf, waiter)) { return false }
+  if @kind_of(job) is :spent or is_overdue(waiter, is_due(shelf, waiter)) { return false }
   needs = @target_needs(warms)
   not are_within_reach(needs, warms, []) and are_within_reach(needs, warms, @on_offer(:unspent))
 }
@@ -419,126 +430,98 @@ fn plan_by_estimates(shelf: Config, situation: Situation) -> Plan {
     }
   }
 
-  // No estimate keeps the jobs waiting for more than a day, or a turn if that's longer.
-  claim every waiter in situation.waiting {
-    has_waited_enough = waiter.waited >= 24h and is_due(shelf, waiter)
-    if has_waited_enough and is_safe_to_try(waiter.heater.job, situation.readings) {
-      result.resume is not none or not result.pause.is_empty()
-    }
-  }
-
-  readings = situation.readings
-  is_critical = readings.any(reading => reading.is_critical())
-
-  // Only one job resumes at a time, so that the shelf shows its effect before the next one does.
-  queue = if is_critical { [] } else { situation.waiting.sorted_by(waiter => -waiter.waited) }
-  next = situation.next_turn(shelf, queue)
-
-  // The queue is in order, so no job that isn't spent and can resume has waited longer than that.
-  prove every other in situation.waiting {
-    is_ready = not situation.spent.has(other.heater.job.name)
-      and can_resume(other, is_due(shelf, other), readings, situation.candidates(:unspent))
-    if is_ready { next is some(turn) and turn.waiter.waited >= other.waited }
-  }
-
-  owed_wait = situation.longest_owed_wait(shelf, queue)
-  prove every other in situation.waiting {
-    if situation.is_owed_turn(shelf, other) {
-      owed_wait is some(longest) and longest >= other.waited
-    }
-  }
+  turn = situation.next_turn(shelf)
 
   // A spent job doesn't wait for the pauses that the shelf needs, so its plan has those too.
-  for at, waiter in queue {
-    invariant every passed in queue[..at] {
-      job = passed.heater.job
-      if situation.spent.has(job.name) and is_safe_to_try(job, readings) {
-        (not situation.has_room_for(passed.heater)
-            or (owed_wait is some(longest) and longest > passed.waited))
-          and (not situation.is_owed_turn(shelf, passed)
-            or (next is some(turn) and turn.waiter.waited > passed.waited))
-      }
-    }
-
-    if not situation.spent.has(waiter.heater.job.name) { continue }
-
-    // Otherwise spent jobs that take turns with each other could take every plan.
-    if owed_wait is some(longest) and longest > waiter.waited { continue }
-    is_passing = next is some(turn) and turn.waiter.waited > waiter.waited
-    if is_passing and not situation.can_make_room(waiter.heater) { continue }
-    if situation.room_for_spent(waiter, is_due(shelf, waiter)) is some(jobs) {
-      return Plan { pause: jobs, resume: waiter.heater.job }
-    }
+  if turn is some(first) and situation.kind_of(first.waiter.heater.job) is :spent {
+    return situation.plan_for(first)
   }
 
-  nothing = no_warmth(readings)
+  nothing = no_warmth(situation.readings)
   (targets, ceilings) = (situation.target_needs(nothing), situation.ceiling_needs(nothing))
   relief = situation.pauses_for(targets, ceilings)
   proof as_relief(situation, relief, :unspent, targets)
   proof as_relief(situation, relief, :spent, ceilings)
   if not relief.is_empty() { return Plan { pause: relief } }
 
-  turn = next else return Plan {}
-  Plan { pause: turn.stand_ins, resume: turn.waiter.heater.job }
+  situation.plan_for(turn else return Plan {})
 }
 
-// The wait of the first job in the queue whose turn has come and that can resume.
-fn Situation.longest_owed_wait(self, shelf: Config, queue: [Waiter]) -> Duration? {
-  proved require queue.is_empty() or every reading in @readings { not reading.is_critical() }
-  claim if result is some(wait) {
-    any waiter in queue { waiter.waited == wait and @is_owed_turn(shelf, waiter) }
-  }
+// The order of turns. Only one job resumes at a time, so that the shelf shows its effect before the
+// next one does. It's the first spent job that gives way to no other, or else the one that has
+// waited longest.
+fn Situation.next_turn(self, shelf: Config) -> Turn? {
+  if @readings.any(reading => reading.is_critical()) { return none }
 
-  claim every at, waiter in queue {
-    if @is_owed_turn(shelf, waiter) {
-      any earlier in 0..=at { result == queue[earlier].waited }
-    }
-  }
-
-  unspent = @on_offer(:unspent)
+  // Among jobs that have waited equally long, the spent ones come first.
+  queue = @waiting.sorted_by(waiter => (-waiter.waited, @kind_of(waiter.heater.job) is :unspent))
+  var ahead = List<Turn>()
   for waiter in queue {
-    if not is_due(shelf, waiter) { continue }
-    room = if @spent.has(waiter.heater.job.name) {
-      @room_for_spent(waiter, true)
-    } else {
-      room_for(waiter, true, @readings, unspent)
-    }
+    turn = @turn_of(shelf, waiter) else continue
+    kind = @kind_of(waiter.heater.job)
+    if kind is :spent and not ahead.any(other => turn.gives_way_to(other)) { return turn }
+    ahead.push(turn)
 
-    if room is not none { return waiter.waited }
+    // Any spent job after this one has waited less, and would give way to it.
+    if kind is :unspent and turn.is_due { break }
   }
 
-  none
+  copy ahead.first()
 }
 
-// The first job in the queue that isn't spent and can resume.
-fn Situation.next_turn(self, shelf: Config, queue: [Waiter]) -> Turn? {
-  claim if result is some(turn) {
-    queue.has(turn.waiter)
-      and not @spent.has(turn.waiter.heater.job.name)
-      and (every job in turn.stand_ins {
-        any heater in @candidates(:unspent) { heater.job == job }
-      })
-      and (turn.stand_ins.is_empty()
-        or makes_room(@candidates(:unspent), turn.stand_ins, turn.waiter.heater, @readings))
+// A spent job may pass one that has waited longer, but only before that job's turn has come, and
+// only if jobs that aren't spent can make its room. Otherwise spent jobs that take turns with each
+// other could take every plan.
+fn Turn.gives_way_to(self, other: Turn) -> Bool {
+  other.waiter.waited > @waiter.waited and (other.is_due or @room is not :under_ceiling)
+}
+
+// Returns none if the job has to go on waiting.
+fn Situation.turn_of(self, shelf: Config, waiter: Waiter) -> Turn? {
+  job = waiter.heater.job
+  if is_board_unknown(job, @readings) { return none }
+  has_turn = is_due(shelf, waiter)
+  room = try match @kind_of(job) {
+    :unspent => @room_for_unspent(waiter, has_turn)
+    :spent => @room_for_spent(waiter, has_turn)
   }
 
-  claim every at, waiter in queue {
-    is_ready = not @spent.has(waiter.heater.job.name)
-      and can_resume(waiter, is_due(shelf, waiter), @readings, @candidates(:unspent))
-    if is_ready {
-      result is some(turn) and any earlier in 0..=at { queue[earlier] == turn.waiter }
-    }
+  Turn { waiter, is_due: has_turn, room }
+}
+
+fn Situation.room_for_unspent(self, waiter: Waiter, has_turn: Bool) -> Room? {
+  warms = waiter.heater.warms
+  if @leaves_under(warms, board => board.target * degree - resume_margin) { return :spare }
+  if not has_turn { return none }
+  if @warms_hot_board(warms) and not is_overdue(waiter, has_turn) { return none }
+  if are_within_reach(@target_needs(warms), warms, @on_offer(:unspent)) { return :stand_ins }
+  is_safe = @leaves_under(warms, board => board.critical * degree - critical_margin)
+  if is_safe or is_overdue(waiter, has_turn) { :over_target } else { none }
+}
+
+fn Situation.room_for_spent(self, waiter: Waiter, has_turn: Bool) -> Room? {
+  warms = waiter.heater.warms
+  needs = @ceiling_needs(warms)
+  if are_within_reach(needs, warms, []) { return :under_ceiling }
+  if not has_turn { return none }
+  if are_within_reach(needs, warms, @on_offer(:spent)) { return :spent_stand_ins }
+  if is_overdue(waiter, has_turn) { :over_ceiling } else { none }
+}
+
+// Resumes the job, and pauses those that make its room. For a spent job, the pauses include any
+// that the shelf needs without it. Any other job has to wait until those have been made.
+fn Situation.plan_for(self, turn: Turn) -> Plan {
+  Heater { job, warms } = turn.waiter.heater
+  targets = @target_needs(warms)
+  pause = match turn.room {
+    :spare | :over_target => List<Job>()
+    :stand_ins => cheapest_jobs(@on_offer(:unspent), :unspent, targets)
+    :under_ceiling | :spent_stand_ins => @pauses_for(targets, @ceiling_needs(warms))
+    // No spent job stands in for this.
+    :over_ceiling => @pauses_for(targets, @ceiling_needs(no_warmth(@readings)))
   }
 
-  unspent = @on_offer(:unspent)
-  for waiter in queue {
-    if @spent.has(waiter.heater.job.name) { continue }
-    if room_for(waiter, is_due(shelf, waiter), @readings, unspent) is some(stand_ins) {
-      return Turn { waiter, stand_ins }
-    }
-  }
-
-  none
+  Plan { pause, resume: job }
 }
 
 fn Situation.kind_of(self, job: Job) -> Kind {
@@ -642,7 +625,7 @@ fn cheapest_jobs(heaters: [Heater], kind: Kind, needs: [Int]) -> List<Job> {
 // The cheapest job waits a whole turn, and one that costs three times as much waits a third of it.
 fn is_due(shelf: Config, waiter: Waiter) -> Bool {
   cost = waiter.heater.job.cost
-  costs = shelf.jobs.filter(job => not job.essential).map(job => job.cost)
+  costs = shelf.jobs.filter_map(job => if job.essential { none } else { some(job.cost) })
   waiter.waited * cost >= shelf.turn * (costs.min() else cost)
 }
 
@@ -655,92 +638,21 @@ fn is_board_unknown(job: Job, readings: [Reading]) -> Bool {
   readings.any(reading => reading.now is none and reading.board.name == job.board)
 }
 
-// Returns the jobs to pause so that this one can resume, or none if it has to go on waiting.
-fn room_for(
-  waiter: Waiter,
-  has_turn: Bool,
-  readings: [Reading],
-  candidates: [Heater],
-) -> List<Job>? {
-  claim if result is some(jobs) {
-    every job in jobs {
-      any heater in candidates { heater.job == job }
-    }
+// Whether each known board that gets any of `warms` would then be at or below its limit.
+fn Situation.leaves_under(self, warms: [Warmth], limit: fn(Board) -> Int) -> Bool {
+  for at, Reading { board, now } in @readings {
+    if now is some(known) and warms[at] > 0 and known + warms[at] > limit(board) { return false }
   }
 
-  claim if result is some(jobs) and not jobs.is_empty() {
-    makes_room(candidates, jobs, waiter.heater, readings)
-  }
-
-  claim if every reading in readings { not reading.is_critical() } {
-    (result is not none) == can_resume(waiter, has_turn, readings, candidates)
-  }
-
-  Heater { job, warms } = waiter.heater
-  if is_board_unknown(job, readings) { return none }
-  var needs = List.filled(readings.size, 0), fits = true, is_safe = true
-  for at, Reading { board, now } in readings {
-    invariant every each, reading in readings {
-      added = warms.get(each) else 0
-      is_warmed = each < at and reading.now is not none and added > 0
-      needs[each] == if is_warmed { over_target(reading) + added } else { 0 }
-    }
-
-    invariant is_safe
-      or not stays_under(waiter.heater, readings, (_, each) => (each.critical - 5) * 1000)
-
-    known = now else continue
-    if warms[at] == 0 { continue }
-    if board.is_hot(known) and not is_overdue(waiter, has_turn) { return none }
-    needs[at] = board.excess(known) + warms[at]
-    fits = fits and needs[at] <= -resume_margin
-    is_safe = is_safe and known + warms[at] <= board.critical * degree - critical_margin
-  }
-
-  if fits { return List<Job>() }
-  if not has_turn { return none }
-  offered = offers(candidates)
-  prove every board, _ in needs {
-    cover.given(offered, range_list(0, offered.size), board) == most_cooling(candidates, board)
-  } by {
-    same_cooling(candidates, offered, [], board)
-  }
-
-  if cover.is_possible(offered, needs) { return cheapest_jobs(candidates, :unspent, needs) }
-
-  // Nothing can stand in for it, so it runs over the target until the next plan pauses it again.
-  if is_safe or is_overdue(waiter, has_turn) { List<Job>() } else { none }
+  true
 }
 
-// Like `room_for`, for a spent job. The pauses include any that the shelf needs without it.
-fn Situation.room_for_spent(self, waiter: Waiter, has_turn: Bool) -> List<Job>? {
-  claim if result is some(jobs) {
-    @are_on_offer(jobs) and @is_relieved_by(jobs, :unspent) and @is_relieved_by(jobs, :spent)
+fn Situation.warms_hot_board(self, warms: [Warmth]) -> Bool {
+  for at, reading in @readings {
+    if warms[at] > 0 and reading.is_hot() { return true }
   }
 
-  claim if result is some(jobs) { @has_cause_to_pause(jobs, waiter.heater.warms) }
-  claim if result is some(jobs) { waiter.waited >= 24h or @keeps_ceilings(jobs, waiter.heater) }
-  claim if every reading in @readings { not reading.is_critical() } {
-    (result is not none) == @can_resume_spent(waiter, has_turn)
-  }
-
-  Heater { job, warms } = waiter.heater
-  if is_board_unknown(job, @readings) { return none }
-
-  (targets, ceilings) = (@target_needs(warms), @ceiling_needs(warms))
-  stand_ins = if has_turn { @on_offer(:spent) } else { [] }
-  if are_within_reach(ceilings, warms, stand_ins) { return @pauses_for(targets, ceilings) }
-  if not is_overdue(waiter, has_turn) { return none }
-
-  // It runs over a ceiling until the next plan, and no spent job stands in for that.
-  @pauses_for(targets, @ceiling_needs(no_warmth(@readings)))
-}
-
-// Whether the jobs that aren't spent can keep each board that this one warms at its ceiling.
-fn Situation.can_make_room(self, resumed: Heater) -> Bool {
-  claim result == @has_room_for(resumed)
-
-  are_within_reach(@ceiling_needs(resumed.warms), resumed.warms, [])
+  false
 }
 
 // Whether these heaters can meet the need of each board that gets any of `warms`.
