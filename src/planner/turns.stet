@@ -1,0 +1,130 @@
+// Which waiting job resumes next, and how it gets the room.
+part of planner
+
+// Before its turn, a job resumes only if it leaves this much room under each target. Otherwise a
+// noisy sensor would have it paused again at once.
+const resume_margin = 2 * degree
+
+// A turn that no other job can make room for has to stay this far below critical.
+const critical_margin = 5 * degree
+
+// An estimate may be wrong, and only running the job can correct it.
+const longest_wait_on_an_estimate = 24h
+
+// How a waiting job would get the room to resume.
+type Room =
+  // For a job that isn't spent:
+  | spare            // It fits as the shelf is.
+  | stand_ins        // Others that aren't spent keep its boards at their targets.
+  | over_target      // Nothing can stand in for it, so it runs warm until the next plan.
+  // For a spent job:
+  | under_ceiling    // Jobs that aren't spent can make any room that it needs.
+  | spent_stand_ins  // Spent ones have to stand in too.
+  | over_ceiling     // It runs over a ceiling until the next plan.
+
+// A waiting job that could resume now.
+data Turn { waiter: Waiter, is_due: Bool, room: Room }
+
+// The order of turns. Only one job resumes at a time, so that the shelf shows its effect before the
+// next one does. It's the first spent job that gives way to no other, or else the one that has
+// waited longest.
+fn Situation.next_turn(self, shelf: Config) -> Turn? {
+  if @readings.any(reading => reading.is_critical()) { return none }
+
+  // Among jobs that have waited equally long, the spent ones come first.
+  queue = @waiting.sorted_by(waiter => (-waiter.waited, @kind_of(waiter.heater.job) is :unspent))
+  var ahead = List<Turn>()
+  for waiter in queue {
+    turn = @turn_of(shelf, waiter) else continue
+    kind = @kind_of(waiter.heater.job)
+    if kind is :spent and not ahead.any(other => turn.gives_way_to(other)) { return turn }
+    ahead.push(turn)
+
+    // Any spent job after this one has waited less, and would give way to it.
+    if kind is :unspent and turn.is_due { break }
+  }
+
+  copy ahead.first()
+}
+
+// A spent job may pass one that has waited longer, but only before that job's turn has come, and
+// only if jobs that aren't spent can make its room. Otherwise spent jobs that take turns with each
+// other could take every plan.
+fn Turn.gives_way_to(self, other: Turn) -> Bool {
+  other.waiter.waited > @waiter.waited and (other.is_due or @room is not :under_ceiling)
+}
+
+// Returns none if the job has to go on waiting.
+fn Situation.turn_of(self, shelf: Config, waiter: Waiter) -> Turn? {
+  job = waiter.heater.job
+  if is_board_unknown(job, @readings) { return none }
+  has_turn = is_due(shelf, waiter)
+  room = try match @kind_of(job) {
+    :unspent => @room_for_unspent(waiter, has_turn)
+    :spent => @room_for_spent(waiter, has_turn)
+  }
+
+  Turn { waiter, is_due: has_turn, room }
+}
+
+fn Situation.room_for_unspent(self, waiter: Waiter, has_turn: Bool) -> Room? {
+  warms = waiter.heater.warms
+  if @leaves_under(warms, board => board.target * degree - resume_margin) { return :spare }
+  if not has_turn { return none }
+  if @warms_hot_board(warms) and not is_overdue(waiter, has_turn) { return none }
+  if are_within_reach(@target_needs(warms), warms, @on_offer(:unspent)) { return :stand_ins }
+  is_safe = @leaves_under(warms, board => board.critical * degree - critical_margin)
+  if is_safe or is_overdue(waiter, has_turn) { :over_target } else { none }
+}
+
+fn Situation.room_for_spent(self, waiter: Waiter, has_turn: Bool) -> Room? {
+  warms = waiter.heater.warms
+  needs = @ceiling_needs(warms)
+  if are_within_reach(needs, warms, []) { return :under_ceiling }
+  if not has_turn { return none }
+  if are_within_reach(needs, warms, @on_offer(:spent)) { return :spent_stand_ins }
+  if is_overdue(waiter, has_turn) { :over_ceiling } else { none }
+}
+
+// Resumes the job, and pauses those that make its room. For a spent job, the pauses include any
+// that the shelf needs without it. Any other job has to wait until those have been made.
+fn Situation.plan_for(self, turn: Turn) -> Plan {
+  Heater { job, warms } = turn.waiter.heater
+  targets = @target_needs(warms)
+  pause = match turn.room {
+    :spare | :over_target => List<Job>()
+    :stand_ins => cheapest_jobs(@on_offer(:unspent), :unspent, targets)
+    :under_ceiling | :spent_stand_ins => @pauses_for(targets, @ceiling_needs(warms))
+    // No spent job stands in for this.
+    :over_ceiling => @pauses_for(targets, @ceiling_needs(no_warmth(@readings)))
+  }
+
+  Plan { pause, resume: job }
+}
+
+// A job that would have stand-ins doesn't run over the target in place of that, since no pause
+// could end its turn. A spent one needs only room under its ceilings.
+fn Situation.awaits_stand_ins(self, shelf: Config, waiter: Waiter) -> Bool {
+  claim not (result and @needs_no_pause(shelf, waiter))
+
+  Heater { job, warms } = waiter.heater
+  if @kind_of(job) is :spent or is_overdue(waiter, is_due(shelf, waiter)) { return false }
+  needs = @target_needs(warms)
+  not are_within_reach(needs, warms, []) and are_within_reach(needs, warms, @on_offer(:unspent))
+}
+
+// The cheapest job waits a whole turn, and one that costs three times as much waits a third of it.
+fn is_due(shelf: Config, waiter: Waiter) -> Bool {
+  cost = waiter.heater.job.cost
+  costs = shelf.jobs.filter_map(job => if job.essential { none } else { some(job.cost) })
+  waiter.waited * cost >= shelf.turn * (costs.min() else cost)
+}
+
+fn is_overdue(waiter: Waiter, has_turn: Bool) -> Bool {
+  has_turn and waiter.waited >= longest_wait_on_an_estimate
+}
+
+// A neighbor that's unknown may be gone for good, so only a job's own board holds it back.
+fn is_board_unknown(job: Job, readings: [Reading]) -> Bool {
+  readings.any(reading => reading.now is none and reading.board.name == job.board)
+}
