@@ -12,7 +12,7 @@ import ./planner { Heater, Plan, Situation, Waiter }
 import ./sensors
 import ./store { Store, time_to_save_on_exit }
 import ./trial { Snapshot, Trial }
-import ./warmth { Estimates, History, Lesson }
+import ./warmth { History, Learner, Lesson }
 
 // That's ample on an ordinary shelf. If it isn't, a critical board gets the older estimates.
 const time_to_fit_in_emergency = 1s
@@ -23,10 +23,7 @@ pub type JobControl {
   store: Store,
   pub readonly pauses: Pauses,
   meter: Meter,
-  history: History,
-  // These are only guesses until the first fit.
-  estimates: Estimates,
-  is_fit_due: Bool = true,
+  learner: Learner,
   // The latest plan, until its result has been seen.
   trial: Trial? = none,
   last_change: MonotonicTime = MonotonicTime.distant_past(),
@@ -62,8 +59,7 @@ pub fn JobControl.load(shelf: Config, local: Zone, state: Store) -> JobControl {
     local,
     store: state,
     meter: Meter.load(state, local, shelf.jobs),
-    history: History.load(state),
-    estimates: History {}.estimates(shelf),
+    learner: Learner.new(shelf, History.load(state)),
     // This is last, so that no failure can drop the jobs that it finds.
     pauses: Pauses.load(state),
   }
@@ -90,7 +86,7 @@ pub fn JobControl.keep_governing(edit self) {
     invariant keeps_track(old self, self)
 
     @resume_due()
-    if @is_fit_due { @refit() }
+    if @learner.is_fit_due { @refit() }
     readings = sensors.readings(@shelf)
     was_emergency = is_emergency(readings)
     if was_emergency or (@has_work(readings) and @is_settled()) { @replan(readings) }
@@ -223,16 +219,15 @@ fn JobControl.end_trial(edit self, after: Snapshot) {
 }
 
 fn JobControl.learn(edit self, lesson: Lesson) {
-  @history.add(lesson)
-  if not @is_fit_due { @history.drop_old_lessons(@shelf, @estimates) }
-  @history.save(@store) catch e { Log.line("can't save what was learned: {e}") }
+  @learner.add(@shelf, lesson)
+  @learner.history.save(@store) catch e { Log.line("can't save what was learned: {e}") }
   @refit()
 }
 
 // On a large shelf the fit can take minutes. Meanwhile the fan and the readings go on, and it gives
 // way to an emergency.
 fn JobControl.refit(edit self) {
-  (shelf, history) = (@shelf, @history)
+  (shelf, history) = (@shelf, @learner.history)
   fitted = tasks.cancel_when(
     () => cores.compute(() => history.estimates(shelf)),
     () => {
@@ -241,8 +236,7 @@ fn JobControl.refit(edit self) {
     },
   )
 
-  @is_fit_due = fitted is none
-  @estimates = fitted else return
+  @learner.note_fit(fitted else return)
 }
 
 fn JobControl.doubt_pauses(edit self, running: [Job]) {
@@ -316,7 +310,9 @@ fn JobControl.situation(
   }
 }
 
-fn JobControl.heater(self, job: Job) -> Heater { Heater { job, warms: @estimates.of(@shelf, job) } }
+fn JobControl.heater(self, job: Job) -> Heater {
+  Heater { job, warms: @learner.estimates.of(@shelf, job) }
+}
 
 // Carries out a plan that was made for `readings`, unless it has to wait for the shelf to settle.
 // A change to a settled shelf starts a trial.

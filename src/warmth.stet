@@ -9,8 +9,8 @@ const file_name = "lessons.json"
 // Older lessons are dropped, so that the estimates follow a job whose work changes.
 const lessons_per_job = 8
 
-// How much a guess counts, where a lesson counts 1.
-const weight_of_guess = 0.02
+// How much an assumed warmth counts in a fit, where a lesson counts 1.
+const weight_of_assumption = 0.02
 
 // A smaller effect than this can't be told from a sensor's noise, so no job is paused for it.
 const least_warmth = degree
@@ -49,27 +49,52 @@ fn Lesson.repeats(self, other: Lesson) -> Bool {
     and other.cooling.all((board, _) => @cooling.has(board))
 }
 
-pub fn History.add(edit self, take lesson: Lesson) { @lessons.push(lesson) }
+// A history, and the estimates that were last fitted to it. A fit can take minutes, so the caller
+// chooses when and where to make one.
+pub type Learner {
+  pub readonly history: History,
+  pub readonly estimates: Estimates,
+  // Whether the history has lessons that the estimates don't take into account.
+  pub readonly is_fit_due: Bool,
+}
 
-// `known` has to have been fitted to the old lessons.
-pub fn History.drop_old_lessons(edit self, shelf: Config, known: Estimates) {
-  var kept = List<Lesson>(), newer = Map<Text, Int>(), is_any_lost = false
-  for each in reverse @lessons {
+// Its estimates are only guesses until the first fit.
+pub fn Learner.new(shelf: Config, take history: History) -> Learner {
+  Learner { history, estimates: History {}.estimates(shelf), is_fit_due: true }
+}
+
+// `fitted` has to come from the history as it is now.
+pub fn Learner.note_fit(edit self, take fitted: Estimates) {
+  @estimates = fitted
+  @is_fit_due = false
+}
+
+// The lesson may push out old ones, and what they showed is then remembered as estimates. So none
+// is pushed out until the estimates have been fitted to them all.
+pub fn Learner.add(edit self, shelf: Config, lesson: Lesson) {
+  @history.lessons.push(lesson)
+  if @is_fit_due { return }
+  @is_fit_due = true
+  dropped = @history.remove_old_lessons()
+
+  // Nothing is lost if the new lesson takes an old one's place. Were each fit built on the last
+  // even then, their small errors would add up over endless swaps.
+  if not dropped.all(each => lesson.repeats(each)) { @history.remember(shelf, @estimates) }
+}
+
+// Removes and returns the lessons whose jobs all have enough newer ones.
+fn History.remove_old_lessons(edit self) -> List<Lesson> {
+  var kept = List<Lesson>(), removed = List<Lesson>(), newer = Map<Text, Int>()
+  while @lessons.pop() is some(each) {
     jobs = each.paused + each.resumed
-    if jobs.any(job => (newer.get(job) else 0) < lessons_per_job) {
-      kept.push(each)
-    } else if not @lessons[@lessons.size - 1].repeats(each) {
-      is_any_lost = true
-    }
-
+    is_needed = jobs.any(job => (newer.get(job) else 0) < lessons_per_job)
     for job in jobs { newer.increment(job) }
+    if is_needed { kept.push(each) } else { removed.push(each) }
   }
 
-  @lessons = kept.reversed()
-
-  // Nothing is lost if the newest lesson takes an old one's place. Were each fit built on the last
-  // even then, their small errors would add up over endless swaps.
-  if is_any_lost { @remember(shelf, known) }
+  kept.reverse()
+  @lessons = kept
+  removed
 }
 
 fn History.remember(edit self, shelf: Config, known: Estimates) {
@@ -150,13 +175,13 @@ fn History.equations(self, jobs: [Job], board: Board) -> List<Equation> {
 }
 
 // Solves the equations by least squares, with no warmth below 0 and a slight pull toward the
-// guesses, which settles what the equations leave open. It improves one warmth at a time.
-fn fit(equations: [Equation], guesses: [F64]) -> List<F64> {
-  var warmths = copy guesses, unexplained = equations.map(equation => equation.cooling)
-  var mentions = List.filled(guesses.size, List<(Int, F64)>())
+// assumed ones, which settles what the equations leave open. It improves one warmth at a time.
+fn fit(equations: [Equation], assumed: [F64]) -> List<F64> {
+  var warmths = copy assumed, unexplained = equations.map(equation => equation.cooling)
+  var mentions = List.filled(assumed.size, List<(Int, F64)>())
   for row, equation in equations {
     for (job, sign) in equation.signs {
-      unexplained[row] -= sign * guesses[job]
+      unexplained[row] -= sign * assumed[job]
       mentions[job].push((row, sign))
     }
   }
@@ -164,9 +189,9 @@ fn fit(equations: [Equation], guesses: [F64]) -> List<F64> {
   loop {
     var largest_step = 0.0
     for job, rows in mentions {
-      var pull = weight_of_guess * (guesses[job] - warmths[job])
+      var pull = weight_of_assumption * (assumed[job] - warmths[job])
       for (row, sign) in rows { pull += sign * unexplained[row] }
-      step = max(pull / (F64(rows.size) + weight_of_guess), -warmths[job])
+      step = max(pull / (F64(rows.size) + weight_of_assumption), -warmths[job])
       warmths[job] += step
       for (row, sign) in rows { unexplained[row] -= sign * step }
       largest_step = max(largest_step, step.abs())
