@@ -3,6 +3,7 @@ import tasks
 import zone { Zone }
 import ./commands
 import ./config { Config, Percent }
+import ./deadlines { Deadlines, Round }
 import ./fan { Conditions, Reading }
 import ./kick { Kicker }
 import ./sensors { Samples }
@@ -187,41 +188,40 @@ pub fn keep_driving(shelf: Config, local: Zone) {
   // Otherwise every start would find the boards unknown.
   sensors.wait_for_first_poll(shelf)
   var is_working = true, is_alarmed = false, kicker = Kicker.new(), last_due: Percent? = none
-  var next_poll = MonotonicTime.distant_past()
+  var next = Deadlines.new()
   while not tasks.is_canceled() {
     readings = sensors.readings(shelf)
     if has_alarm(readings) != is_alarmed { log_alarm(readings) }
     is_alarmed = has_alarm(readings)
 
-    // If the fan followed a short dip, its time to settle would start again.
-    (now, hold_end) = (Clock.monotonic(), Samples.last_hot() + shelf.settle)
-    was_hot_lately = now < hold_end
-
+    now = Clock.monotonic()
+    hold_end = end_of_hold(shelf, now)
     status = FanState.status()
     conditions = Conditions {
       readings,
       is_quiet: is_quiet(shelf, local),
-      holds_at_limit: status.holds_at_limit or was_hot_lately,
+      holds_at_limit: status.holds_at_limit or hold_end is not none,
       previous_speed: last_due,
     }
 
     (due, limit) = (fan.speed(shelf.fan, conditions), fan.limit(shelf.fan, conditions.is_quiet))
     last_due = due
-    ends_kick = kicker.end() is some(end) and now >= end
     speed = kicker.speed(shelf.fan, due, limit, now)
     FanState.note_asked(speed, limit, now)
     is_working = set(shelf, speed, is_working)
     finished = Clock.monotonic()
     if is_working { kicker.note_taken(shelf.fan, speed, finished) }
 
-    // If the end of a kick put off the next poll, it could delay a rise.
-    if not ends_kick or now >= next_poll { next_poll = finished + shelf.poll }
-    var next = min(next_poll, kicker.end() else next_poll)
-
-    // The hold has to end on time, or the next burst could be taken for part of the last.
-    if was_hot_lately { next = min(next, hold_end) }
-    wait_for_next_speed(shelf, next - finished, is_alarmed)
+    next.note(Round { started: now, finished, hold_end, kick_end: kicker.end() }, shelf.poll)
+    wait_for_next_speed(shelf, next.earliest() - finished, is_alarmed)
   }
+}
+
+// If the fan followed a short dip, its time to settle would start again. So it's held at its limit
+// until no board has been hot for that long. Returns none if that's so already.
+fn end_of_hold(shelf: Config, now: MonotonicTime) -> MonotonicTime? {
+  end = Samples.last_hot() + shelf.settle
+  if now < end { end } else { none }
 }
 
 fn wait_for_next_speed(shelf: Config, longest: Duration, is_alarmed: Bool) {
