@@ -59,7 +59,7 @@ pub data Fan {
 
 pub Fan is Json { kick_time as "kick_seconds" }
 
-pub fn Fan.kick_length(self) -> Duration { @kick_time else 2s }
+pub fn Fan.kick_time_or_default(self) -> Duration { @kick_time else 2s }
 
 // A part of each day, in local time, which may run past midnight.
 pub data Hours { from: time.TimeOfDay, until: time.TimeOfDay }

@@ -39,13 +39,13 @@ test "a ceiling is the config's, or 5 under critical, or the target if that's hi
 }
 
 test "a kick may be at any speed above 0, and lasts 2 seconds unless the config says otherwise" {
-  (fields, speed, length) = each(
+  (fields, speed, kick_time) = each(
     (`"kick_speed": 70`, 70, 2s),
     (`"kick_speed": 1, "kick_seconds": 0.001`, 1, 1ms),
     (`"kick_speed": 100, "kick_seconds": 60`, 100, 1m),
   )
   fan = json.decode_strict<Config>(example.replace(`"set"`, "{fields}, \"set\"")).fan
-  expect fan.kick_speed == speed and fan.kick_length() == length
+  expect fan.kick_speed == speed and fan.kick_time_or_default() == kick_time
 }
 
 test "a config that makes no sense is refused, with the reason" {

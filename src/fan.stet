@@ -110,8 +110,8 @@ pub fn limit(fan: Fan, is_quiet_time: Bool) -> Percent {
 pub data Conditions {
   readings: List<Reading>,
   is_quiet: Bool,
-  // The fan should give all that it may even to a cool shelf, as when jobs are paused.
-  holds_at_limit: Bool = false,
+  // The fan should give all that it may even to a cool shelf, for paused jobs or through a dip.
+  stays_at_limit: Bool = false,
   previous_speed: Percent? = none,
 }
 
@@ -137,7 +137,7 @@ pub fn speed(fan: Fan, conditions: Conditions) -> Percent {
 
   if conditions.readings.any(reading => reading.is_alarming()) { return 100 }
   most = limit(fan, conditions.is_quiet)
-  if conditions.holds_at_limit or conditions.readings.any(reading => reading.is_hot()) {
+  if conditions.stays_at_limit or conditions.readings.any(reading => reading.is_hot()) {
     return most
   }
 

@@ -16,7 +16,7 @@ test "the fan follows the board that's nearest to its target" {
 }
 
 expect speed(bedroom, conditions([30, none], true)) == 100
-expect speed(bedroom, Conditions { ..conditions([30], true), holds_at_limit: true }) == 40
+expect speed(bedroom, Conditions { ..conditions([30], true), stays_at_limit: true }) == 40
 
 test "the fan ignores a small drop, unless that would keep it over its limit or off its rest" {
   (now, previous, expected) =

@@ -9,13 +9,13 @@ import ./kick { Kicker }
 import ./sensors { Samples }
 
 // What this task and the one for jobs tell each other.
-pub shared port FanState = FanRecord { status, note_asked, note_change, hold_at_limit }
+pub shared port FanState = FanRecord { status, note_asked, note_change, hold_for_jobs }
 
 pub data FanStatus {
   asked: Percent? = none,  // the latest speed, whether or not the fan took it
   at_limit_since: MonotonicTime? = none,
   steady_since: MonotonicTime = MonotonicTime.distant_past(),
-  holds_at_limit: Bool = false,
+  is_held_for_jobs: Bool = false,  // whether the jobs' task wants it kept at its limit
 }
 
 pub type FanRecord { latest: FanStatus, limit: Percent = 100 }
@@ -28,10 +28,10 @@ fn FanRecord.status(self) -> FanStatus {
   @latest
 }
 
-fn FanRecord.hold_at_limit(edit self, holds: Bool) {
-  claim @latest == FanStatus { ..old @latest, holds_at_limit: holds }
+fn FanRecord.hold_for_jobs(edit self, holds: Bool) {
+  claim @latest == FanStatus { ..old @latest, is_held_for_jobs: holds }
 
-  @latest.holds_at_limit = holds
+  @latest.is_held_for_jobs = holds
 }
 
 fn FanRecord.note_change(edit self, now: MonotonicTime) {
@@ -41,7 +41,7 @@ fn FanRecord.note_change(edit self, now: MonotonicTime) {
 }
 
 fn FanRecord.note_asked(edit self, speed: Percent, limit: Percent, now: MonotonicTime) {
-  claim @latest.asked == speed and @latest.holds_at_limit == old @latest.holds_at_limit
+  claim @latest.asked == speed and @latest.is_held_for_jobs == old @latest.is_held_for_jobs
 
   if @latest.asked != speed { @note_change(now) }
   @latest.asked = speed
@@ -164,7 +164,7 @@ pub fn keep_driving(shelf: Config, local: Zone) {
         sent,
         readings,
         is_quiet_from(shelf, local, now),
-        status.holds_at_limit or instant < last_hot + shelf.settle,
+        status.is_held_for_jobs or instant < last_hot + shelf.settle,
       )
   }
 
@@ -200,7 +200,7 @@ pub fn keep_driving(shelf: Config, local: Zone) {
     conditions = Conditions {
       readings,
       is_quiet: is_quiet(shelf, local),
-      holds_at_limit: status.holds_at_limit or hold_end is not none,
+      stays_at_limit: status.is_held_for_jobs or hold_end is not none,
       previous_speed: last_due,
     }
 
@@ -244,7 +244,7 @@ pub fn park(shelf: Config) -> Bool {
   conditions = Conditions {
     readings: sensors.readings(shelf),
     is_quiet: true,
-    holds_at_limit: true,
+    stays_at_limit: true,
   }
 
   set(shelf, fan.speed(shelf.fan, conditions), true)

@@ -90,7 +90,7 @@ pub fn JobControl.keep_governing(edit self) {
     readings = sensors.readings(@shelf)
     was_emergency = is_emergency(readings)
     if was_emergency or (@has_work(readings) and @is_settled()) { @replan(readings) }
-    FanState.hold_at_limit(@needs_fan_at_limit())
+    FanState.hold_for_jobs(@needs_fan_at_limit())
     @count_lost_time()
     if not tasks.is_canceled() { @meter.save_if_due() }
 
@@ -343,7 +343,7 @@ fn JobControl.carry_out(edit self, plan: Plan) {
     last fan_control.is_asked_for_all(shelf, local) returned true
       and shelf == old @shelf
       and identical(local, old @local)
-      and last FanState.hold_at_limit(holds) returned _
+      and last FanState.hold_for_jobs(holds) returned _
       and holds
   }
 
@@ -360,7 +360,7 @@ fn JobControl.carry_out(edit self, plan: Plan) {
   if not plan.pause.is_empty() {
     // While the plan was being made, the fan may have slowed down or been allowed to give more.
     if not fan_control.is_asked_for_all(@shelf, @local) { return }
-    FanState.hold_at_limit(true)
+    FanState.hold_for_jobs(true)
     outcomes = @pauses.pause(plan.pause, @meter.spent(), @shelf.timeout)
     for at, job in plan.pause {
       match outcomes[at] {

@@ -37,7 +37,7 @@ pub fn Kicker.speed(
 
 pub fn Kicker.note_taken(edit self, fan: Fan, speed: Percent, now: MonotonicTime) {
   @is_at_rest = speed == 0
-  if @kick is :not_taken { @kick = :until(now + fan.kick_length()) }
+  if @kick is :not_taken { @kick = :until(now + fan.kick_time_or_default()) }
 }
 
 // When the kick that the fan has taken is to end, if there is one.
