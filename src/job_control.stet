@@ -253,6 +253,10 @@ fn JobControl.doubt_pauses(edit self, running: [Job]) {
 
 // If the pauses can't be recorded, it fails and changes no job.
 fn JobControl.plan_with_pauses(edit self, running: [Job], cause: Snapshot) {
+  claim before commands.pause(job, _) { running.has(job) and not job.essential }
+  claim before commands.resume(of, name) { of == old @shelf and (old self).may_resume(name) }
+  claim keeps_track(old self, self)
+
   situation = @latest_situation(running, cause)
 
   // The search can be long, and mustn't hold up the fan.
@@ -265,6 +269,10 @@ fn JobControl.plan_with_pauses(edit self, running: [Job], cause: Snapshot) {
 
 // A job that needs no pauses may still resume. The failed save took time, so this looks again.
 fn JobControl.plan_without_pauses(edit self, running: [Job], cause: Snapshot) {
+  claim commands.pause never called
+  claim before commands.resume(of, name) { of == old @shelf and (old self).may_resume(name) }
+  claim keeps_track(old self, self)
+
   situation = @latest_situation(running, cause)
   shelf = @shelf
   plan = cores.compute(() => planner.plan_without_pauses(shelf, situation)) else return

@@ -29,12 +29,47 @@ data Turn { waiter: Waiter, is_due: Bool, room: Room }
 // next one does. It's the first spent job that gives way to no other, or else the one that has
 // waited longest.
 fn Situation.next_turn(self, shelf: Config) -> Turn? {
-  if @readings.any(reading => reading.is_critical()) { return none }
+  claim if result is some(turn) { @waiting.has(turn.waiter) and @is_turn(shelf, turn) }
 
-  // Among jobs that have waited equally long, the spent ones come first.
-  queue = @waiting.sorted_by(waiter => (-waiter.waited, @kind_of(waiter.heater.job) is :unspent))
+  // A job that can resume is passed only before its turn, by a spent one that needs no spent help.
+  claim every other in @waiting {
+    if @is_ready(shelf, other) {
+      result is some(turn)
+        and (turn.waiter.waited >= other.waited
+          or (turn.room is :under_ceiling and not is_due(shelf, other)))
+    }
+  }
+
+  // Such a spent job is passed only by another, or for a longer wait that's owed its turn.
+  claim every waiter in @waiting {
+    job = waiter.heater.job
+    if @spent.has(job.name) and @has_room_for(waiter.heater) and is_safe_to_try(job, @readings) {
+      (result is some(turn) and @spent.has(turn.waiter.heater.job.name))
+        or any other in @waiting { other.waited > waiter.waited and @is_owed_turn(shelf, other) }
+    }
+  }
+
+  if @readings.any(reading => reading.is_critical()) { return none }
+  queue = @queue()
   var ahead = List<Turn>()
-  for waiter in queue {
+  for at, waiter in queue {
+    invariant every turn in ahead { queue[..at].has(turn.waiter) and @is_turn(shelf, turn) }
+    invariant every passed in queue[..at] {
+      if @is_ready(shelf, passed) {
+        ahead.size > 0
+          and ahead[0].waiter.waited >= passed.waited
+          and any turn in ahead { turn.waiter == passed }
+      }
+    }
+
+    invariant every turn in ahead {
+      if turn.room is :under_ceiling {
+        any other in @waiting {
+          other.waited > turn.waiter.waited and @is_owed_turn(shelf, other)
+        }
+      }
+    }
+
     turn = @turn_of(shelf, waiter) else continue
     kind = @kind_of(waiter.heater.job)
     if kind is :spent and not ahead.any(other => turn.gives_way_to(other)) { return turn }
@@ -47,6 +82,21 @@ fn Situation.next_turn(self, shelf: Config) -> Turn? {
   copy ahead.first()
 }
 
+// The longest wait is first. Among jobs that have waited equally long, the spent ones come first.
+fn Situation.queue(self) -> List<Waiter> {
+  claim is_permutation(result, @waiting)
+  claim every at, waiter in result {
+    every earlier in result[..at] {
+      earlier.waited >= waiter.waited
+        and (earlier.waited > waiter.waited
+          or @spent.has(earlier.heater.job.name)
+          or not @spent.has(waiter.heater.job.name))
+    }
+  }
+
+  @waiting.sorted_by(waiter => (-waiter.waited, @kind_of(waiter.heater.job) is :unspent))
+}
+
 // A spent job may pass one that has waited longer, but only before that job's turn has come, and
 // only if jobs that aren't spent can make its room. Otherwise spent jobs that take turns with each
 // other could take every plan.
@@ -56,6 +106,10 @@ fn Turn.gives_way_to(self, other: Turn) -> Bool {
 
 // Returns none if the job has to go on waiting.
 fn Situation.turn_of(self, shelf: Config, waiter: Waiter) -> Turn? {
+  proved require every reading in @readings { not reading.is_critical() }
+  claim (result is not none) == @is_ready(shelf, waiter)
+  claim if result is some(turn) { turn.waiter == waiter and @is_turn(shelf, turn) }
+
   job = waiter.heater.job
   if is_board_unknown(job, @readings) { return none }
   has_turn = is_due(shelf, waiter)
@@ -68,6 +122,11 @@ fn Situation.turn_of(self, shelf: Config, waiter: Waiter) -> Turn? {
 }
 
 fn Situation.room_for_unspent(self, waiter: Waiter, has_turn: Bool) -> Room? {
+  proved require not @spent.has(waiter.heater.job.name)
+  proved require is_safe_to_try(waiter.heater.job, @readings)
+  claim (result is not none) == can_resume(waiter, has_turn, @readings, @candidates(:unspent))
+  claim if result is some(room) { @offers_room(waiter, room) }
+
   warms = waiter.heater.warms
   if @leaves_under(warms, board => board.target * degree - resume_margin) { return :spare }
   if not has_turn { return none }
@@ -78,6 +137,10 @@ fn Situation.room_for_unspent(self, waiter: Waiter, has_turn: Bool) -> Room? {
 }
 
 fn Situation.room_for_spent(self, waiter: Waiter, has_turn: Bool) -> Room? {
+  proved require @spent.has(waiter.heater.job.name) and is_safe_to_try(waiter.heater.job, @readings)
+  claim (result is not none) == @can_resume_spent(waiter, has_turn)
+  claim if result is some(room) { @offers_room(waiter, room) }
+
   warms = waiter.heater.warms
   needs = @ceiling_needs(warms)
   if are_within_reach(needs, warms, []) { return :under_ceiling }
@@ -89,6 +152,21 @@ fn Situation.room_for_spent(self, waiter: Waiter, has_turn: Bool) -> Room? {
 // Resumes the job, and pauses those that make its room. For a spent job, the pauses include any
 // that the shelf needs without it. Any other job has to wait until those have been made.
 fn Situation.plan_for(self, turn: Turn) -> Plan {
+  proved require @offers_room(turn.waiter, turn.room)
+  claim result.resume == turn.waiter.heater.job and @are_on_offer(result.pause)
+  claim {
+    (heater, jobs) = (turn.waiter.heater, result.pause)
+    if @spent.has(heater.job.name) {
+      @is_relieved_by(jobs, :unspent)
+        and @is_relieved_by(jobs, :spent)
+        and @has_cause_to_pause(jobs, heater.warms)
+        and (turn.waiter.waited >= 24h or @keeps_ceilings(jobs, heater))
+    } else {
+      (every job in jobs { not @spent.has(job.name) })
+        and (jobs.is_empty() or makes_room(@candidates(:unspent), jobs, heater, @readings))
+    }
+  }
+
   Heater { job, warms } = turn.waiter.heater
   targets = @target_needs(warms)
   pause = match turn.room {

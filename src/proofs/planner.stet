@@ -1,5 +1,32 @@
-// The search's claims are about positions in a list of offers. These restate them about jobs.
+// What the planner's helpers tell each other, and the lemmas that restate the search's claims,
+// which are about positions in a list of offers, as claims about jobs.
 part of planner
+
+// The jobs of one kind can meet the need of each board that this one warms.
+spec fn Situation.can_stand_in(self, kind: Kind, resumed: Heater) -> Bool {
+  every board, _ in @readings {
+    (resumed.warms.get(board) else 0) == 0
+      or @need(kind, resumed.warms, board) <= most_cooling(@candidates(kind), board)
+  }
+}
+
+spec fn Situation.offers_room(self, waiter: Waiter, room: Room) -> Bool {
+  heater = waiter.heater
+  is_spent = @spent.has(heater.job.name)
+  match room {
+    :spare | :over_target => not is_spent
+    :stand_ins => not is_spent and @can_stand_in(:unspent, heater)
+    :under_ceiling => is_spent and @has_room_for(heater)
+    :spent_stand_ins => is_spent and not @has_room_for(heater) and @can_stand_in(:spent, heater)
+    :over_ceiling => is_spent and not @has_room_for(heater) and waiter.waited >= 24h
+  }
+}
+
+spec fn Situation.is_turn(self, shelf: Config, turn: Turn) -> Bool {
+  @is_ready(shelf, turn.waiter)
+    and @offers_room(turn.waiter, turn.room)
+    and turn.is_due == is_due(shelf, turn.waiter)
+}
 
 spec fn are_offers_of(offered: [Offer], heaters: [Heater]) -> Bool {
   offered.size == heaters.size and every at, heater in heaters {
