@@ -137,6 +137,10 @@ pub fn ask_jobs(shelf: Config) -> Answers {
 }
 
 fn jobs_found(asked: [(Job, Activity)], wanted: Activity) -> List<Job> {
+  claim every job in result {
+    any each in asked { each.0 == job and each.1 == wanted }
+  }
+
   asked.filter_map(((job, found)) => if found == wanted { some(copy job) } else { none })
 }
 

@@ -143,37 +143,40 @@ fn JobControl.note_change(edit self) {
   @count_lost_time()
 }
 
-spec fn is_planned_for(plan: Plan, readings: [Reading]) -> Bool {
-  (any planner.plan(_, situation) returned chosen {
-    chosen == plan and situation.readings == readings
-  })
-    or any planner.plan_without_pauses(_, situation) returned chosen {
-      chosen == plan and situation.readings == readings
-    }
+// This is the planner's answer for the latest readings.
+spec fn is_up_to_date(plan: Plan, shelf: Config) -> Bool {
+  last sensors.readings(of) returned latest
+    and of == shelf
+    and ((any planner.plan(_, situation) returned chosen {
+      chosen == plan and situation.readings == latest
+    })
+      or any planner.plan_without_pauses(_, situation) returned chosen {
+        chosen == plan and situation.readings == latest
+      })
+}
+
+// The shelf has been found to have settled since those readings came in. Only pauses for a critical
+// board don't wait for that.
+spec fn has_waited(plan: Plan, cause: [Reading]) -> Bool {
+  was_critical = any reading in cause {
+    reading.now is some(now) and now >= reading.board.critical * 1000
+  }
+
+  (was_critical and plan.resume is none)
+    or (last JobControl.is_settled returned true
+      and after sensors.readings returned _ { JobControl.is_settled called })
 }
 
 // `cause` is the readings that call for a plan. They end any trial, before the fan changes them.
 fn JobControl.replan(edit self, cause: [Reading]) {
-  // What's carried out is the planner's answer for the latest readings, which are looked up after
-  // the jobs have answered and any lesson has been learned.
   claim before JobControl.carry_out(_, plan) {
-    last sensors.readings(of) returned latest
-      and of == old @shelf
-      and after commands.ask_jobs returned _ { sensors.readings called }
-      and after JobControl.learn returned _ { sensors.readings called }
-      and is_planned_for(plan, latest)
+    is_up_to_date(plan, old @shelf) and has_waited(plan, cause)
   }
 
-  // The shelf is found to have settled once those readings are in. Only pauses for a critical
-  // board don't wait for that.
-  claim before JobControl.carry_out(_, plan) {
-    was_critical = any reading in cause {
-      reading.now is some(now) and now >= reading.board.critical * 1000
-    }
-
-    (was_critical and plan.resume is none)
-      or (last JobControl.is_settled returned true
-        and after sensors.readings returned _ { JobControl.is_settled called })
+  // The readings are looked up after the jobs have answered and any lesson has been learned.
+  claim before JobControl.carry_out(_, _) {
+    after commands.ask_jobs returned _ { sensors.readings called }
+      and after JobControl.learn returned _ { sensors.readings called }
   }
 
   claim before commands.resume(of, name) { of == old @shelf and (old self).may_resume(name) }
@@ -253,6 +256,10 @@ fn JobControl.doubt_pauses(edit self, running: [Job]) {
 
 // If the pauses can't be recorded, it fails and changes no job.
 fn JobControl.plan_with_pauses(edit self, running: [Job], cause: Snapshot) {
+  claim before JobControl.carry_out(_, plan) {
+    is_up_to_date(plan, old @shelf) and has_waited(plan, cause.readings)
+  }
+
   claim before commands.pause(job, _) { running.has(job) and not job.essential }
   claim before commands.resume(of, name) { of == old @shelf and (old self).may_resume(name) }
   claim keeps_track(old self, self)
@@ -269,7 +276,11 @@ fn JobControl.plan_with_pauses(edit self, running: [Job], cause: Snapshot) {
 
 // A job that needs no pauses may still resume. The failed save took time, so this looks again.
 fn JobControl.plan_without_pauses(edit self, running: [Job], cause: Snapshot) {
-  claim commands.pause never called
+  claim before JobControl.carry_out(_, plan) {
+    is_up_to_date(plan, old @shelf) and has_waited(plan, cause.readings)
+  }
+
+  claim before commands.pause(job, _) { running.has(job) and not job.essential }
   claim before commands.resume(of, name) { of == old @shelf and (old self).may_resume(name) }
   claim keeps_track(old self, self)
 
@@ -280,6 +291,8 @@ fn JobControl.plan_without_pauses(edit self, running: [Job], cause: Snapshot) {
 }
 
 fn JobControl.latest_situation(edit self, running: [Job], cause: Snapshot) -> Situation {
+  claim every heater in result.running { running.has(heater.job) }
+
   @count_lost_time()  // A paused job may have become spent since the last count.
   @situation(sensors.readings(@shelf), running, has_critical(cause.readings))
 }
@@ -326,6 +339,7 @@ fn JobControl.heater(self, job: Job) -> Heater {
 // A change to a settled shelf starts a trial.
 fn JobControl.try_plan(edit self, plan: Plan, readings: [Reading], cause: Snapshot) {
   proved require every job in plan.pause { not job.essential }
+  claim before commands.pause(job, _) { plan.pause.has(job) }
 
   started = Clock.monotonic()
   was_settled = @is_settled()
