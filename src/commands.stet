@@ -133,6 +133,10 @@ pub fn ask_jobs(shelf: Config) -> Answers {
   claim every job in result.running { shelf.jobs.has(job) and expect_running(job, _) returned _ }
 
   asked = tasks.map(shelf.jobs, job => (copy job, activity(job, shelf.timeout)))
+  prove every each in asked {
+    shelf.jobs.has(each.0) and (each.1 is not :running or expect_running(each.0, _) returned _)
+  }
+
   Answers { running: jobs_found(asked, :running), silent: jobs_found(asked, :no_answer) }
 }
 

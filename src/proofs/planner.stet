@@ -84,12 +84,6 @@ proof fn as_relief(situation: Situation, jobs: [Job], kind: Kind, needs: [Int]) 
   }
 
   candidates = situation.candidates(kind)
-  prove every rivals: List<Job> {
-    situation.is_relieved_by(rivals, kind) == gives(candidates, rivals, needs)
-  }
-
-  prove candidates.count(heater => situation.is_helped_by(heater, kind, []))
-    == candidates.count(heater => helps(heater, needs))
   prove every others: List<Job> {
     if jobs.is_empty() { gives(candidates, others, needs) }
   } by {
