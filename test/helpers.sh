@@ -53,6 +53,12 @@ heat() {
   put "$script" "echo \$(($sum))"
 }
 
+# Makes it look as if an earlier run had left this job paused.
+leave_paused() {
+  touch "paused/$1"
+  echo "{ \"paused\": [\"$1\"] }" > state/paused.json
+}
+
 # The rest print parts of the config. An argument that's empty gets its default.
 
 # fan [LINE [FIELDS]]
@@ -105,9 +111,10 @@ teach() {
 # Runs a command to its end.
 governor() { "$PROGRAM" --state state "$1" shelf.json; }
 
-# Starts a command in the background, where it would otherwise have SIGINT ignored.
+# Starts a command in the background, where it would otherwise have SIGINT ignored. A script
+# may hold a pipe open as descriptor 3, which the governor doesn't get.
 launch() {
-  env --default-signal=INT,PIPE "$PROGRAM" --state state "$1" shelf.json &
+  env --default-signal=INT,PIPE "$PROGRAM" --state state "$1" shelf.json 3<&- &
   pid=$!
 }
 
@@ -132,6 +139,11 @@ stop() {
 
 # A script puts any other processes that it starts in $others.
 clean_up() { kill -KILL $pid $others 2> /dev/null || true; }
+
+end_others() {
+  if [ -n "$others" ]; then kill $others && wait $others 2> /dev/null || true; fi
+  others=
+}
 
 set_up() {
   pid= others=

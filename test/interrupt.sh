@@ -1,55 +1,33 @@
 #!/bin/sh
-# Presses Ctrl-C again and again while the built program, $PROGRAM, is resuming a slow job.
-set -eu
+# Presses Ctrl-C again and again while the governor is resuming a slow job.
+. "$(dirname "$0")/helpers.sh"
 
-cat > shelf.json << END
-{
-  "fan": { "set": "true", "quiet_limit": 40 },
-  "boards": [{ "name": "top", "read": "echo 90", "target": 65, "critical": 80 }],
-  "jobs": [{ "name": "fold", "board": "top", "commands": {
-    "is_running": "test ! -e paused", "pause": "touch paused",
-    "resume": "echo resuming >&2 && sleep 1 && rm -f paused" } }]
-}
-END
-
-governor= reader=
-trap 'kill -KILL $governor $reader 2> /dev/null || true' EXIT
+configure "$(fan)" "$(board top 'echo 90')" \
+  "$(job fold top '' '' '' 'echo resuming >&2 && sleep 1 && rm -f paused/fold')"
 mkfifo pipe
 
-start() {
+start_with_reader() {
   cat pipe >> log &
-  reader=$!
-
-  # A script's background job would otherwise start with SIGINT ignored.
-  env --default-signal=INT,PIPE "$PROGRAM" --state state run shelf.json 2> pipe &
-  governor=$!
-  for _ in $(seq 300); do
-    if [ -e paused ]; then return; fi
-    sleep 0.1
-  done
-  cat log
-  exit 1
+  others=$!
+  launch run 2> pipe
+  eventually are_paused fold
 }
 
 interrupt() {
-  kill -INT $governor
+  kill -INT $pid
   for _ in 1 2; do
     sleep 0.3
-    kill -INT $governor 2> /dev/null || true
+    kill -INT $pid 2> /dev/null || true
   done
-  wait $governor
-  governor=
-  test ! -e paused
+  expect_clean_exit
 }
 
-start
+start_with_reader
 interrupt
-wait $reader
+wait $others
 
 # After `2>&1 | tee log`, Ctrl-C ends the reader too, so the governor and its lines have nowhere
 # to write.
-start
-kill $reader
-wait $reader || true
-reader=
+start_with_reader
+end_others
 interrupt
