@@ -23,16 +23,13 @@
 
 ## Other rules that you may notice
 **The fan**
-- The quiet limit holds in quiet hours, or all day if none are set. At other times it may reach
-  100%.
-- On exit it's left at the quiet limit, or at 100% if a board is critical or unknown just then.
+- Outside quiet hours its limit is 100%.
 - It rises from `min_speed` to its limit over the last 10 °C below a board's target, and ignores a
   drop of under 5 points. It stays at its limit while a job is waiting or a change is being
   measured.
-- After any board has been over its target, it stays at the hour's limit until none has been for
-  `settle_seconds`. That's counted from the first reading that's no longer over.
-- It's lowered ahead of quiet hours, by one poll and two timeouts. If the clocks change in that
-  time, either of them can make it quiet.
+- Its hold through a dip ends when no board has been over its target for `settle_seconds`. That's
+  counted from the first reading that's no longer over.
+- If the clocks change just ahead of quiet hours, either of them can make it quiet.
 - At the start it's left alone until every board has answered or timed out, or one is critical.
 - A temperature is unknown if the board has given no reading yet, or none for twice the sum of the
   poll and the timeout. So one missed poll doesn't count. A reading outside -55 to 150 °C is a miss.
@@ -41,7 +38,7 @@
 - The fan is at rest if the last speed that it took was 0, or it has taken none in this run. A speed
   whose line failed wasn't taken. It's due the speed that it would get with no kicks at all.
 - When a fan at rest is due more than 0, a kick begins, and the fan gets `kick_speed` or what it's
-  due, whichever is higher. Whenever the quiet limit holds, it holds for `kick_speed` too.
+  due, whichever is higher.
 - A kick ends `kick_seconds` after the fan's line first works, even if the fan is due 0 before then.
   The fan then gets what it's due at once, and its next poll isn't put off.
 - Time that a kick spends at the fan's limit counts toward `settle_seconds`.
@@ -56,44 +53,38 @@
   at its limit through those dips anyway, as it does if `min_speed` is the limit.
 - A plan is dropped if, once it's made, the fan hasn't been asked for all that it may give by then,
   or its time to settle has started again.
-- If pauses can't give all the cooling needed, every job that helps is paused, but a spent one only
-  for a ceiling. No job is paused for a board that's unknown.
-- A critical board falls back on the first guesses once no job that's thought to warm it can be
-  paused. A spent one still can, but not one that's being left alone or doesn't answer.
-- When over 20 jobs could help, the search may stop early, with a set that cools enough but may not
-  be the cheapest. Spent jobs and the others are counted apart, and even then no spent job is
-  paused that the rest of the set makes needless.
-- If the list of paused jobs can't be saved, no job is paused. A slow save delays the pauses.
-- A job is asked again just before its pause, and is left alone unless it's still running. One that
-  gives no answer is left alone too. A line that can't be started, or needs the terminal, gives
-  none.
+- No job is paused for a board that's unknown.
+- A job that's being left alone, or doesn't answer, counts as unable to cool a board. So meanwhile a
+  spent job may be paused for a ceiling, or a critical board may fall back on the first guesses.
+- Even if the search for the cheapest set stops early, no spent job is paused that the rest of the
+  set makes needless.
+- A job is asked again just before its pause, and is left alone unless it's still running. A line
+  that can't be started, or needs the terminal, gives no answer.
 - `run` asks the jobs only when it has a plan to make, so on a cool shelf it logs no `no answer`.
 - A pause that fails may still have worked, so the job is resumed. So is a paused job that says it's
   running. Either is then left alone for a turn, or for `settle_seconds` while a board is critical.
 
 **Resuming**
-- Jobs resume one at a time, on a settled shelf, spent ones first and then longest wait first. But
-  a spent job that needs spent stand-ins, or a turn over a ceiling, doesn't go ahead of a job that
-  has waited longer and can resume, even if that one has to wait for the shelf's pauses first. Once
-  that job's turn has come, no spent job does, and that holds for a spent job's turn too. Jobs that
-  were paused together have waited equally long.
+- Jobs resume one at a time, on a settled shelf, spent ones first and then longest wait first. Jobs
+  that were paused together have waited equally long.
+- A spent job that needs spent stand-ins, or a turn over a ceiling, gives way to a job that has
+  waited longer and can resume, even if that one has to wait for the shelf's pauses first. The one
+  that has waited longer may be spent too.
 - A job that isn't spent resumes when that should leave 2 °C under the target of each board that it
   warms.
 - A job's turn comes after `turn_seconds`, or sooner in proportion to its cost. If it isn't spent,
   the cheapest others that aren't spent are then paused in its place. If they can't make room, it
   runs over the target for one `settle_seconds`, provided that should stay 5 °C under critical, or
   it has waited a whole day.
-- A job goes on waiting while any board is critical or its own is unknown. If a board goes critical
-  while a plan is under way, its resume is dropped.
 - A job that isn't spent waits up to a day while a board that it warms is over its target, even if
   a spent job is what keeps it there. So a board that stays hot gives each such job one turn a day,
   of `settle_seconds`.
-- A resume that fails is tried again at each poll, even while a board is critical, and three times
-  on exit. The job isn't paused again until one has worked.
+- A resume that fails is tried again at each poll, and three times on exit. The job isn't paused
+  again until one has worked.
 - If a plan's pauses can't be recorded, the first job that needs none resumes instead. A spent one
   needs only room under its ceilings. One that isn't spent, and would have had stand-ins, waits for
   them. After a day's wait either resumes anyway, though it can't be paused until a save works.
-- A disk that stalls holds up turns and resumes, as well as pauses. On exit a save gets 10 seconds,
+- A disk that's slow or stalls holds up pauses, turns and resumes. On exit a save gets 10 seconds,
   so it only delays the tries.
 - Another Ctrl-C, SIGTERM or SIGHUP doesn't cut those tries short, in `run` or in `resume`. Ctrl-\
   and SIGKILL do, and count as a crash.
@@ -111,9 +102,7 @@
   turn over a ceiling, however low that's set, and only jobs that aren't spent stand in for that.
 - Any other pauses that the shelf needs are chosen and made together with its stand-ins. If one of
   them fails, its resume is dropped, and the rest stay paused until the shelf has settled again.
-- A job that's being left alone, or doesn't answer, counts as unable to cool a board. So a spent job
-  may be paused for a ceiling meanwhile. One may also be paused if a board is still critical a poll
-  after the other jobs were.
+- A spent job may also be paused if a board is still critical a poll after the other jobs were.
 - `has used its allowance` is logged within about a poll, once a day. It isn't logged for an
   allowance of 0, or for a job that was already spent at the start.
 
@@ -122,10 +111,8 @@
   1 °C counts as nothing, but a job always counts for 1 °C on its own board.
 - Estimates come from each job's last 8 changes or more. A change isn't used if the fan's speed or
   another job changed too, except that a resume which makes a board critical is.
-- What those changes leave open is settled by the estimates from before older ones were dropped. A
-  swap shows only how its jobs differ. So if one job's work changes while they only swap, the change
-  is shared between their estimates, until one of them is paused or resumed alone. Neither is paused
-  or resumed just to measure it.
+- What those changes leave open is settled by the estimates from before older ones were dropped.
+- Jobs that only swap are never paused or resumed alone just to measure them.
 - The estimates are fitted at the start and after each measured change. The fan goes on meanwhile,
   but jobs wait for the fit. A critical board waits only a second, and then gets the old ones.
 - Lost time is counted only while the governor runs, and the report may be about a minute behind.
@@ -134,7 +121,6 @@
 
 **Damaged state**
 - A file is damaged if it isn't JSON of the shape that this version saves.
-- A `run` that can't start still resumes what the last one left paused, if it can read that list.
 - Each save first reads the file that it would replace. If that has been damaged since the start,
   `run` renames it as it does at the start, even paused.json, and saves what it knows. If the file
   can't be read or renamed, or the command is `resume`, the save fails.
