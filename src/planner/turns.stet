@@ -53,22 +53,7 @@ fn Situation.next_turn(self, shelf: Config) -> Turn? {
   queue = @queue()
   var ahead = List<Turn>()
   for at, waiter in queue {
-    invariant every turn in ahead { queue[..at].has(turn.waiter) and @is_turn(shelf, turn) }
-    invariant every passed in queue[..at] {
-      if @is_ready(shelf, passed) {
-        ahead.size > 0
-          and ahead[0].waiter.waited >= passed.waited
-          and any turn in ahead { turn.waiter == passed }
-      }
-    }
-
-    invariant every turn in ahead {
-      if turn.room is :under_ceiling {
-        any other in @waiting {
-          other.waited > turn.waiter.waited and @is_owed_turn(shelf, other)
-        }
-      }
-    }
+    invariant @are_turns_among(shelf, ahead, queue[..at])
 
     turn = @turn_of(shelf, waiter) else continue
     kind = @kind_of(waiter.heater.job)

@@ -28,6 +28,28 @@ spec fn Situation.is_turn(self, shelf: Config, turn: Turn) -> Bool {
     and turn.is_due == is_due(shelf, turn.waiter)
 }
 
+// What `next_turn` knows of the turns that it has found at the front of the queue.
+spec fn Situation.are_turns_among(self, shelf: Config, turns: [Turn], front: [Waiter]) -> Bool {
+  are_real = every turn in turns { front.has(turn.waiter) and @is_turn(shelf, turn) }
+  none_is_missed = every waiter in front {
+    if @is_ready(shelf, waiter) {
+      turns.size > 0
+        and turns[0].waiter.waited >= waiter.waited
+        and any turn in turns { turn.waiter == waiter }
+    }
+  }
+
+  gave_way_for_cause = every turn in turns {
+    if turn.room is :under_ceiling {
+      any other in @waiting {
+        other.waited > turn.waiter.waited and @is_owed_turn(shelf, other)
+      }
+    }
+  }
+
+  are_real and none_is_missed and gave_way_for_cause
+}
+
 spec fn are_offers_of(offered: [Offer], heaters: [Heater]) -> Bool {
   offered.size == heaters.size and every at, heater in heaters {
     offered[at].cost == heater.job.cost and offered[at].cooling == heater.warms
